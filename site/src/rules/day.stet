@@ -1,8 +1,13 @@
 // A day in the town, and the moves that change it. A Day keeps its whole history, so the claims on
 // the type hold for every hour that has passed, and not only for the present one.
 import ./almanac { Almanac, Whereabouts }
+import ./attempts { Attempt, fate_of }
 import ./clock { Hour, last_hour }
 import ./town { Person, Place, population }
+import ./ventures { Venture }
+
+// Whoever holds the luck feels this much braver than their memories justify.
+pub const borrowed_nerve = 1
 
 // One hour of the day. `lucky_on_the_hour` had the luck as the clock struck, and `holder` has it
 // for the rest of the hour. They differ if the two have shaken hands.
@@ -12,8 +17,11 @@ pub fn Scene.place_of(self, person: Person) -> Place { @places[Int(person)] }
 
 pub fn Scene.has_handshake(self) -> Bool { @holder != @lucky_on_the_hour }
 
-pub type Day { pub readonly almanac: Almanac, pub readonly scenes: List<Scene> }
-  where 1 <= scenes.size <= last_hour + 1
+pub type Day {
+  pub readonly almanac: Almanac,
+  pub readonly scenes: List<Scene>,
+  pub readonly attempts: List<Attempt> = [],
+} where 1 <= scenes.size <= last_hour + 1
   // The luck passes only between people in the same place.
   claim every scene in @scenes {
     scene.place_of(scene.holder) == scene.place_of(scene.lucky_on_the_hour)
@@ -21,6 +29,21 @@ pub type Day { pub readonly almanac: Almanac, pub readonly scenes: List<Scene> }
   // It never moves by itself between one hour and the next.
   claim every hour in 1..@scenes.size {
     @scenes[hour].lucky_on_the_hour == @scenes[hour - 1].holder
+  }
+  // A venture resolves at its hour, and that's always before the day is out.
+  claim every attempt in @attempts {
+    attempt.started < @scenes.size
+      and attempt.due() <= last_hour
+      and (attempt.fate == :underway) == (attempt.due() >= @scenes.size)
+  }
+  // It's guaranteed if its owner is lucky at that moment, and only then. Otherwise the die decides.
+  claim every attempt in @attempts {
+    if attempt.due() < @scenes.size {
+      is_lucky = @scenes[attempt.due()].lucky_on_the_hour == attempt.owner()
+      is_good_roll = @almanac.roll(attempt.venture) > 6 - attempt.venture.risk.chances
+      (attempt.fate == :guaranteed) == is_lucky
+        and attempt.fate.is_success == (is_lucky or is_good_roll)
+    }
   }
 
 pub fn Day.new(take almanac: Almanac) -> Day {
@@ -41,6 +64,53 @@ pub fn Day.place_of(self, person: Person) -> Place { @now().place_of(person) }
 
 // This is where the holder is, and so where the player is.
 pub fn Day.here(self) -> Place { @place_of(@holder()) }
+
+pub fn Day.is_busy(self, person: Person) -> Bool {
+  @attempts.any(attempt => attempt.owner() == person and attempt.fate == :underway)
+}
+
+pub fn Day.was_tried(self, venture: Venture) -> Bool {
+  @attempts.any(attempt => attempt.venture == venture)
+}
+
+pub fn Day.has_time_for(self, venture: Venture) -> Bool {
+  walk = if @place_of(venture.owner) == venture.place { 0 } else { 1 }
+  @hour() + walk + venture.risk.hours <= last_hour
+}
+
+// Someone's nerve is the sum of the successes that they remember.
+pub fn Day.nerve(self, person: Person) -> Int {
+  @attempts.sum(attempt => attempt.lesson_for(person))
+}
+
+pub type Obstacle = not_yours | tried | too_late | too_timid | busy | elsewhere
+
+// Returns why the holder can't start this venture now, or none if they can.
+pub fn Day.obstacle_to(self, venture: Venture) -> Obstacle? {
+  if venture.owner != @holder() { return :not_yours }
+  if @was_tried(venture) { return :tried }
+  if not @has_time_for(venture) { return :too_late }
+  if @nerve(@holder()) + borrowed_nerve < venture.risk.nerve_needed { return :too_timid }
+  if @is_busy(@holder()) { return :busy }
+  if @here() != venture.place { return :elsewhere }
+  none
+}
+
+pub fn Day.start(edit self, venture: Venture) -> Bool {
+  claim result == (old @obstacle_to(venture) is none)
+  claim if not result { identical(self, old self) }
+  claim if result {
+    @attempts == old @attempts + [Attempt { venture, started: @hour() }]
+  }
+
+  // The player chooses for the holder, and for nobody else.
+  claim if result { venture.owner == @holder() }
+  claim @scenes == old @scenes
+
+  if @obstacle_to(venture) is not none { return false }
+  @attempts.push(Attempt { venture, started: @hour() })
+  true
+}
 
 // There's one handshake an hour, or the luck could be handed straight back and nobody would ever be
 // abandoned.
@@ -65,7 +135,17 @@ pub fn Day.shake(edit self, other: Person) -> Bool {
   true
 }
 
-pub fn Day.can_go(self, destination: Place) -> Bool { not @is_over() }
+// A venture keeps its owner where it is until it resolves.
+pub fn Day.can_go(self, destination: Place) -> Bool {
+  not @is_over() and (destination == @here() or not @is_busy(@holder()))
+}
+
+// Returns where someone who isn't the holder will be in an hour.
+fn Day.next_place(self, person: Person) -> Place {
+  require not @is_over()
+
+  if @is_busy(person) { @place_of(person) } else { @almanac.usual_place(person, @hour() + 1) }
+}
 
 // Returns where everyone will be in an hour, if the holder goes to `destination`.
 pub fn Day.forecast(self, destination: Place) -> Whereabouts {
@@ -73,7 +153,7 @@ pub fn Day.forecast(self, destination: Place) -> Whereabouts {
 
   List.filled_by(population, index => {
     person = Person.all[index]
-    if person == @holder() { destination } else { @almanac.usual_place(person, @hour() + 1) }
+    if person == @holder() { destination } else { @next_place(person) }
   })
 }
 
@@ -87,6 +167,15 @@ pub fn Day.go(edit self, destination: Place) -> Bool {
 
   if not @can_go(destination) { return false }
   next = Scene { places: @forecast(destination), lucky_on_the_hour: @holder(), holder: @holder() }
+  hour = @hour() + 1
+  @attempts = @attempts.map(attempt => settled(attempt, hour, next.holder, @almanac))
   @scenes.push(next)
   true
+}
+
+// Returns the attempt as it stands once the clock has struck `hour`.
+fn settled(attempt: Attempt, hour: Int, lucky: Person, almanac: Almanac) -> Attempt {
+  if attempt.due() != hour { return attempt }
+  venture = attempt.venture
+  Attempt { ..attempt, fate: fate_of(venture.risk, almanac.roll(venture), venture.owner == lucky) }
 }

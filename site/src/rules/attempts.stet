@@ -1,0 +1,26 @@
+// Ventures that have been started, how they turn out, and what their owners remember of them.
+import ./clock { Hour }
+import ./town { Person }
+import ./ventures { Risk, Roll, Venture }
+
+pub table Fate   | is_success: Bool {
+  underway       | false
+  guaranteed     | true
+  won_on_the_die | true
+  flopped        | false
+}
+
+pub data Attempt { key venture: Venture, started: Hour, fate: Fate = :underway }
+
+pub fn Attempt.owner(self) -> Person { @venture.owner }
+
+pub fn Attempt.due(self) -> Int { @started + @venture.risk.hours }
+
+pub fn fate_of(risk: Risk, roll: Roll, is_lucky: Bool) -> Fate {
+  if is_lucky { :guaranteed } else if risk.is_won_by(roll) { :won_on_the_die } else { :flopped }
+}
+
+// People can't tell luck from talent, so every success counts. They forget their flops.
+pub fn Attempt.lesson_for(self, person: Person) -> Int {
+  if @owner() == person and @fate.is_success { @venture.risk.lesson } else { 0 }
+}
