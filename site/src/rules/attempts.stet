@@ -10,7 +10,13 @@ pub table Fate   | is_success: Bool {
   flopped        | false
 }
 
-pub data Attempt { key venture: Venture, started: Hour, fate: Fate = :underway }
+// `is_own_idea` marks one that a former holder started, with no say from the player.
+pub data Attempt {
+  key venture: Venture,
+  started: Hour,
+  is_own_idea: Bool = false,
+  fate: Fate = :underway,
+}
 
 pub fn Attempt.owner(self) -> Person { @venture.owner }
 

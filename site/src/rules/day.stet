@@ -3,6 +3,7 @@
 import ./almanac { Almanac, Whereabouts }
 import ./attempts { Attempt, fate_of }
 import ./clock { Hour, last_hour }
+import ./plans { plan_of }
 import ./town { Person, Place, population }
 import ./ventures { Venture }
 
@@ -45,6 +46,12 @@ pub type Day {
         and attempt.fate.is_success == (is_lucky or is_good_roll)
     }
   }
+  // Nobody is put at risk before the luck has reached them.
+  claim every attempt in @attempts {
+    any scene in @scenes {
+      scene.lucky_on_the_hour == attempt.owner() or scene.holder == attempt.owner()
+    }
+  }
 
 pub fn Day.new(take almanac: Almanac) -> Day {
   first = almanac.first_holder
@@ -64,6 +71,14 @@ pub fn Day.place_of(self, person: Person) -> Place { @now().place_of(person) }
 
 // This is where the holder is, and so where the player is.
 pub fn Day.here(self) -> Place { @place_of(@holder()) }
+
+pub fn Day.has_held(self, person: Person) -> Bool {
+  @scenes.any(scene => scene.lucky_on_the_hour == person or scene.holder == person)
+}
+
+pub fn Day.underway_for(self, person: Person) -> Attempt? {
+  @attempts.first_where(attempt => attempt.owner() == person and attempt.fate == :underway)
+}
 
 pub fn Day.is_busy(self, person: Person) -> Bool {
   @attempts.any(attempt => attempt.owner() == person and attempt.fate == :underway)
@@ -140,20 +155,13 @@ pub fn Day.can_go(self, destination: Place) -> Bool {
   not @is_over() and (destination == @here() or not @is_busy(@holder()))
 }
 
-// Returns where someone who isn't the holder will be in an hour.
-fn Day.next_place(self, person: Person) -> Place {
-  require not @is_over()
-
-  if @is_busy(person) { @place_of(person) } else { @almanac.usual_place(person, @hour() + 1) }
-}
-
 // Returns where everyone will be in an hour, if the holder goes to `destination`.
 pub fn Day.forecast(self, destination: Place) -> Whereabouts {
   require not @is_over()
 
   List.filled_by(population, index => {
     person = Person.all[index]
-    if person == @holder() { destination } else { @next_place(person) }
+    if person == @holder() { destination } else { plan_of(self, person).place() }
   })
 }
 
@@ -165,12 +173,46 @@ pub fn Day.go(edit self, destination: Place) -> Bool {
     @hour() == old @hour() + 1 and @holder() == old @holder() and @here() == destination
   }
 
+  // Everyone else does just what they planned.
+  claim if result { @now().places == old @forecast(destination) }
+  claim if result {
+    every venture: Venture {
+      @was_tried(venture) == (old @was_tried(venture) or old @is_own_idea(venture))
+    }
+  }
+
   if not @can_go(destination) { return false }
-  next = Scene { places: @forecast(destination), lucky_on_the_hour: @holder(), holder: @holder() }
-  hour = @hour() + 1
-  @attempts = @attempts.map(attempt => settled(attempt, hour, next.holder, @almanac))
-  @scenes.push(next)
+  places = @forecast(destination)
+  @start_own_ideas()
+  @strike_the_hour(places)
   true
+}
+
+// Returns whether a former holder is about to start this venture.
+fn Day.is_own_idea(self, venture: Venture) -> Bool {
+  venture.owner != @holder() and plan_of(self, venture.owner) == :start(venture)
+}
+
+fn Day.start_own_ideas(edit self) {
+  claim @scenes == old @scenes
+  claim every venture: Venture {
+    @was_tried(venture) == (old @was_tried(venture) or old @is_own_idea(venture))
+  }
+
+  ideas = Venture.all.filter(venture => @is_own_idea(venture))
+  hour = @hour()
+  @attempts += ideas.map(venture => Attempt { venture, started: hour, is_own_idea: true })
+}
+
+fn Day.strike_the_hour(edit self, take places: Whereabouts) {
+  require not @is_over()
+  claim @scenes
+    == old @scenes + [Scene { places, lucky_on_the_hour: old @holder(), holder: old @holder() }]
+  claim every venture: Venture { @was_tried(venture) == old @was_tried(venture) }
+
+  (hour, lucky) = (@hour() + 1, @holder())
+  @attempts = @attempts.map(attempt => settled(attempt, hour, lucky, @almanac))
+  @scenes.push(Scene { places, lucky_on_the_hour: lucky, holder: lucky })
 }
 
 // Returns the attempt as it stands once the clock has struck `hour`.
