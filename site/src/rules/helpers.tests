@@ -1,7 +1,9 @@
-import ./almanac { Almanac }
+import random
+import ./almanac { Almanac, almanac_for }
 import ./clock { last_hour }
 import ./day { Day }
-import ./town { Person }
+import ./moves { Move, play }
+import ./town { Person, Place }
 import ./ventures { Roll, Venture }
 
 // On a quiet day, people keep to their haunts and every die shows `roll`. Odile has the luck, and
@@ -16,4 +18,17 @@ pub fn quiet_day(roll: Roll) -> Day {
 
 pub fn linger(edit day: Day, hours: Int) {
   for _ in 0..hours { expect day.go(day.here()) }
+}
+
+pub fn allowed_moves(day: Day) -> List<Move> {
+  Venture.all.filter(it => day.obstacle_to(it) is none).map(it => Move.start(it))
+    + Person.all.filter(it => day.can_shake(it)).map(it => Move.shake(it))
+    + Place.all.filter(it => day.can_go(it)).map(it => Move.go(it))
+}
+
+// Returns a whole day that was played at random.
+pub fn random_day(seed: Int) -> Day {
+  var day = Day(almanac_for(seed)), rng = random.stream(seed, 1)
+  while rng.choice(allowed_moves(day)) is some(move) { expect play(edit day, move) }
+  day
 }
