@@ -1,9 +1,36 @@
-import ./rules/moves { replay }
+import widgets/tooltips
+import ./game
+import ./rules/clock { last_hour, time_of }
+import ./rules/day { Day }
+import ./rules/tally { score_of }
+import ./rules/town { population }
+import ./views/choices { Choices }
+import ./views/figures { Clover }
 import ./views/town_map { TownMap }
 
 view Page() {
   <main class="page light">
-    <h1>"Pass the Luck Along"</h1>
-    <TownMap day={replay(1, [])}/>
+    <Masthead day={game.today}/>
+    if not game.today.is_over() { <Daytime day={game.today}/> }
+    <tooltips.Tooltips/>
   </main>
+}
+
+view Masthead(day: Day) {
+  live score = score_of(day)
+
+  <header class="masthead">
+    <h1><svg viewBox="-12 -12 24 24" aria-hidden="true"><Clover/></svg>"Pass the Luck Along"</h1>
+    <p class="gauge clock">
+      <b>{time_of(day.hour())}</b>" {(last_hour - day.hour()).with_noun("hour", "hours")} left"
+    </p>
+    <p class="gauge happy"><b>"{@score.happy} of {population}"</b>" happy"</p>
+  </header>
+}
+
+view Daytime(day: Day) {
+  <div class="daytime">
+    <div class="stage"><TownMap day={day}/></div>
+    <div class="controls"><Choices day={day}/></div>
+  </div>
 }

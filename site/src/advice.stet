@@ -1,0 +1,74 @@
+// Sentences that tell the player what a choice would lead to.
+import ./rules/attempts { Attempt }
+import ./rules/clock { time_of }
+import ./rules/day { Day }
+import ./rules/plans { ambition_of }
+import ./rules/town { Person, Place }
+import ./rules/ventures { Venture, ventures_of }
+import ./stories { name_of, story_of }
+
+pub fn odds_of(venture: Venture) -> Text { "{venture.risk.chances} in 6" }
+
+pub fn signed(number: Int) -> Text {
+  if number > 0 { "+{number}" } else if number < 0 { "−{-number}" } else { "0" }
+}
+
+// Says how one of the holder's ventures stands.
+pub fn venture_status(day: Day, venture: Venture) -> Text {
+  if day.attempts.first_where(it => it.venture == venture) is some(attempt) {
+    return attempt_status(attempt)
+  }
+
+  match day.obstacle_to(venture) {
+    none => "Start now, and it resolves at {time_of(day.hour() + venture.risk.hours)}"
+    some(:too_late) => "There isn’t time today"
+    some(:too_timid) => "At the {venture.place.title}, once you’ve had a success"
+    some(:busy) => "At the {venture.place.title}, once you’re free"
+    some(:elsewhere) => "Walk to the {venture.place.title} to start it"
+    some(:tried | :not_yours) => panic("this isn't an untried venture of the holder's")
+  }
+}
+
+pub fn attempt_status(attempt: Attempt) -> Text {
+  verb = match attempt.fate {
+    :underway => "Resolves"
+    :guaranteed | :won_on_the_die => "Succeeded"
+    :flopped => "Flopped"
+  }
+
+  "{verb} at {time_of(attempt.due())}"
+}
+
+// Says what will become of someone who is without the luck from this hour on.
+pub fn prospects(day: Day, person: Person) -> Text {
+  if day.underway_for(person) is some(attempt) {
+    gamble = "{name_of(attempt.venture)} will have a {odds_of(attempt.venture)} chance"
+    if not can_be_rescued(day, attempt) { return "{gamble}." }
+    return "{gamble}, unless you shake the luck back by {time_of(attempt.due() - 1)}."
+  }
+
+  venture = ambition_of(day, person) else return "{person.title} will take no more risks."
+  "{person.title} will try the {story_of(venture).noun} alone, with a {odds_of(venture)} chance."
+}
+
+// It takes an hour to get there, and the handshake has to come before the last hour is spent.
+fn can_be_rescued(day: Day, attempt: Attempt) -> Bool { attempt.due() >= day.hour() + 2 }
+
+// Returns other people's ventures that can only be saved by being at `place` in an hour.
+pub fn last_chances(day: Day, place: Place) -> List<Venture> {
+  day.attempts
+    .filter(
+      it => it.venture.place == place and it.due() == day.hour() + 2 and it.owner() != day.holder()
+    )
+    .map(it => it.venture)
+}
+
+// Says what the luck would be good for, if it were passed to this person.
+pub fn use_for_luck(day: Day, person: Person) -> Text {
+  if day.underway_for(person) is some(attempt) { return "due at {time_of(attempt.due())}" }
+  var after = copy day
+  _ = after.shake(person)
+  obstacles = ventures_of(person).map(venture => after.obstacle_to(venture))
+  if obstacles.any(it => it is none) { return "can start here" }
+  if obstacles.any(it => it == :elsewhere) { "free to walk" } else { "can only carry it" }
+}

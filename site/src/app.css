@@ -1,0 +1,13 @@
+.masthead { display: flex; flex-wrap: wrap; align-items: center; gap: 0.2rem 1.5rem; margin-bottom: 0.7rem }
+h1 { display: flex; align-items: center; gap: 0.5rem; margin-right: auto; font-size: 1.75rem }
+h1 svg { width: 1.1em; height: 1.1em }
+.gauge { color: var(--faint-ink); font-size: 0.85rem }
+.gauge b { margin-right: 0.15rem; color: var(--ink); font: 700 1.4rem var(--font-heading) }
+
+.daytime { display: grid; grid-template: auto 1fr / minmax(0, 1fr) 26rem; gap: 0.7rem 1rem; align-items: start }
+.controls { grid-area: 1 / 2 / 3 }
+
+@media (max-width: 62rem) {
+  .daytime { grid-template: none / minmax(0, 1fr) }
+  .controls { grid-area: auto }
+}
