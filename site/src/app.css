@@ -5,6 +5,7 @@ h1 svg { width: 1.1em; height: 1.1em }
 .gauge b { margin-right: 0.15rem; color: var(--ink); font: 700 1.4rem var(--font-heading) }
 
 .daytime { display: grid; grid-template: auto 1fr / minmax(0, 1fr) 26rem; gap: 0.7rem 1rem; align-items: start }
+.stage { display: grid; gap: 0.6rem }
 .controls { grid-area: 1 / 2 / 3 }
 
 @media (max-width: 62rem) {

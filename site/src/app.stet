@@ -6,6 +6,7 @@ import ./rules/tally { score_of }
 import ./rules/town { population }
 import ./views/choices { Choices }
 import ./views/figures { Clover }
+import ./views/news { News }
 import ./views/town_map { TownMap }
 
 view Page() {
@@ -30,7 +31,7 @@ view Masthead(day: Day) {
 
 view Daytime(day: Day) {
   <div class="daytime">
-    <div class="stage"><TownMap day={day}/></div>
+    <div class="stage"><TownMap day={day}/><News day={day}/></div>
     <div class="controls"><Choices day={day}/></div>
   </div>
 }

@@ -1,0 +1,46 @@
+import test_tabs { css, open_tab }
+import ../playing { choose, shake, stay }
+
+with test_tabs
+
+test "staying with the soufflé is reported as the luck's doing" {
+  tab = open_tab("/")
+  choose(tab, "Bake an enormous soufflé")
+  stay(tab, 2)
+  expect tab.is_visible(
+    "The clock strikes 10 am. The town is waiting on Odile’s soufflé, at 11 am."
+  )
+  stay(tab, 1)
+  expect tab.has_text(css(".ending"), "rises through the skylight")
+  expect tab.texts(css(".reckoning")) == ["Saved by the luck. Odile +4, Prudence +2"]
+  stay(tab, 1)
+  expect tab.count(css(".outcome")) == 0
+}
+
+test "luck that wasn't needed says so" {
+  tab = open_tab("/")
+  choose(tab, "Invent a new bun")
+  stay(tab, 2)
+  expect tab.texts(css(".reckoning"))
+    == ["Lucky, but it would have worked anyway. Odile +2, Barnaby +1"]
+}
+
+test "an abandoned soufflé shows the die that sank it" {
+  tab = open_tab("/")
+  choose(tab, "Bake an enormous soufflé")
+  shake(tab, "Barnaby")
+  stay(tab, 3)
+  expect tab.has_text(css(".ending"), "sinks with a long sigh")
+  expect tab.texts(css(".reckoning"))
+    == ["Left to the die: rolled 4, needed 5. Odile −3, Prudence −2"]
+  expect (tab.attribute(css(".pips"), "d") else "").bytes.count(it => it == 'M') == 4
+}
+
+test "a former holder's own idea is traced to the success behind it" {
+  tab = open_tab("/")
+  choose(tab, "Invent a new bun")
+  stay(tab, 2)
+  shake(tab, "Kit")
+  stay(tab, 1)
+  expect tab.texts(css(".gossip")) == ["Remembering the new bun, Odile has started on the soufflé."]
+}
