@@ -1,7 +1,14 @@
-// The town, with everyone where they are now.
+// The town, with everyone where they are now. Clicking a sign or a person is a shortcut for one of
+// the buttons beside the map.
+import icons { Icon }
+import ../advice { odds_of, signed }
+import ../game
+import ../rules/attempts { Attempt }
+import ../rules/clock { time_of }
 import ../rules/day { Day, Scene }
-import ../rules/tally { joy_of }
+import ../rules/tally { joy_from, joy_of }
 import ../rules/town { Person, Place }
+import ../stories { icon_of }
 import ./figures { Clover, Figure }
 import ./scenery { Scenery }
 
@@ -31,15 +38,22 @@ fn standing_spot(scene: Scene, person: Person) -> (Int, Int) {
 pub view TownMap(day: Day) {
   <svg class="town" viewBox="0 0 {scenery.width} {scenery.height}" role="img" aria-label="The town">
     <Scenery hour={day.hour()}/>
-    for place in Place.all { <Sign place={place}/> }
+    for place in Place.all { <Sign day={day} place={place}/> }
     for person in Person.all { <Resident day={day} person={person}/> }
   </svg>
 }
 
-view Sign(place: Place) {
-  live site = site_of(place)
+view Sign(day: Day, place: Place) {
+  live spot = site_of(place).sign
+  live can_walk = place != day.here() and day.can_go(place)
 
-  <g class="sign" transform="translate({@site.sign.0} {@site.sign.1})">
+  <g
+    class="sign"
+    class.in-reach={@can_walk}
+    transform="translate({@spot.0} {@spot.1})"
+    data-tip={if @can_walk { "Walk to the {place.title}" } else { none }}
+    on.click={if @can_walk { game.go(place) }}
+  >
     <rect class="board" x="-52" y="-12" width="104" height="24" rx="5"/>
     <text y="5">{place.title}</text>
   </g>
@@ -48,18 +62,42 @@ view Sign(place: Place) {
 view Resident(day: Day, person: Person) {
   live spot = standing_spot(day.now(), person)
   live is_lucky = day.holder() == person
+  live fresh_joy = day.attempts.filter(it => it.due() == day.hour()).sum(it => joy_from(it, person))
 
   <g
     class="resident {person.name}"
     class.lucky={@is_lucky}
+    class.in-reach={day.can_shake(person)}
     style.translate="{@spot.0}px {@spot.1}px"
+    data-tip={if day.can_shake(person) { "Shake {person.title}’s hand" } else { none }}
+    on.click={game.shake(person)}
   >
     <circle class="glow" cy="-30" r="38"/>
     <ellipse class="shadow" rx="16" ry="4"/>
-    <Figure person={person} joy={joy_of(day, person)}/>
+    <g class="body" class.cheering={@fresh_joy > 0} class.reeling={@fresh_joy < 0} key={day.hour()}>
+      <Figure person={person} joy={joy_of(day, person)}/>
+      if @fresh_joy != 0 {
+        <text class="fresh-joy" x="-25" y="-46">{signed(@fresh_joy)}</text>
+      }
+    </g>
     if @is_lucky {
       <g transform="translate(21 -24)"><g class="held"><Clover/></g></g>
     }
     <text class="name" y="18">{person.title}</text>
+    if day.underway_for(person) is some(attempt) {
+      <Bubble attempt={attempt} is_lucky={@is_lucky}/>
+    }
+  </g>
+}
+
+// A venture that's underway hangs over its owner's head, with its odds as they stand.
+view Bubble(attempt: Attempt, is_lucky: Bool) {
+  <g class="bubble">
+    <path class="balloon" d="M0-66l-6-7h-20q-7 0-7-7v-18q0-7 7-7h52q7 0 7 7v18q0 7-7 7H6z"/>
+    <g transform="translate(-30 -99) scale(0.82)"><Icon name={icon_of(attempt.venture)}/></g>
+    <text class="due" x="11" y="-91">{time_of(attempt.due())}</text>
+    <text class="odds" x="11" y="-78">
+      if is_lucky { "lucky" } else { {odds_of(attempt.venture)} }
+    </text>
   </g>
 }
