@@ -19,6 +19,7 @@
 
 html, body, .page { background: #f7efdc; color: var(--ink) }
 h1, h2, h3, p, ul, ol { margin: 0 }
+h1, h2, h3 { font-family: var(--font-heading); letter-spacing: 0 }
 
 .page { max-width: 84rem; margin-inline: auto; padding: 0.75rem 1.25rem 2rem }
 

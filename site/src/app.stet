@@ -7,6 +7,7 @@ import ./rules/town { population }
 import ./views/choices { Choices }
 import ./views/figures { Clover }
 import ./views/news { News }
+import ./views/roster { Roster }
 import ./views/town_map { TownMap }
 
 view Page() {
@@ -33,5 +34,6 @@ view Daytime(day: Day) {
   <div class="daytime">
     <div class="stage"><TownMap day={day}/><News day={day}/></div>
     <div class="controls"><Choices day={day}/></div>
+    <Roster day={day}/>
   </div>
 }

@@ -1,0 +1,72 @@
+// A card for each person, with their joy, their nerve and what they're up to.
+import icons { Icon }
+import ../advice { attempt_status, odds_of, signed }
+import ../rules/clock { time_of }
+import ../rules/day { Day }
+import ../rules/plans { plan_of }
+import ../rules/tally { joy_of }
+import ../rules/town { Person }
+import ../rules/ventures { Venture, ventures_of }
+import ../stories { icon_of, story_of }
+import ./figures { Portrait }
+
+pub view Roster(day: Day) {
+  <ul class="roster" aria-label="Townspeople">
+    for person in Person.all { <Card day={day} person={person}/> }
+  </ul>
+}
+
+view Card(day: Day, person: Person) {
+  live joy = joy_of(day, person)
+
+  <li class="townsperson {person.name}" class.holder={day.holder() == person}>
+    <header>
+      <Portrait person={person} joy={@joy}/>
+      <strong>{person.title}</strong>
+      <Joy amount={@joy}/>
+    </header>
+    <p class="doing">{doing(day, person)}</p>
+    <footer>
+      for venture in ventures_of(person) { <Token day={day} venture={venture}/> }
+      <small class="nerve" data-tip="Their remembered successes. Bold takes 1, and wild takes 2.">
+        "nerve {day.nerve(person)}"
+      </small>
+    </footer>
+  </li>
+}
+
+pub view Joy(amount: Int) {
+  <span class="joy" class.glad={amount > 0} class.glum={amount < 0}>"joy {signed(amount)}"</span>
+}
+
+fn doing(day: Day, person: Person) -> Text {
+  if day.underway_for(person) is some(attempt) {
+    odds = if person == day.holder() { "Lucky, for now" } else { odds_of(attempt.venture) }
+    return "The {story_of(attempt.venture).noun} resolves at {time_of(attempt.due())}. {odds}."
+  }
+
+  if person == day.holder() { return "Has the luck, and is waiting for you to use it." }
+  match plan_of(day, person) {
+    :tend(venture) | :start(venture) =>
+      "Starting the {story_of(venture).noun} at the {venture.place.title}."
+    :head_for(venture) => "Off to the {venture.place.title} for the {story_of(venture).noun}."
+    :stroll(place) if place == day.place_of(person) => "Staying at the {place.title}."
+    :stroll(place) => "Leaving for the {place.title}."
+  }
+}
+
+view Token(day: Day, venture: Venture) {
+  live attempt = day.attempts.first_where(it => it.venture == venture)
+  live standing = @attempt.map(attempt_status) else "Not tried"
+  live label = "{story_of(venture).title}: {venture.risk.name}, at the {venture.place.title}, and it matters to {venture.friend.title}. {@standing}."
+
+  <span
+    class="token"
+    data-fate={@attempt?.fate.name}
+    role="img"
+    aria-label={@label}
+    data-tip={@label}
+  >
+    <Icon name={icon_of(venture)}/>
+  </span>
+}

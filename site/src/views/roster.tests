@@ -1,0 +1,34 @@
+import test_tabs { css, open_tab }
+import ../playing { choose, shake, stay }
+
+with test_tabs
+
+test "the cards say where people are going" {
+  tab = open_tab("/")
+  expect tab.texts(css(".doing"))[..5] == [
+    "Has the luck, and is waiting for you to use it.",
+    "Leaving for the Inn.",
+    "Leaving for the Bakery.",
+    "Leaving for the Green.",
+    "Staying at the Green.",
+  ]
+}
+
+test "the cards follow Odile from her soufflé to the boat that it inspires" {
+  tab = open_tab("/")
+  choose(tab, "Bake an enormous soufflé")
+  expect tab.texts(css(".odile .doing")) == ["The soufflé resolves at 11 am. Lucky, for now."]
+  stay(tab, 3)
+  expect tab.texts(css(".joy"))[..4] == ["joy +4", "joy 0", "joy 0", "joy +2"]
+  expect tab.texts(css(".nerve"))[..4] == ["nerve 2", "nerve 0", "nerve 0", "nerve 0"]
+  expect tab.attribute(css("[data-fate=guaranteed]"), "aria-label")
+    == "Bake an enormous soufflé: bold, at the Bakery, and it matters to Prudence. Succeeded at 11 am."
+
+  shake(tab, "Barnaby")
+  expect tab.texts(css(".holder strong")) == ["Barnaby"]
+  expect tab.texts(css(".odile .doing")) == ["Off to the Harbor for the gingerbread boat."]
+  stay(tab, 1)
+  expect tab.texts(css(".odile .doing")) == ["Starting the gingerbread boat at the Harbor."]
+  stay(tab, 1)
+  expect tab.texts(css(".odile .doing")) == ["The gingerbread boat resolves at 4 pm. 1 in 6."]
+}
