@@ -1,0 +1,103 @@
+// The layout of the closing chart. Time runs across it, each place is a band, and each person is a
+// thread that moves from band to band.
+import ./rules/clock { last_hour }
+import ./rules/day { Scene }
+import ./rules/town { Person, Place }
+
+const lane_height = 23
+const band_padding = 7
+const axis_height = 30
+const hour_width = 76
+const left_margin = 132
+const right_margin = 104
+
+// A thread is level for this far on each side of an hour, which leaves room for what happens then.
+const level_before = 8
+const level_after = 17
+
+pub const chart_width = left_margin + last_hour * hour_width + right_margin
+
+pub data Band { key place: Place, top: Int, height: Int }
+
+// `lanes` has each person's lane within their band, for each hour.
+pub type Weave { pub readonly bands: List<Band>, scenes: List<Scene>, lanes: List<List<Int>> }
+
+pub fn Weave.new(scenes: [Scene]) -> Weave {
+  var lanes = List<List<Int>>()
+  for hour, scene in scenes {
+    kept = Person.all.map(person => {
+      has_stayed = hour > 0 and scenes[hour - 1].place_of(person) == scene.place_of(person)
+      if has_stayed { some(lanes[hour - 1][Int(person)]) } else { none }
+    })
+
+    lanes.push(seat_arrivals(scene.places, kept))
+  }
+
+  Weave { bands: stack_bands(scenes), scenes: scenes.list(), lanes }
+}
+
+// Those who stayed have kept their lanes, so that their threads run straight. Each of the others
+// takes the first lane that's free.
+fn seat_arrivals(places: [Place], kept: [Int?]) -> List<Int> {
+  var taken = Set<(Place, Int)>()
+  for index, place in places {
+    if kept[index] is some(lane) { taken.add((place, lane)) }
+  }
+
+  List.filled_by(places.size, index => {
+    if kept[index] is some(lane) { return lane }
+    var free = 0
+    while taken.has((places[index], free)) { free += 1 }
+    taken.add((places[index], free))
+    free
+  })
+}
+
+// Each band is just tall enough for its largest crowd.
+fn stack_bands(scenes: [Scene]) -> List<Band> {
+  var bands = List<Band>(), top = axis_height
+  for place in Place.all {
+    crowd = scenes.map(scene => scene.places.count(it => it == place)).max() else 0
+    height = max(crowd, 3) * lane_height + 2 * band_padding
+    bands.push(Band { place, top, height })
+    top += height
+  }
+
+  bands
+}
+
+pub fn x_at(hour: Int) -> Int { left_margin + hour * hour_width }
+
+// A handshake comes just after the clock strikes, and so after any venture that resolves then.
+pub fn handshake_x(hour: Int) -> Int { x_at(hour) + level_after }
+
+pub fn Weave.bottom(self) -> Int { axis_height + @bands.sum(band => band.height) }
+
+pub fn Weave.y_of(self, person: Person, hour: Int) -> Int {
+  band = @bands[Int(@scenes[hour].place_of(person))]
+  band.top + band_padding + @lanes[hour][Int(person)] * lane_height + lane_height / 2
+}
+
+// Returns the SVG path of a person's thread, from one hour to a later one.
+pub fn Weave.thread(self, person: Person, from: Int, to: Int) -> Text {
+  var path = "M{x_at(from)} {@y_of(person, from)}"
+  for hour in from..to { path.add(" H{handshake_x(hour)} {@curve(person, hour)}") }
+  path + " H{x_at(to)}"
+}
+
+// Returns the SVG path of the luck, which steps from thread to thread at each handshake.
+pub fn Weave.luck(self) -> Text {
+  var path = "M{x_at(0)} {@y_of(@scenes[0].lucky_on_the_hour, 0)}"
+  for hour, scene in @scenes[..@scenes.size - 1] {
+    path.add(" H{handshake_x(hour)} V{@y_of(scene.holder, hour)} {@curve(scene.holder, hour)}")
+  }
+
+  path + " H{x_at(@scenes.size - 1)}"
+}
+
+fn Weave.curve(self, person: Person, hour: Int) -> Text {
+  end = x_at(hour + 1) - level_before
+  middle = (handshake_x(hour) + end) / 2
+  (from, to) = (@y_of(person, hour), @y_of(person, hour + 1))
+  "C{middle} {from} {middle} {to} {end} {to}"
+}
