@@ -4,6 +4,7 @@ import ./rules/clock { last_hour, time_of }
 import ./rules/day { Day }
 import ./rules/tally { score_of }
 import ./rules/town { population }
+import ./views/chart { Chart }
 import ./views/choices { Choices }
 import ./views/figures { Clover }
 import ./views/news { News }
@@ -13,7 +14,7 @@ import ./views/town_map { TownMap }
 view Page() {
   <main class="page light">
     <Masthead day={game.today}/>
-    if not game.today.is_over() { <Daytime day={game.today}/> }
+    if not game.today.is_over() { <Daytime day={game.today}/> } else { <Chart day={game.today}/> }
     <tooltips.Tooltips/>
   </main>
 }

@@ -16,3 +16,42 @@ pub fn stay(tab: BrowserTab, hours: Int) {
     wait(1s)
   }
 }
+
+// Plays day 1 until 4 pm, when Kit brings the luck to a crowded harbor.
+pub fn play_busy_morning(tab: BrowserTab) {
+  choose(tab, "Bake an enormous soufflé")
+  shake(tab, "Barnaby")
+  walk(tab, "Playhouse")
+  choose(tab, "Learn the tango in one go")
+  shake(tab, "Idris")
+  walk(tab, "Bakery")
+  choose(tab, "Switch on the Knead-o-Matic")
+  shake(tab, "Odile")
+  stay(tab, 1)
+  choose(tab, "Invent a new bun")
+  stay(tab, 1)
+  shake(tab, "Idris")
+  stay(tab, 1)
+  shake(tab, "Odile")
+  walk(tab, "Harbor")
+  choose(tab, "Launch a gingerbread boat")
+  shake(tab, "Gus")
+  walk(tab, "Playhouse")
+  choose(tab, "Try stand-up comedy")
+  shake(tab, "Kit")
+  walk(tab, "Harbor")
+}
+
+// Plays all of day 1, with eleven handshakes and thirteen ventures.
+pub fn play_busy_day(tab: BrowserTab) {
+  play_busy_morning(tab)
+  shake(tab, "Barnaby")
+  stay(tab, 1)
+  shake(tab, "Odile")
+  stay(tab, 1)
+  shake(tab, "Marisol")
+  choose(tab, "Catch the inn’s supper")
+  stay(tab, 3)
+  shake(tab, "Barnaby")
+  stay(tab, 1)
+}

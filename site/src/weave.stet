@@ -4,12 +4,12 @@ import ./rules/clock { last_hour }
 import ./rules/day { Scene }
 import ./rules/town { Person, Place }
 
-const lane_height = 23
+const lane_height = 27
 const band_padding = 7
 const axis_height = 30
 const hour_width = 76
 const left_margin = 132
-const right_margin = 104
+const right_margin = 110
 
 // A thread is level for this far on each side of an hour, which leaves room for what happens then.
 const level_before = 8

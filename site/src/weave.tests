@@ -27,7 +27,7 @@ test "the luck steps over to Barnaby's thread, and follows it to the playhouse" 
   var day = quiet_day(1)
   expect day.shake(:barnaby) and day.go(:playhouse)
   weave = Weave(day.scenes)
-  expect weave.thread(:odile, 0, 1) == "M132 48 H149 C174 48 174 48 200 48 H208"
-  expect weave.thread(:barnaby, 0, 1) == "M132 71 H149 C174 71 174 177 200 177 H208"
-  expect weave.luck() == "M132 48 H149 V71 C174 71 174 177 200 177 H208"
+  expect weave.thread(:odile, 0, 1) == "M132 50 H149 C174 50 174 50 200 50 H208"
+  expect weave.thread(:barnaby, 0, 1) == "M132 77 H149 C174 77 174 199 200 199 H208"
+  expect weave.luck() == "M132 50 H149 V77 C174 77 174 199 200 199 H208"
 }

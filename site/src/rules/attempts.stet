@@ -20,6 +20,8 @@ pub data Attempt {
 
 pub fn Attempt.owner(self) -> Person { @venture.owner }
 
+pub fn Attempt.people(self) -> List<Person> { [@owner(), @venture.friend] }
+
 pub fn Attempt.due(self) -> Int { @started + @venture.risk.hours }
 
 pub fn fate_of(risk: Risk, roll: Roll, is_lucky: Bool) -> Fate {

@@ -80,6 +80,10 @@ pub fn Day.underway_for(self, person: Person) -> Attempt? {
   @attempts.first_where(attempt => attempt.owner() == person and attempt.fate == :underway)
 }
 
+pub fn Day.due_at(self, hour: Int) -> List<Attempt> {
+  @attempts.filter(attempt => attempt.due() == hour)
+}
+
 pub fn Day.is_busy(self, person: Person) -> Bool {
   @attempts.any(attempt => attempt.owner() == person and attempt.fate == :underway)
 }

@@ -9,7 +9,7 @@ import ../stories { ending_of, name_of, story_of }
 import ./figures { Clover }
 
 pub view News(day: Day) {
-  live resolved = day.attempts.filter(attempt => attempt.due() == day.hour())
+  live resolved = day.due_at(day.hour())
   live begun = day.attempts.filter(it => it.is_own_idea and it.started == day.hour() - 1)
 
   <section class="news" role="status" aria-label="News">
@@ -70,13 +70,7 @@ pub view Outcome(attempt: Attempt, roll: Roll) {
       <p class="ending">{ending_of(attempt)}</p>
       <p class="reckoning">
         "{reason_for(attempt, roll)} "
-        <b>
-          {
-            [attempt.owner(), attempt.venture.friend]
-              .map(it => "{it.title} {signed(joy_from(attempt, it))}")
-              .join(", ")
-          }
-        </b>
+        <b>{attempt.people().map(it => "{it.title} {signed(joy_from(attempt, it))}").join(", ")}</b>
       </p>
     </div>
   </article>

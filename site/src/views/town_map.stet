@@ -49,6 +49,7 @@ view Sign(day: Day, place: Place) {
 
   <g
     class="sign"
+    role="presentation"
     class.in-reach={@can_walk}
     transform="translate({@spot.0} {@spot.1})"
     data-tip={if @can_walk { "Walk to the {place.title}" } else { none }}
@@ -62,10 +63,11 @@ view Sign(day: Day, place: Place) {
 view Resident(day: Day, person: Person) {
   live spot = standing_spot(day.now(), person)
   live is_lucky = day.holder() == person
-  live fresh_joy = day.attempts.filter(it => it.due() == day.hour()).sum(it => joy_from(it, person))
+  live fresh_joy = day.due_at(day.hour()).sum(it => joy_from(it, person))
 
   <g
     class="resident {person.name}"
+    role="presentation"
     class.lucky={@is_lucky}
     class.in-reach={day.can_shake(person)}
     style.translate="{@spot.0}px {@spot.1}px"

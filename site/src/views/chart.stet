@@ -1,0 +1,211 @@
+// The chart of intertwined lives.
+import extra/zoomable { Zoomable }
+import ../advice { signed }
+import ../rules/attempts { Attempt, Fate }
+import ../rules/clock { last_hour, time_of }
+import ../rules/day { Day, Scene }
+import ../rules/tally { joy_from, joy_of }
+import ../rules/town { Person }
+import ../stories { ending_of, story_of }
+import ../weave { Weave, chart_width, handshake_x, x_at }
+import ./figures { Clover, Head, Portrait }
+
+const room_for_zoom_buttons = 50
+
+pub view Chart(day: Day) {
+  var followed: Person? = none
+  live layout = Weave(day.scenes)
+
+  <section class="chart" aria-label="The chart of the day">
+    <div class="followers" role="group" aria-label="Follow one life">
+      <span>"Follow"</span>
+      for person in Person.all {
+        <button
+          class="small"
+          aria-pressed={@followed == person}
+          on.click={@followed = if @followed == person { none } else { person }}
+        >
+          <Portrait person={person} joy={joy_of(day, person)}/>
+          {person.title}
+        </button>
+      }
+    </div>
+    <Zoomable label="Chart" most={5.0}>
+      <svg
+        class="weave"
+        viewBox="0 0 {chart_width} {@layout.bottom() + room_for_zoom_buttons}"
+        role="img"
+        aria-label="Eight lives as threads, which are told in words below"
+      >
+        <Grid layout={@layout}/>
+        <g class="lives"><Lives day={day} layout={@layout} followed={@followed}/></g>
+      </svg>
+    </Zoomable>
+    <Legend/>
+  </section>
+}
+
+view Grid(layout: Weave) {
+  for band in layout.bands {
+    <rect
+      class="band {band.place.name}"
+      y={band.top + 2}
+      width={chart_width}
+      height={band.height - 4}
+      rx="10"
+    />
+    <text class="place" transform="translate(20 {band.top + band.height / 2}) rotate(-90)">
+      {band.place.title}
+    </text>
+  }
+  for hour in 0..=last_hour {
+    <text class="hour" x={x_at(hour)} y="20">{time_of(hour)}</text>
+    <path class="tick" d="M{x_at(hour)} 30V{layout.bottom()}"/>
+  }
+}
+
+view Lives(day: Day, layout: Weave, followed: Person?) {
+  fn is_faded(people: [Person]) -> Bool { followed is some(person) and not people.has(person) }
+
+  <path class="luck halo" d={layout.luck()}/>
+  <path class="luck" d={layout.luck()}/>
+  for person in Person.all {
+    <g class="life {person.name}" class.faded={is_faded([person])}>
+      <Life day={day} layout={layout} person={person}/>
+    </g>
+  }
+  for attempt in day.attempts {
+    <g class.faded={is_faded(attempt.people())}>
+      <Ripple day={day} layout={layout} attempt={attempt}/>
+    </g>
+  }
+  for attempt in day.attempts {
+    <g class.faded={is_faded(attempt.people())}><Span layout={layout} attempt={attempt}/></g>
+  }
+  for hour, scene in day.scenes key hour {
+    if scene.has_handshake() {
+      <g class.faded={is_faded([scene.lucky_on_the_hour, scene.holder])}>
+        <Handshake layout={layout} hour={hour} scene={scene}/>
+      </g>
+    }
+  }
+
+  // The captions come last, so that no handshake covers one.
+  for attempt in day.attempts {
+    <g class.faded={is_faded(attempt.people())}><Caption layout={layout} attempt={attempt}/></g>
+  }
+}
+
+// A life is drawn faintly until the luck first reaches it.
+view Life(day: Day, layout: Weave, person: Person) {
+  live touched = day.scenes.find_where(it => it.lucky_on_the_hour == person or it.holder == person)
+    else day.hour()
+
+  <path class="thread untouched" stroke={person.color} d={layout.thread(person, 0, @touched)}/>
+  <path
+    class="thread touched"
+    stroke={person.color}
+    d={layout.thread(person, @touched, day.hour())}
+  />
+  <g transform="translate({x_at(0) - 14} {layout.y_of(person, 0)})">
+    <g transform="translate(0 2) scale(0.6)"><Head person={person} joy={0}/></g>
+    <text class="who" x="-15" y="5" text-anchor="end">{person.title}</text>
+  </g>
+  <g transform="translate({x_at(day.hour()) + 24} {layout.y_of(person, day.hour())})">
+    <g transform="translate(0 2) scale(0.6)"><Head person={person} joy={joy_of(day, person)}/></g>
+    <text class="who" x="15" y="5">{person.title}</text>
+  </g>
+}
+
+view Span(layout: Weave, attempt: Attempt) {
+  live left = x_at(attempt.started) + 12
+  live right = x_at(attempt.due())
+
+  <g
+    class="span {attempt.venture.name}"
+    class.own-idea={attempt.is_own_idea}
+    style.color={attempt.owner().color}
+    transform="translate(0 {layout.y_of(attempt.owner(), attempt.due())})"
+    data-tip={ending_of(attempt)}
+  >
+    <rect x={@left} y="-9" width={@right - @left} height="18" rx="9"/>
+    <g transform="translate({@right} 0)"><Seal fate={attempt.fate}/></g>
+  </g>
+}
+
+view Caption(layout: Weave, attempt: Attempt) {
+  <text
+    class="caption {attempt.fate.name}"
+    class.own-idea={attempt.is_own_idea}
+    style.color={attempt.owner().color}
+    x={(x_at(attempt.started) + x_at(attempt.due())) / 2}
+    y={layout.y_of(attempt.owner(), attempt.due()) + 4}
+  >
+    {story_of(attempt.venture).noun}
+  </text>
+}
+
+view Seal(fate: Fate) {
+  <circle class="seal {fate.name}" r="11"/>
+  match fate {
+    :guaranteed => <g transform="scale(0.75)"><Clover/></g>
+    :won_on_the_die => <path class="mark" d="M-5 0l4 4 6-8"/>
+    :flopped => <path class="mark" d="M-4-4l8 8M4-4l-8 8"/>
+    :underway => {}
+  }
+}
+
+// A dotted line carries an outcome to the friend who shares it. Two that reach the same friend at
+// once end in the same dot, so that shows their total.
+view Ripple(day: Day, layout: Weave, attempt: Attempt) {
+  live friend = attempt.venture.friend
+  live x = x_at(attempt.due())
+  live y = layout.y_of(@friend, attempt.due())
+  live shared = day.due_at(attempt.due()).filter(it => it.venture.friend == @friend)
+
+  <g class="ripple {attempt.fate.name}" data-tip={ending_of(attempt)}>
+    <path d="M{@x} {layout.y_of(attempt.owner(), attempt.due())}V{@y}"/>
+    <circle cx={@x} cy={@y} r="9"/>
+    <text x={@x} y={@y + 4}>{signed(@shared.sum(it => joy_from(it, @friend)))}</text>
+  </g>
+}
+
+view Handshake(layout: Weave, hour: Int, scene: Scene) {
+  live from = layout.y_of(scene.lucky_on_the_hour, hour)
+  live to = layout.y_of(scene.holder, hour)
+
+  <g
+    class="handshake"
+    transform="translate({handshake_x(hour)} 0)"
+    data-tip="{time_of(hour)}: {scene.lucky_on_the_hour.title} passes the luck to {scene.holder.title}"
+  >
+    <Clasp from={@from} to={@to}/>
+  </g>
+}
+
+view Clasp(from: Int, to: Int) {
+  <path class="clasp" d="M-2 {from}V{to}h4V{from}z"/>
+  <circle class="clasp" cy={from} r="3.5"/>
+  <circle class="clasp" cy={to} r="5.5"/>
+}
+
+view Legend() {
+  <ul class="legend">
+    <Entry label="the luck"><path class="luck" d="M-7 0h14"/></Entry>
+    <Entry label="handshake"><Clasp from={-8} to={6}/></Entry>
+    <Entry label="your idea">
+      <rect class="sample filled" x="-14" y="-7" width="28" height="14" rx="7"/>
+    </Entry>
+    <Entry label="their own idea">
+      <rect class="sample" x="-14" y="-7" width="28" height="14" rx="7"/>
+    </Entry>
+    <Entry label="guaranteed"><Seal fate={:guaranteed}/></Entry>
+    <Entry label="won on the die"><Seal fate={:won_on_the_die}/></Entry>
+    <Entry label="flopped"><Seal fate={:flopped}/></Entry>
+    <Entry label="a friend’s share"><path class="sample dotted" d="M0-11v22"/></Entry>
+  </ul>
+}
+
+view Entry(label: Str, children: view()) {
+  <li><svg viewBox="-16 -12 32 24" aria-hidden="true">children()</svg>{label}</li>
+}

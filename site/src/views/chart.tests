@@ -1,0 +1,59 @@
+import test_tabs { BrowserTab, css, open_tab }
+import ../playing { play_busy_day }
+
+with test_tabs
+
+fn busy_chart() -> BrowserTab {
+  tab = open_tab("/")
+  play_busy_day(tab)
+  tab
+}
+
+fn attribute(tab: BrowserTab, selector: Str, name: Str) -> Text {
+  tab.attribute(css(selector), name) else panic("the attribute is missing")
+}
+
+test "every venture is drawn with its fate, and with whose idea it was" {
+  tab = busy_chart()
+  expect tab.count(css(".span")) == 13
+  expect tab.texts(css(".caption.guaranteed"))
+    == ["soufflé", "Knead-o-Matic", "proposal", "gingerbread boat", "fishing"]
+  expect tab.texts(css(".caption.flopped")) == ["flying goose", "comedy act", "busking"]
+  expect tab.texts(css(".caption.own-idea"))
+    == ["proposal", "flying goose", "busking", "lost letter", "cat rescue", "clock repair"]
+  expect tab.count(css(".span .seal.guaranteed")) == 5 and tab.count(css(".span.own-idea")) == 6
+
+  // At 6 pm, Idris gains 3 from the boat and loses 2 from the comedy act.
+  expect tab.texts(css(".ripple text")).join(" ") == "+2 +2 +2 +1 +3 +1 −3 +1 −1 +1 +1 +1 +1"
+}
+
+test "the soufflé lies on Odile's thread until 11 am, and reaches Prudence on the green" {
+  tab = busy_chart()
+  expect attribute(tab, ".odile .touched", "d").starts_with("M132 50 ")
+  expect attribute(tab, ".span.souffle", "transform") == "translate(0 50)"
+  expect attribute(tab, ".span.souffle > g", "transform") == "translate(360 0)"
+  expect attribute(tab, ".span.souffle rect", "width") == "216"
+
+  // The bakery and the playhouse never hold more than three, so the green begins at 30 + 2 × 95.
+  expect attribute(tab, ".band.green", "y") == "222"
+  expect attribute(tab, ".ripple[data-tip*=skylight] path", "d") == "M360 50V267"
+}
+
+test "each handshake joins the two threads that it passed between" {
+  tab = busy_chart()
+  expect tab.count(css(".handshake")) == 11
+  first = `.handshake[data-tip="8 am: Odile passes the luck to Barnaby"] path`
+  expect attribute(tab, first, "d") == "M-2 50V77h4V50z"
+
+  // Gus's thread turns bold at 2 pm, when the luck reaches him.
+  expect attribute(tab, ".gus .touched", "d").starts_with("M588 ")
+}
+
+test "following one life fades the others, until it's pressed again" {
+  tab = busy_chart()
+  tab.click(css(".followers button", text: "Gus"))
+  expect tab.texts(css(".life:not(.faded) .who")) == ["Gus", "Gus"]
+  expect tab.texts(css("g:not(.faded) > .caption")) == ["comedy act", "fishing", "cat rescue"]
+  tab.click(css(".followers button", text: "Gus"))
+  expect tab.count(css(".faded")) == 0
+}
