@@ -4,8 +4,8 @@ import ./rules/clock { last_hour, time_of }
 import ./rules/day { Day }
 import ./rules/tally { score_of }
 import ./rules/town { population }
-import ./views/chart { Chart }
 import ./views/choices { Choices }
+import ./views/evening { Bedtime, Evening }
 import ./views/figures { Clover }
 import ./views/news { News }
 import ./views/roster { Roster }
@@ -14,7 +14,7 @@ import ./views/town_map { TownMap }
 view Page() {
   <main class="page light">
     <Masthead day={game.today}/>
-    if not game.today.is_over() { <Daytime day={game.today}/> } else { <Chart day={game.today}/> }
+    <Stage day={game.today}/>
     <tooltips.Tooltips/>
   </main>
 }
@@ -31,10 +31,22 @@ view Masthead(day: Day) {
   </header>
 }
 
-view Daytime(day: Day) {
-  <div class="daytime">
-    <div class="stage"><TownMap day={day}/><News day={day}/></div>
-    <div class="controls"><Choices day={day}/></div>
-    <Roster day={day}/>
-  </div>
+view Stage(day: Day) {
+  var is_looking_back = false
+
+  if day.is_over() and @is_looking_back {
+    <Evening day={day}/>
+  } else {
+    <div class="daytime">
+      <div class="stage"><TownMap day={day}/><News day={day}/></div>
+      <div class="controls">
+        if day.is_over() {
+          <Bedtime day={day} on.look_back={@is_looking_back = true}/>
+        } else {
+          <Choices day={day}/>
+        }
+      </div>
+      <Roster day={day}/>
+    </div>
+  }
 }

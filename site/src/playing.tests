@@ -55,3 +55,5 @@ pub fn play_busy_day(tab: BrowserTab) {
   shake(tab, "Barnaby")
   stay(tab, 1)
 }
+
+pub fn look_back(tab: BrowserTab) { tab.click("See how the lives crossed") }

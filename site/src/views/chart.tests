@@ -1,11 +1,12 @@
 import test_tabs { BrowserTab, css, open_tab }
-import ../playing { play_busy_day }
+import ../playing { look_back, play_busy_day }
 
 with test_tabs
 
 fn busy_chart() -> BrowserTab {
   tab = open_tab("/")
   play_busy_day(tab)
+  look_back(tab)
   tab
 }
 

@@ -40,6 +40,7 @@ view Welcome(day: Day) {
 }
 
 fn next_up(day: Day) -> Text {
+  if day.is_over() { return "Good night, Little Happenstance." }
   underway = day.attempts.filter(attempt => attempt.fate == :underway)
   soonest = underway.map(it => it.due()).min() else return "Nothing ventured, nothing gained."
   names = underway.filter(it => it.due() == soonest).map(it => name_of(it.venture))

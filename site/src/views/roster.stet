@@ -40,6 +40,7 @@ pub view Joy(amount: Int) {
 }
 
 fn doing(day: Day, person: Person) -> Text {
+  if day.is_over() { return "Off to bed." }
   if day.underway_for(person) is some(attempt) {
     odds = if person == day.holder() { "Lucky, for now" } else { odds_of(attempt.venture) }
     return "The {story_of(attempt.venture).noun} resolves at {time_of(attempt.due())}. {odds}."

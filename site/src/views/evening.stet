@@ -1,0 +1,90 @@
+// The day looked back on: a verdict, the chart, and each person's part in it.
+import ../advice { signed }
+import ../rules/attempts { Attempt }
+import ../rules/clock { time_of }
+import ../rules/day { Day }
+import ../rules/tally { joy_from, joy_of, score_of }
+import ../rules/town { Person, population }
+import ../stories { ending_of }
+import ./chart { Chart }
+import ./figures { Portrait }
+import ./roster { Joy }
+
+table verdict(happy: Int) -> Str {
+  8     => "They’ll be talking about today for a hundred years"
+  7     => "Just one light is still on in town"
+  5..=6 => "A fine day, for most"
+  3..=4 => "It depends whom you ask"
+  1..=2 => "Luck, it turns out, doesn’t trickle down"
+  else  => "The town has agreed never to mention today"
+}
+
+// This takes the place of the choices, so that the last hour's news can be read before the chart.
+pub view Bedtime(day: Day, on.look_back) {
+  <section class="bedtime">
+    <Portrait person={day.holder()} joy={joy_of(day, day.holder())}/>
+    <h2>"{day.holder().title} takes the luck to bed"</h2>
+    <p>"The lamps are lit, and every venture has come to something."</p>
+    <button class="primary" autofocus on.click={on.look_back()}>"See how the lives crossed"</button>
+  </section>
+}
+
+pub view Evening(day: Day) {
+  live score = score_of(day)
+
+  <div class="evening">
+    <header class="verdict">
+      <div>
+        <h2 tabindex="-1" autofocus>{verdict(@score.happy)}</h2>
+        <p class="summary">
+          <b>
+            "{@score.happy} of {population} went to bed happy, and the town’s joy is {signed(@score.joy)}. "
+          </b>
+          {summary(day)}
+        </p>
+      </div>
+    </header>
+    <Chart day={day}/>
+    <div class="epilogues">
+      for person in Person.all { <Epilogue day={day} person={person}/> }
+    </div>
+  </div>
+}
+
+fn summary(day: Day) -> Text {
+  handshakes = day.scenes.count(scene => scene.has_handshake()).with_noun("handshake", "handshakes")
+  ventures = day.attempts.size.with_noun("venture", "ventures")
+  abandoned = day.attempts.count(attempt => attempt.fate != :guaranteed)
+  "It took {handshakes} and {ventures}, with {abandoned} left to the die."
+}
+
+view Epilogue(day: Day, person: Person) {
+  live lucky_hours = day.scenes[..day.hour()].count(scene => scene.holder == person)
+  live events = day.attempts.filter(it => it.people().has(person)).sorted_by(it => it.due())
+
+  <article class="epilogue {person.name}" style.border-top-color={person.color}>
+    <header>
+      <Portrait person={person} joy={joy_of(day, person)}/>
+      <div>
+        <h3>{person.title}</h3>
+        <small>
+          if @lucky_hours == 0 {
+            "never had an hour of luck"
+          } else {
+            "lucky for {@lucky_hours.with_noun("hour", "hours")}"
+          }
+        </small>
+      </div>
+      <Joy amount={joy_of(day, person)}/>
+    </header>
+    if @events.is_empty() { <p>"It was a day like any other for the {person.job}."</p> }
+    for attempt in @events { <Episode attempt={attempt} person={person}/> }
+  </article>
+}
+
+view Episode(attempt: Attempt, person: Person) {
+  <p>
+    <b class={attempt.fate.name}>"{time_of(attempt.due())}, {signed(joy_from(attempt, person))}"</b>
+    " {ending_of(attempt)}"
+  </p>
+}

@@ -1,0 +1,29 @@
+import test_tabs { css, open_tab }
+import ../playing { look_back, play_busy_day, stay }
+
+with test_tabs
+
+test "the evening adds up a busy day" {
+  tab = open_tab("/")
+  play_busy_day(tab)
+  expect tab.is_visible("Barnaby takes the luck to bed") and tab.count(css(".choice")) == 0
+  look_back(tab)
+  expect tab.is_focused(css("h2", text: "A fine day, for most"))
+  expect tab.texts(css(".summary")) == [
+    "6 of 8 went to bed happy, and the town’s joy is +39. "
+      + "It took 11 handshakes and 13 ventures, with 8 left to the die.",
+  ]
+  expect tab.texts(css(".joy")).join(" ").replace("joy ", "") == "+15 +15 −2 +3 +1 0 +6 +1"
+  expect tab.texts(css(".epilogue.kit b")) == ["noon, +2", "6 pm, −3", "7 pm, −1"]
+  expect tab.texts(css(".epilogue small"))[..4]
+    == ["lucky for 4 hours", "lucky for 3 hours", "lucky for 1 hour", "never had an hour of luck"]
+}
+
+test "a day on which nothing was tried still has a chart" {
+  tab = open_tab("/")
+  stay(tab, 14)
+  look_back(tab)
+  expect tab.is_visible("The town has agreed never to mention today")
+  expect tab.is_visible("It was a day like any other for the mayor.")
+  expect tab.count(css(".life")) == 8 and tab.count(css(".span")) == 0
+}
