@@ -1,6 +1,9 @@
+import site
+import widgets/dialog
+import widgets/toasts
 import widgets/tooltips
 import ./game
-import ./rules/clock { last_hour, time_of }
+import ./rules/clock { time_of }
 import ./rules/day { Day }
 import ./rules/tally { score_of }
 import ./rules/town { population }
@@ -11,10 +14,14 @@ import ./views/news { News }
 import ./views/roster { Roster }
 import ./views/town_map { TownMap }
 
+const config = site.Config { base: "./" }
+
 view Page() {
   <main class="page light">
     <Masthead day={game.today}/>
     <Stage day={game.today}/>
+    <dialog.ConfirmDialog/>
+    <toasts.ToastList/>
     <tooltips.Tooltips/>
   </main>
 }
@@ -25,14 +32,29 @@ view Masthead(day: Day) {
   <header class="masthead">
     <h1><svg viewBox="-12 -12 24 24" aria-hidden="true"><Clover/></svg>"Pass the Luck Along"</h1>
     <p class="gauge clock">
-      <b>{time_of(day.hour())}</b>" {(last_hour - day.hour()).with_noun("hour", "hours")} left"
+      <b>{time_of(day.hour())}</b>" of day {game.day_number}"
     </p>
     <p class="gauge happy"><b>"{@score.happy} of {population}"</b>" happy"</p>
+    <div class="tools">
+      <button
+        class="small ghost"
+        disabled={game.entry.moves.is_empty()}
+        on.click={game.start_over()}
+      >
+        "Start over"
+      </button>
+    </div>
   </header>
 }
 
 view Stage(day: Day) {
   var is_looking_back = false
+
+  task face_the_morning {
+    run while not day.is_over()
+
+    @is_looking_back = false
+  }
 
   if day.is_over() and @is_looking_back {
     <Evening day={day}/>

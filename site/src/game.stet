@@ -1,27 +1,33 @@
 // The game that's being played. Only the moves are kept, and the day is worked out from them.
-import ./rules/moves { Move, play, replay }
+import router
+import storage
+import widgets/dialog
+import ./rules/diary { DayNumber, Diary }
+import ./rules/moves { Move, replay }
 import ./rules/town { Person, Place }
 import ./rules/ventures { Venture }
 
 const walking_time = 500ms
 
-var played: List<Move> = []
+live saved = storage.slot("diary", Diary {})
 
-pub live today = replay(1, @played)
+// This is read once, so that playing another day in another tab doesn't change this tab's day.
+var resumed_day = @saved.value.latest
 
-// Once the clock has struck, the dice have been seen, so only this hour's moves can be taken back.
-pub live can_undo = @played.last() is some(:start(_) | :shake(_))
+pub live day_number: DayNumber = day_in_address() else @resumed_day
+pub live entry = @saved.value.entry(@day_number)
+pub live today = replay(@day_number, @entry.moves)
+
+fn day_in_address() -> DayNumber? { DayNumber.of(try (try router.query("day")).to_int()) }
 
 fn make(move: Move) -> Bool {
-  var trial = copy @today
-  if not play(edit trial, move) { return false }
-  @played.push(move)
-  true
+  number = @day_number
+  @saved.change(it => it.record(number, move))
 }
 
 pub fn start(venture: Venture) { _ = make(:start(venture)) }
 
-pub fn shake(person: Person) { _ = make(:shake(person)) }
+pub fn shake_hands(person: Person) { _ = make(:shake(person)) }
 
 // The pause keeps a double click from spending two hours.
 pub action go(destination: Place) {
@@ -31,5 +37,20 @@ pub action go(destination: Place) {
 }
 
 pub fn undo() {
-  if @can_undo { _ = @played.pop() }
+  number = @day_number
+  @saved.change(it => it.undo(number))
+}
+
+pub action start_over() {
+  skip if running
+
+  number = @day_number
+  is_sure = @today.is_over()
+    or await dialog.confirm(
+      "Start this day over?",
+      detail: "Everything since 8 am will be forgotten.",
+      accept: "Back to 8 am",
+      decline: "Keep playing",
+    )
+  if is_sure { @saved.change(it => it.start_over(number)) }
 }

@@ -1,4 +1,5 @@
 // The score. Everyone wakes with no joy, and is happy if they have more than that.
+import json { Json }
 import ./attempts { Attempt }
 import ./day { Day }
 import ./town { Person }
@@ -26,6 +27,7 @@ pub fn joy_of(day: Day, person: Person) -> Int {
 // A score with more happy people is the better one, however much joy the other has.
 pub data Score { happy: Int, joy: Int }
 pub Score is Ordered
+pub Score is Json
 
 pub fn score_of(day: Day) -> Score {
   joys = Person.all.map(person => joy_of(day, person))

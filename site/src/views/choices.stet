@@ -37,7 +37,7 @@ view Identity(day: Day) {
       class="icon ghost"
       aria-label="Undo"
       data-tip="Take back a choice from this hour"
-      disabled={not game.can_undo}
+      disabled={not game.entry.can_undo()}
       on.click={game.undo()}
     >
       <Icon name={icons.undo_2}/>
@@ -80,7 +80,7 @@ view Handshakes(day: Day) {
           <button
             class="choice hand"
             aria-label="Shake hands with {person.title}"
-            on.click={game.shake(person)}
+            on.click={game.shake_hands(person)}
           >
             <Portrait person={person} joy={joy_of(day, person)}/>
             <span class="lines">

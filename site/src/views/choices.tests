@@ -22,7 +22,7 @@ test "each venture's card gives its stakes, and says what stands in its way" {
   stay(tab, 3)
   expect tab.texts(css(".standing"))[1..]
     == ["Succeeded at 11 am", "Walk to the Harbor to start it"]
-  expect tab.texts(css(".gauge")) == ["11 am 11 hours left", "2 of 8 happy"]
+  expect tab.texts(css(".gauge")) == ["11 am of day 1", "2 of 8 happy"]
   expect tab.is_visible("At the Bakery · nerve 2, plus 1 from the luck")
 }
 

@@ -1,9 +1,13 @@
 // The day looked back on: a verdict, the chart, and each person's part in it.
+import browser
+import widgets/toasts
 import ../advice { signed }
+import ../game
 import ../rules/attempts { Attempt }
 import ../rules/clock { time_of }
 import ../rules/day { Day }
-import ../rules/tally { joy_from, joy_of, score_of }
+import ../rules/diary { DayNumber }
+import ../rules/tally { Score, joy_from, joy_of, score_of }
 import ../rules/town { Person, population }
 import ../stories { ending_of }
 import ./chart { Chart }
@@ -42,13 +46,44 @@ pub view Evening(day: Day) {
           </b>
           {summary(day)}
         </p>
+        if game.entry.best is some(best) {
+          <p class="best">
+            "Your best before this was {best.happy} happy, with joy {signed(best.joy)}."
+          </p>
+        }
       </div>
+      <Tomorrow score={@score}/>
     </header>
     <Chart day={day}/>
     <div class="epilogues">
       for person in Person.all { <Epilogue day={day} person={person}/> }
     </div>
   </div>
+}
+
+view Tomorrow(score: Score) {
+  live next = DayNumber.of(game.day_number + 1) else 1
+
+  <div class="tomorrow">
+    <button on.click={copy_challenge(score)}>"Challenge a friend"</button>
+    <button data-tip="The dice will fall the same way" on.click={game.start_over()}>
+      "Live it again"
+    </button>
+    <a class="button onward" href="?day={@next}">"On to day {@next}"</a>
+  </div>
+}
+
+action copy_challenge(score: Score) {
+  skip if running
+
+  link = "{window.origin}{window.location.pathname}?day={game.day_number}"
+  boast =
+    "I sent {score.happy} of {population} to bed happy in Pass the Luck Along. Your turn: {link}"
+  if await Clipboard.write(boast) {
+    toasts.show("Copied your score, and a link to this day.", kind: :success)
+  } else {
+    toasts.show("This browser wouldn’t copy it. The link is {link}", kind: :warning, duration: 0s)
+  }
 }
 
 fn summary(day: Day) -> Text {

@@ -72,7 +72,7 @@ view Resident(day: Day, person: Person) {
     class.in-reach={day.can_shake(person)}
     style.translate="{@spot.0}px {@spot.1}px"
     data-tip={if day.can_shake(person) { "Shake {person.title}’s hand" } else { none }}
-    on.click={game.shake(person)}
+    on.click={game.shake_hands(person)}
   >
     <circle class="glow" cy="-30" r="38"/>
     <ellipse class="shadow" rx="16" ry="4"/>

@@ -1,0 +1,82 @@
+import test_tabs { css, open_tab }
+import ./playing { choose, look_back, shake, stay }
+
+with test_tabs
+
+test "a reload picks the day up where it was left" {
+  tab = open_tab("/")
+  choose(tab, "Bake an enormous soufflé")
+  stay(tab, 1)
+  shake(tab, "Kit")
+  before = tab.texts(css(".daytime"))
+  tab.reload()
+  expect tab.texts(css(".daytime")) == before and tab.is_visible("You are Kit, the usher")
+}
+
+test "a link to another day leaves this one's progress alone" {
+  tab = open_tab("/")
+  stay(tab, 2)
+  tab.visit("/?day=3")
+  expect tab.is_visible("You are Kit, the usher") and tab.texts(css(".clock b")) == ["8 am"]
+  stay(tab, 1)
+  tab.visit("/")
+  expect tab.texts(css(".clock")) == ["9 am of day 3"]
+  tab.visit("/?day=1")
+  expect tab.texts(css(".clock")) == ["10 am of day 1"]
+}
+
+test "a day that doesn't exist, or a damaged save, opens on day 1" {
+  tab = open_tab("/?day={each("0", "-4", "soon", "99999999999999999999")}")
+  tab.store(:local, "diary", "not a diary")
+  tab.reload()
+  expect tab.texts(css(".clock")) == ["8 am of day 1"]
+}
+
+test "two tabs share one day, and so one lucky streak" {
+  (first, second) = (open_tab("/"), open_tab("/"))
+  choose(first, "Bake an enormous soufflé")
+  shake(second, "Prudence")
+  stay(first, 1)
+  for tab in [first, second] {
+    expect tab.texts(css(".lucky .name")) == ["Prudence"]
+    expect tab.texts(css(".bubble text")) == ["11 am", "2 in 6"]
+  }
+}
+
+test "the game goes on when the browser won't save it" {
+  tab = open_tab("/")
+  tab.set_storage_full(true)
+  shake(tab, "Barnaby")
+  stay(tab, 2)
+  expect tab.is_visible("You are Barnaby, the postman") and tab.texts(css(".clock b")) == ["10 am"]
+}
+
+test "starting over in the middle of a day asks first" {
+  tab = open_tab("/")
+  expect tab.is_disabled("Start over")
+  stay(tab, 2)
+  tab.click("Start over")
+  tab.click("Keep playing")
+  expect tab.texts(css(".clock b")) == ["10 am"]
+  tab.click("Start over")
+  tab.click("Back to 8 am")
+  expect tab.texts(css(".clock b")) == ["8 am"]
+}
+
+test "a day can be lived again, sent to a friend, and followed by the next" {
+  tab = open_tab("/")
+  choose(tab, "Bake an enormous soufflé")
+  stay(tab, 14)
+  look_back(tab)
+  expect tab.count(css(".best")) == 0
+  tab.click("Live it again")
+  stay(tab, 14)
+  look_back(tab)
+  expect tab.texts(css(".best")) == ["Your best before this was 2 happy, with joy +6."]
+  tab.click("Challenge a friend")
+  copied = tab.copied() else ""
+  expect copied.contains("0 of 8") and copied.ends_with("/?day=1")
+  tab.click("On to day 2")
+  expect tab.texts(css(".clock")) == ["8 am of day 2"]
+  expect tab.is_visible("You are Barnaby, the postman")
+}
