@@ -10,6 +10,7 @@ import ./rules/town { population }
 import ./views/choices { Choices }
 import ./views/evening { Bedtime, Evening }
 import ./views/figures { Clover }
+import ./views/help { Help }
 import ./views/news { News }
 import ./views/roster { Roster }
 import ./views/town_map { TownMap }
@@ -36,6 +37,7 @@ view Masthead(day: Day) {
     </p>
     <p class="gauge happy"><b>"{@score.happy} of {population}"</b>" happy"</p>
     <div class="tools">
+      <Help/>
       <button
         class="small ghost"
         disabled={game.entry.moves.is_empty()}

@@ -1,6 +1,6 @@
 .news { display: grid; gap: 0.3rem; align-content: center; min-height: 4.2rem }
 .lull { padding-inline: 0.3rem; font: 1.1rem / 1.3 var(--font-heading) }
-.gossip { padding-inline: 0.3rem; font: italic 1rem / 1.25 var(--font-heading); color: var(--faint-ink) }
+.gossip, .hint { padding-inline: 0.3rem; font: italic 1rem / 1.25 var(--font-heading); color: var(--faint-ink) }
 
 .outcomes { display: grid; grid-template-columns: repeat(auto-fit, minmax(17rem, 1fr)); gap: 0.5rem }
 .outcomes:empty { display: none }

@@ -37,6 +37,9 @@ view Welcome(day: Day) {
     "A venture can’t fail if its owner holds the luck when it resolves. Otherwise, a die decides. "
     "Can you send all eight people to bed happy at {time_of(last_hour)}?"
   </p>
+  <p class="hint">
+    "Start something. Then stay and see it through, or shake a hand and hope to be back in time."
+  </p>
 }
 
 fn next_up(day: Day) -> Text {

@@ -1,0 +1,54 @@
+// The rules, for the player.
+import widgets/dialog
+import ../advice { signed }
+import ../rules/clock { last_hour, time_of }
+import ../rules/day { borrowed_nerve }
+import ../rules/ventures { Risk }
+
+pub view Help() {
+  var is_open = false
+
+  <button class="small ghost" on.click={@is_open = true}>"How to play"</button>
+  if @is_open {
+    <dialog.Dialog class="help" aria-label="The rules" on.close={@is_open = false}>
+      <h2 tabindex="-1" autofocus>"How the luck works"</h2>
+      <Rules/>
+      <button class="primary" on.click={@is_open = false}>"Wish me luck"</button>
+    </dialog.Dialog>
+  }
+}
+
+view Rules() {
+  <p>
+    <b>"You are whoever holds the luck. "</b>
+    "Each hour you may start ventures and shake one hand, in either order. Then you stay, or walk anywhere in town. "
+    "A handshake makes you that person, and they have to be where you are."
+  </p>
+  <p>
+    <b>"Only a venture’s last hour counts. "</b>
+    "It keeps its owner in place, and can’t fail if they hold the luck as the clock strikes. Otherwise a die decides. "
+    "So you can leave an 11 am soufflé, as long as you’re back to shake hands by 10."
+  </p>
+  <ul class="risks">
+    for risk in Risk.all {
+      <li>
+        <b>{risk.name}</b>
+        <span>"{risk.hours} hours"</span>
+        <span>"{risk.chances} in 6 on the die"</span>
+        <span>"joy {signed(risk.prize)} or {signed(-risk.cost)}"</span>
+        <span>"takes {risk.nerve_needed} nerve"</span>
+        <span>"teaches {risk.lesson} nerve"</span>
+      </li>
+    }
+  </ul>
+  <p>
+    <b>"Confidence outlasts luck. "</b>
+    "Each success gives its owner nerve, and the luck lends {borrowed_nerve} more to its holder. "
+    "Once you leave someone, they go for the biggest venture that they have the nerve for, with or without you."
+  </p>
+  <p>
+    <b>"Nobody fails alone. "</b>
+    "Each venture can be tried once, and a friend shares in how it turns out. "
+    "Anyone whose joy is above zero at {time_of(last_hour)} goes to bed happy. Five is a good day, and all eight is a legend."
+  </p>
+}

@@ -1,0 +1,10 @@
+import test_tabs { css, open_tab }
+
+test "the rules give the numbers that the game uses" with test_tabs {
+  tab = open_tab("/")
+  tab.click("How to play")
+  expect tab.texts(css(".risks li:nth-child(2) span"))
+    == ["3 hours", "2 in 6 on the die", "joy +4 or −3", "takes 1 nerve", "teaches 2 nerve"]
+  tab.click("Wish me luck")
+  expect tab.count(css(".risks")) == 0
+}
