@@ -63,12 +63,17 @@ pub fn last_chances(day: Day, place: Place) -> List<Venture> {
     .map(it => it.venture)
 }
 
+pub fn needs_luck_now(day: Day, person: Person) -> Bool {
+  day.due_at(day.hour() + 1).any(attempt => attempt.owner() == person)
+}
+
 // Says what the luck would be good for, if it were passed to this person.
 pub fn use_for_luck(day: Day, person: Person) -> Text {
+  if needs_luck_now(day, person) { return "needs it now!" }
   if day.underway_for(person) is some(attempt) { return "due at {time_of(attempt.due())}" }
   var after = copy day
   _ = after.shake(person)
   obstacles = ventures_of(person).map(venture => after.obstacle_to(venture))
   if obstacles.any(it => it is none) { return "can start here" }
-  if obstacles.any(it => it == :elsewhere) { "free to walk" } else { "can only carry it" }
+  if obstacles.any(it => it == :elsewhere) { "must walk first" } else { "can only carry it" }
 }

@@ -35,8 +35,8 @@ pub table story_of(venture: Venture) -> Story {
   }
   :letter      => Story {
     title: "Deliver a letter lost in 1974",
-    noun: "lost letter",
-    triumph: "Barnaby delivers the lost letter. It’s for Winnie, and he did love her after all.",
+    noun: "late delivery",
+    triumph: "Barnaby delivers the lost letter. It’s for Winnie, whose sailor did love her after all.",
     disaster: "Barnaby delivers the lost letter. It’s Winnie’s gas bill, with interest.",
   }
   :tango       => Story {
@@ -95,7 +95,7 @@ pub table story_of(venture: Venture) -> Story {
   }
   :pumpkin     => Story {
     title: "Show a monstrous pumpkin",
-    noun: "pumpkin",
+    noun: "pumpkin show",
     triumph: "Winnie’s pumpkin breaks the scales. Barnaby, who hauled it, wears the ribbon.",
     disaster: "Winnie’s pumpkin gets loose on the hill, and is stopped by Barnaby’s bicycle.",
   }
@@ -137,7 +137,7 @@ pub table story_of(venture: Venture) -> Story {
   }
   :galleon     => Story {
     title: "Raise the sunken galleon",
-    noun: "galleon",
+    noun: "galleon salvage",
     triumph: "Marisol’s galleon comes up full of gold. Prudence abolishes taxes.",
     disaster: "Marisol raises the town’s main drain. Prudence’s telephone begins to ring.",
   }

@@ -21,7 +21,7 @@ test "every venture is drawn with its fate, and with whose idea it was" {
     == ["soufflé", "Knead-o-Matic", "proposal", "gingerbread boat", "fishing"]
   expect tab.texts(css(".caption.flopped")) == ["flying goose", "comedy act", "busking"]
   expect tab.texts(css(".caption.own-idea"))
-    == ["proposal", "flying goose", "busking", "lost letter", "cat rescue", "clock repair"]
+    == ["proposal", "flying goose", "busking", "late delivery", "cat rescue", "clock repair"]
   expect tab.count(css(".span .seal.guaranteed")) == 5 and tab.count(css(".span.own-idea")) == 6
 
   // At 6 pm, Idris gains 3 from the boat and loses 2 from the comedy act.

@@ -17,7 +17,11 @@ pub view Choices(day: Day) {
     for venture in ventures_of(day.holder()) { <VentureCard day={day} venture={venture}/> }
     <h3>"Shake a hand, and become them"</h3>
     <Handshakes day={day}/>
-    <h3>"Spend the hour" <small>"who’s there at {time_of(day.hour() + 1)}"</small></h3>
+    <h3>
+      if day.is_busy(day.holder()) { "See to your venture" } else { "Spend the hour" } <small>
+        "who’s there at {time_of(day.hour() + 1)}"
+      </small>
+    </h3>
     for place in Place.all { <Destination day={day} place={place}/> }
   </section>
 }
@@ -84,7 +88,10 @@ view Handshakes(day: Day) {
           >
             <Portrait person={person} joy={joy_of(day, person)}/>
             <span class="lines">
-              <strong>{person.title}</strong><small>{advice.use_for_luck(day, person)}</small>
+              <strong>{person.title}</strong>
+              <small class.urgent={advice.needs_luck_now(day, person)}>
+                {advice.use_for_luck(day, person)}
+              </small>
             </span>
           </button>
         }

@@ -1,5 +1,5 @@
 import test_tabs { css, open_tab }
-import ../playing { choose, shake, stay, walk }
+import ../playing { choose, play_busy_morning, shake, stay, walk }
 
 with test_tabs
 
@@ -59,10 +59,18 @@ test "taking the last chance saves the venture" {
   walk(tab, "Inn")
   expect tab.texts(css(".bakery .urgent")) == ["Last chance for Odile’s soufflé"]
   walk(tab, "Bakery")
-  expect tab.texts(css(".hand small"))[0] == "due at 11 am"
+  expect tab.texts(css(".hand small"))[0] == "needs it now!"
   shake(tab, "Odile")
   stay(tab, 1)
   expect tab.is_visible("Succeeded at 11 am")
+}
+
+test "each hand says what its owner could do with the luck" {
+  tab = open_tab("/")
+  expect tab.texts(css(".hand small")) == ["must walk first", "must walk first"]
+  play_busy_morning(tab)
+  expect tab.texts(css(".hand small"))
+    == ["due at 6 pm", "needs it now!", "can start here", "can start here"]
 }
 
 test "the people who were forecast are there when you arrive" {

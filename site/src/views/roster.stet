@@ -42,8 +42,13 @@ pub view Joy(amount: Int) {
 fn doing(day: Day, person: Person) -> Text {
   if day.is_over() { return "Off to bed." }
   if day.underway_for(person) is some(attempt) {
-    odds = if person == day.holder() { "Lucky, for now" } else { odds_of(attempt.venture) }
-    return "The {story_of(attempt.venture).noun} resolves at {time_of(attempt.due())}. {odds}."
+    odds = if person == day.holder() {
+      "and is lucky for now"
+    } else {
+      "with a {odds_of(attempt.venture)} chance"
+    }
+
+    return "The {story_of(attempt.venture).noun} is due at {time_of(attempt.due())}, {odds}."
   }
 
   if person == day.holder() { return "Has the luck, and is waiting for you to use it." }

@@ -17,7 +17,7 @@ test "the cards say where people are going" {
 test "the cards follow Odile from her soufflé to the boat that it inspires" {
   tab = open_tab("/")
   choose(tab, "Bake an enormous soufflé")
-  expect tab.texts(css(".odile .doing")) == ["The soufflé resolves at 11 am. Lucky, for now."]
+  expect tab.texts(css(".odile .doing")) == ["The soufflé is due at 11 am, and is lucky for now."]
   stay(tab, 3)
   expect tab.texts(css(".joy"))[..4] == ["joy +4", "joy 0", "joy 0", "joy +2"]
   expect tab.texts(css(".nerve"))[..4] == ["nerve 2", "nerve 0", "nerve 0", "nerve 0"]
@@ -30,5 +30,6 @@ test "the cards follow Odile from her soufflé to the boat that it inspires" {
   stay(tab, 1)
   expect tab.texts(css(".odile .doing")) == ["Starting the gingerbread boat at the Harbor."]
   stay(tab, 1)
-  expect tab.texts(css(".odile .doing")) == ["The gingerbread boat resolves at 4 pm. 1 in 6."]
+  expect tab.texts(css(".odile .doing"))
+    == ["The gingerbread boat is due at 4 pm, with a 1 in 6 chance."]
 }

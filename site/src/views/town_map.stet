@@ -87,7 +87,11 @@ view Resident(day: Day, person: Person) {
     }
     <text class="name" y="18">{person.title}</text>
     if day.underway_for(person) is some(attempt) {
-      <Bubble attempt={attempt} is_lucky={@is_lucky}/>
+      // The back row's bubbles ride higher, to clear those of the front row.
+      is_at_the_back = @spot.1 < site_of(day.place_of(person)).ground
+      <g transform="translate(0 {if is_at_the_back { -15 } else { 0 }})">
+        <Bubble attempt={attempt} is_lucky={@is_lucky}/>
+      </g>
     }
   </g>
 }
