@@ -12,3 +12,10 @@ h1 svg { width: 1.1em; height: 1.1em }
   .daytime { grid-template: none / minmax(0, 1fr) }
   .controls { grid-area: auto }
 }
+
+@media (max-width: 40rem) {
+  .masthead { justify-content: space-between; gap: 0.1rem 0.5rem; scroll-margin-top: 1rem }
+  h1 { width: 100%; font-size: 1.5rem }
+  .gauge { display: grid; font-size: 0.75rem; line-height: 1 }
+  .gauge b { font-size: 1.2rem }
+}

@@ -17,6 +17,13 @@ import ./views/town_map { TownMap }
 
 const config = site.Config { base: "./" }
 
+// In one column, the buttons are a screen below the map, so each new hour would go unseen.
+task show_the_new_hour {
+  restart on game.today.hour()
+
+  if Window.matches_media("(max-width: 62rem)") { Window.scroll_to("top") }
+}
+
 view Page() {
   <main class="page light">
     <Masthead day={game.today}/>
@@ -30,7 +37,7 @@ view Page() {
 view Masthead(day: Day) {
   live score = score_of(day)
 
-  <header class="masthead">
+  <header class="masthead" id="top">
     <h1><svg viewBox="-12 -12 24 24" aria-hidden="true"><Clover/></svg>"Pass the Luck Along"</h1>
     <p class="gauge clock">
       <b>{time_of(day.hour())}</b>" of day {game.day_number}"

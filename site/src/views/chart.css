@@ -45,3 +45,9 @@
 .legend svg { width: 1.8rem; height: 1.35rem }
 .sample { fill: #fff; stroke: var(--faint-ink); stroke-width: 1.8 }
 .filled { fill: var(--faint-ink) }
+
+/* A taller frame leaves room to zoom into, and keeps the buttons off the threads. */
+@media (max-width: 40rem) {
+  .chart { padding-inline: 0.2rem }
+  .weave { aspect-ratio: 6 / 5 }
+}

@@ -10,7 +10,6 @@ h3 { display: flex; justify-content: space-between; align-items: baseline; margi
 h3 small { font: 0.75rem var(--font-sans); letter-spacing: 0; color: var(--faint-ink) }
 
 .choice { display: flex; justify-content: start; align-items: center; gap: 0.55rem; width: 100%; height: auto; padding: 0.25rem 0.55rem; background: #fff; color: var(--ink); border: 1px solid #b9a988; box-shadow: 0 2px 0 #dccfb2; text-align: start; white-space: normal; cursor: pointer }
-.choice:hover:enabled { background: var(--pale-gold); border-color: var(--deep-gold) }
 .choice:disabled { opacity: 1; background: none; color: var(--faint-ink); border: 1px dashed var(--rule); box-shadow: none; cursor: default }
 .lines { display: grid; flex: 1; line-height: 1.25 }
 .lines strong { font-size: 0.9rem }
@@ -33,8 +32,12 @@ h3 small { font: 0.75rem var(--font-sans); letter-spacing: 0; color: var(--faint
 
 .destination { min-height: 2.4rem }
 .destination.here:enabled { background: var(--ink); color: var(--paper); border-color: var(--ink) }
-.destination.here:hover:enabled { background: #52425d }
 .lines .urgent { color: var(--bad); font-weight: 700 }
 .here .urgent { color: var(--gold) }
 .company { --portrait: 1.6rem; display: flex; flex-wrap: wrap; justify-content: end; max-width: 50%; border-radius: 1rem }
 .here .company:not(:empty) { padding-inline: 0.3rem; background: var(--pale-gold) }
+
+@media (hover: hover) {
+  .choice:hover:enabled { background: var(--pale-gold); border-color: var(--deep-gold) }
+  .destination.here:hover:enabled { background: #52425d }
+}

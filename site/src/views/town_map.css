@@ -37,5 +37,5 @@
 @media (max-width: 40rem) {
   .sign > * { scale: 1.7 }
   .name { display: none }
-  .body, .bubble { scale: 1.25 }
+  .body { scale: 1.25 }
 }
