@@ -46,6 +46,10 @@ pub type Day {
         and attempt.fate.is_success == (is_lucky or is_good_roll)
     }
   }
+  // Nothing ever goes wrong for whoever the player spends the hour as.
+  claim every attempt in @attempts {
+    if attempt.fate == :flopped { @scenes[attempt.due() - 1].holder != attempt.owner() }
+  }
   // Nobody is put at risk before the luck has reached them.
   claim every attempt in @attempts {
     any scene in @scenes {
@@ -142,6 +146,10 @@ pub fn Day.can_shake(self, other: Person) -> Bool {
 
 pub fn Day.shake(edit self, other: Person) -> Bool {
   claim result == old @can_shake(other)
+
+  // A handshake moves nobody, and can't rewrite an earlier hour or an outcome.
+  claim @now().places == old @now().places and @attempts == old @attempts
+  claim every earlier in 0..old @hour() { @scenes[earlier] == (old @scenes)[earlier] }
   claim if result {
     @holder() == other and @hour() == old @hour()
   } else {
@@ -162,6 +170,10 @@ pub fn Day.can_go(self, destination: Place) -> Bool {
 // Returns where everyone will be in an hour, if the holder goes to `destination`.
 pub fn Day.forecast(self, destination: Place) -> Whereabouts {
   require not @is_over()
+  claim every person: Person {
+    result[Int(person)]
+      == if person == @holder() { destination } else { plan_of(self, person).place() }
+  }
 
   List.filled_by(population, index => {
     person = Person.all[index]
@@ -176,6 +188,8 @@ pub fn Day.go(edit self, destination: Place) -> Bool {
   claim if result {
     @hour() == old @hour() + 1 and @holder() == old @holder() and @here() == destination
   }
+
+  claim every hour, scene in old @scenes { @scenes[hour] == scene }
 
   // Everyone else does just what they planned.
   claim if result { @now().places == old @forecast(destination) }

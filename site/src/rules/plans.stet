@@ -26,6 +26,11 @@ pub fn ambition_of(day: Day, person: Person) -> Venture? {
     every other: Venture { not would_dare(day, person, other) }
   }
 
+  // Nobody runs more than a modest risk without a success of their own to remember.
+  claim if result is some(chosen) and chosen.risk != :modest {
+    any attempt in day.attempts { attempt.venture.owner == person and attempt.fate.is_success }
+  }
+
   if not day.has_held(person) { return none }
   nerve = day.nerve(person)
   within_reach = Venture.all.filter(
