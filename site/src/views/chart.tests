@@ -58,3 +58,11 @@ test "following one life fades the others, until it's pressed again" {
   tab.click(css(".followers button", text: "Gus"))
   expect tab.count(css(".faded")) == 0
 }
+
+test "Barnaby's thread, his name and the luck all end together at the harbor" {
+  tab = busy_chart()
+  expect attribute(tab, ".band.harbor", "y") == "439"
+  expect attribute(tab, ".barnaby .touched", "d").ends_with(" 457 H1196")
+  expect attribute(tab, ".luck.halo", "d").ends_with(" 457 H1196")
+  expect attribute(tab, ".life.barnaby > g:last-child", "transform") == "translate(1220 457)"
+}
