@@ -23,6 +23,9 @@ pub type Day {
   pub readonly scenes: List<Scene>,
   pub readonly attempts: List<Attempt> = [],
 } where 1 <= scenes.size <= last_hour + 1
+  // The day dawns as its almanac says.
+  claim @scenes[0].lucky_on_the_hour == @almanac.first_holder
+    and @scenes[0].places == @almanac.routine[0]
   // The luck passes only between people in the same place.
   claim every scene in @scenes {
     scene.place_of(scene.holder) == scene.place_of(scene.lucky_on_the_hour)
@@ -56,8 +59,33 @@ pub type Day {
       scene.lucky_on_the_hour == attempt.owner() or scene.holder == attempt.owner()
     }
   }
+  // The claims above are about the record, so no move may meet them by rewriting it.
+  claim every method { keeps_the_past(old self, self) }
+
+// Holds if `later` only adds to what had happened by `earlier`.
+pub spec fn keeps_the_past(earlier: Day, later: Day) -> Bool {
+  later.almanac == earlier.almanac
+    and later.scenes.size >= earlier.scenes.size
+    and later.attempts.size >= earlier.attempts.size
+    and every hour, was in earlier.scenes {
+      now = later.scenes[hour]
+
+      // Only the present hour can gain a handshake, and only if it has had none.
+      is_open = hour == earlier.scenes.size - 1 and was.holder == was.lucky_on_the_hour
+      now.places == was.places
+        and now.lucky_on_the_hour == was.lucky_on_the_hour
+        and (is_open or now.holder == was.holder)
+    }
+    and every index, was in earlier.attempts {
+      now = later.attempts[index]
+      now == Attempt { ..was, fate: now.fate } and (was.fate == :underway or now.fate == was.fate)
+    }
+}
 
 pub fn Day.new(take almanac: Almanac) -> Day {
+  claim result.almanac == almanac and result.attempts.is_empty()
+  claim result.scenes.size == 1 and result.scenes[0].holder == almanac.first_holder
+
   first = almanac.first_holder
   dawn = Scene { places: almanac.routine[0], lucky_on_the_hour: first, holder: first }
   Day { almanac, scenes: [dawn] }
@@ -138,6 +166,13 @@ pub fn Day.start(edit self, venture: Venture) -> Bool {
 // There's one handshake an hour, or the luck could be handed straight back and nobody would ever be
 // abandoned.
 pub fn Day.can_shake(self, other: Person) -> Bool {
+  spec scene = @scenes[@scenes.size - 1]
+  claim result
+    == (@scenes.size <= last_hour
+      and scene.holder == scene.lucky_on_the_hour
+      and other != scene.holder
+      and scene.places[Int(other)] == scene.places[Int(scene.holder)])
+
   not @is_over()
     and not @now().has_handshake()
     and other != @holder()
@@ -146,6 +181,9 @@ pub fn Day.can_shake(self, other: Person) -> Bool {
 
 pub fn Day.shake(edit self, other: Person) -> Bool {
   claim result == old @can_shake(other)
+
+  // Whoever has the luck afterward was standing with whoever had it before.
+  claim (old self).place_of(@holder()) == old @here()
 
   // A handshake moves nobody, and can't rewrite an earlier hour or an outcome.
   claim @now().places == old @now().places and @attempts == old @attempts
