@@ -19,7 +19,14 @@ pub fn Almanac.usual_place(self, person: Person, hour: Hour) -> Place {
   @routine[hour][Int(person)]
 }
 
-pub fn Almanac.roll(self, venture: Venture) -> Roll { @rolls[Int(venture)] }
+pub fn Almanac.roll(self, venture: Venture) -> Roll {
+  // Each venture has a die of its own.
+  claim every index, roll in @rolls {
+    if Venture.all[index] == venture { result == roll }
+  }
+
+  @rolls[Int(venture)]
+}
 
 pub fn almanac_for(day_number: Int) -> Almanac {
   var rng = random.new(day_number)

@@ -22,7 +22,12 @@ pub fn Attempt.owner(self) -> Person { @venture.owner }
 
 pub fn Attempt.people(self) -> List<Person> { [@owner(), @venture.friend] }
 
-pub fn Attempt.due(self) -> Int { @started + @venture.risk.hours }
+pub fn Attempt.due(self) -> Int {
+  // It takes the hours that its card gives, and that's always several.
+  claim result - @started == @venture.risk.hours and result - @started >= 2
+
+  @started + @venture.risk.hours
+}
 
 pub fn fate_of(risk: Risk, roll: Roll, is_lucky: Bool) -> Fate {
   if is_lucky { :guaranteed } else if risk.is_won_by(roll) { :won_on_the_die } else { :flopped }

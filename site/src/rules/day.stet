@@ -14,7 +14,13 @@ pub const borrowed_nerve = 1
 // for the rest of the hour. They differ if the two have shaken hands.
 pub data Scene { places: Whereabouts, lucky_on_the_hour: Person, holder: Person }
 
-pub fn Scene.place_of(self, person: Person) -> Place { @places[Int(person)] }
+pub fn Scene.place_of(self, person: Person) -> Place {
+  claim every index, place in @places {
+    if Person.all[index] == person { result == place }
+  }
+
+  @places[Int(person)]
+}
 
 pub fn Scene.has_handshake(self) -> Bool { @holder != @lucky_on_the_hour }
 
@@ -43,7 +49,7 @@ pub type Day {
   // It's guaranteed if its owner is lucky at that moment, and only then. Otherwise the die decides.
   claim every attempt in @attempts {
     if attempt.due() < @scenes.size {
-      is_lucky = @scenes[attempt.due()].lucky_on_the_hour == attempt.owner()
+      is_lucky = @scenes[attempt.due()].lucky_on_the_hour == attempt.venture.owner
       is_good_roll = @almanac.roll(attempt.venture) > 6 - attempt.venture.risk.chances
       (attempt.fate == :guaranteed) == is_lucky
         and attempt.fate.is_success == (is_lucky or is_good_roll)
@@ -51,12 +57,12 @@ pub type Day {
   }
   // Nothing ever goes wrong for whoever the player spends the hour as.
   claim every attempt in @attempts {
-    if attempt.fate == :flopped { @scenes[attempt.due() - 1].holder != attempt.owner() }
+    if attempt.fate == :flopped { @scenes[attempt.due() - 1].holder != attempt.venture.owner }
   }
   // Nobody is put at risk before the luck has reached them.
   claim every attempt in @attempts {
     any scene in @scenes {
-      scene.lucky_on_the_hour == attempt.owner() or scene.holder == attempt.owner()
+      scene.lucky_on_the_hour == attempt.venture.owner or scene.holder == attempt.venture.owner
     }
   }
   // The claims above are about the record, so no move may meet them by rewriting it.
@@ -104,11 +110,30 @@ pub fn Day.place_of(self, person: Person) -> Place { @now().place_of(person) }
 // This is where the holder is, and so where the player is.
 pub fn Day.here(self) -> Place { @place_of(@holder()) }
 
+// The claims lean on these six, so here they're tied to the record itself.
+pub proof fn the_present_is_the_last_scene(day: Day, person: Person) {
+  claim day.hour() + 1 == day.scenes.size and day.is_over() == (day.scenes.size > last_hour)
+  claim day.scenes.last() is some(scene)
+    and day.now() == scene
+    and day.holder() == scene.holder
+    and day.place_of(person) == scene.places[Int(person)]
+    and day.here() == scene.places[Int(scene.holder)]
+}
+
 pub fn Day.has_held(self, person: Person) -> Bool {
+  // They woke up with the luck, or have been handed it since.
+  claim result
+    == (person == @almanac.first_holder or any scene in @scenes { scene.holder == person })
+
   @scenes.any(scene => scene.lucky_on_the_hour == person or scene.holder == person)
 }
 
 pub fn Day.underway_for(self, person: Person) -> Attempt? {
+  claim (result is none) == not @is_busy(person)
+  claim if result is some(attempt) {
+    @attempts.has(attempt) and attempt.venture.owner == person and attempt.due() > @hour()
+  }
+
   @attempts.first_where(attempt => attempt.owner() == person and attempt.fate == :underway)
 }
 
@@ -117,27 +142,70 @@ pub fn Day.due_at(self, hour: Int) -> List<Attempt> {
 }
 
 pub fn Day.is_busy(self, person: Person) -> Bool {
+  // They're busy from the hour that they start a venture until its hours are up.
+  claim result == any attempt in @attempts {
+    attempt.venture.owner == person
+      and attempt.started <= @hour() < attempt.started + attempt.venture.risk.hours
+  }
+
   @attempts.any(attempt => attempt.owner() == person and attempt.fate == :underway)
 }
 
 pub fn Day.was_tried(self, venture: Venture) -> Bool {
+  // It counts whoever's idea it was, and however it went.
+  claim result == any attempt in @attempts { attempt.venture == venture }
+
   @attempts.any(attempt => attempt.venture == venture)
 }
 
 pub fn Day.has_time_for(self, venture: Venture) -> Bool {
+  // With no hour to spare for a walk, its owner has to be there already.
+  spec hours_to_spare = last_hour - @hour() - venture.risk.hours
+  claim result
+    == (hours_to_spare > 0 or (hours_to_spare == 0 and @place_of(venture.owner) == venture.place))
+
   walk = if @place_of(venture.owner) == venture.place { 0 } else { 1 }
   @hour() + walk + venture.risk.hours <= last_hour
 }
 
 // Someone's nerve is the sum of the successes that they remember.
 pub fn Day.nerve(self, person: Person) -> Int {
+  claim result == remembered(@attempts, person)
+
   @attempts.sum(attempt => attempt.lesson_for(person))
+}
+
+pub spec fn remembered(attempts: [Attempt], person: Person) -> Int {
+  attempts.sum(
+    attempt => if attempt.venture.owner == person
+        and attempt.fate is :guaranteed | :won_on_the_die {
+      attempt.venture.risk.lesson
+    } else {
+      0
+    }
+  )
 }
 
 pub type Obstacle = not_yours | tried | too_late | too_timid | busy | elsewhere
 
 // Returns why the holder can't start this venture now, or none if they can.
 pub fn Day.obstacle_to(self, venture: Venture) -> Obstacle? {
+  spec has_nerve = remembered(@attempts, venture.owner) + 1 >= venture.risk.nerve_needed
+  claim match result {
+    none => venture.owner == @holder()
+      and not @was_tried(venture)
+      and @hour() + venture.risk.hours <= last_hour
+      and has_nerve
+      and not @is_busy(venture.owner)
+      and @place_of(venture.owner) == venture.place
+    some(:not_yours) => venture.owner != @holder()
+    some(:tried) => @was_tried(venture)
+    some(:too_late) => not @has_time_for(venture)
+    some(:too_timid) => not has_nerve
+    some(:busy) => @is_busy(venture.owner)
+    some(:elsewhere) => @place_of(venture.owner) != venture.place
+  }
+
   if venture.owner != @holder() { return :not_yours }
   if @was_tried(venture) { return :tried }
   if not @has_time_for(venture) { return :too_late }
@@ -202,6 +270,15 @@ pub fn Day.shake(edit self, other: Person) -> Bool {
 
 // A venture keeps its owner where it is until it resolves.
 pub fn Day.can_go(self, destination: Place) -> Bool {
+  // The player is never stuck: they can always stay, and can walk anywhere when they're free.
+  claim if @is_over() {
+    not result
+  } else if @is_busy(@holder()) {
+    result == (destination == @here())
+  } else {
+    result
+  }
+
   not @is_over() and (destination == @here() or not @is_busy(@holder()))
 }
 
@@ -246,6 +323,15 @@ pub fn Day.go(edit self, destination: Place) -> Bool {
 
 // Returns whether a former holder is about to start this venture.
 fn Day.is_own_idea(self, venture: Venture) -> Bool {
+  // A former holder is bound by all that would stop the player.
+  claim if result {
+    @has_held(venture.owner)
+      and not @was_tried(venture)
+      and not @is_busy(venture.owner)
+      and @place_of(venture.owner) == venture.place
+      and @hour() + venture.risk.hours <= last_hour
+  }
+
   venture.owner != @holder() and plan_of(self, venture.owner) == :start(venture)
 }
 
@@ -256,8 +342,12 @@ fn Day.start_own_ideas(edit self) {
   }
 
   ideas = Venture.all.filter(venture => @is_own_idea(venture))
+  prove every venture in ideas { @has_held(venture.owner) }
   hour = @hour()
   @attempts += ideas.map(venture => Attempt { venture, started: hour, is_own_idea: true })
+  prove every venture: Venture { ideas.has(venture) == old @is_own_idea(venture) }
+  prove every index, venture in ideas { @attempts[old @attempts.size + index].venture == venture }
+  prove every venture in ideas { @was_tried(venture) }
 }
 
 fn Day.strike_the_hour(edit self, take places: Whereabouts) {

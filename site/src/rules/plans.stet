@@ -1,7 +1,7 @@
 // What people do when the player isn't choosing for them. Plans don't depend on the dice that are
 // still to be rolled, so the page can show them an hour ahead.
 import ./clock { last_hour }
-import ./day { Day }
+import ./day { Day, remembered }
 import ./town { Person, Place }
 import ./ventures { Venture }
 
@@ -43,17 +43,9 @@ pub fn ambition_of(day: Day, person: Person) -> Venture? {
 }
 
 spec fn would_dare(day: Day, person: Person, venture: Venture) -> Bool {
-  remembered = day.attempts.sum(
-    attempt => if attempt.venture.owner == person
-        and attempt.fate is :guaranteed | :won_on_the_die {
-      attempt.venture.risk.lesson
-    } else {
-      0
-    }
-  )
   day.has_held(person)
     and venture.owner == person
-    and remembered >= venture.risk.nerve_needed
+    and remembered(day.attempts, person) >= venture.risk.nerve_needed
     and not day.was_tried(venture)
     and day.has_time_for(venture)
 }
