@@ -3,7 +3,7 @@
 import ./almanac { Almanac, Whereabouts }
 import ./attempts { Attempt, fate_of }
 import ./clock { Hour, last_hour }
-import ./plans { plan_of }
+import ./plans { ambition_of, plan_of }
 import ./town { Person, Place, population }
 import ./ventures { Venture }
 
@@ -63,6 +63,22 @@ pub type Day {
   claim every attempt in @attempts {
     any scene in @scenes {
       scene.lucky_on_the_hour == attempt.venture.owner or scene.holder == attempt.venture.owner
+    }
+  }
+  // Each venture is tried once a day, and people finish one before they start another.
+  claim every later, second in @attempts {
+    every earlier in 0..later {
+      first = @attempts[earlier]
+      first.venture != second.venture
+        and (first.venture.owner != second.venture.owner or first.due() <= second.started)
+    }
+  }
+  // Its owner stays with a venture, from when it starts until it resolves.
+  claim every attempt in @attempts {
+    every hour, scene in @scenes {
+      if attempt.started <= hour <= attempt.due() {
+        scene.place_of(attempt.venture.owner) == attempt.venture.place
+      }
     }
   }
   // The claims above are about the record, so no move may meet them by rewriting it.
@@ -314,6 +330,25 @@ pub fn Day.go(edit self, destination: Place) -> Bool {
     }
   }
 
+  // Whoever is free heads for their ambition and starts it once they're there, or else goes about
+  // their errands. Nothing else is started, and it's never put down to the player.
+  claim every person: Person {
+    if result and person != @holder() and not old @is_busy(person) {
+      match ambition_of(old self, person) {
+        some(venture) => @place_of(person) == venture.place
+          and @was_tried(venture) == (old @place_of(person) == venture.place)
+        none => @place_of(person) == @almanac.routine[@hour()][Int(person)]
+      }
+    }
+  }
+
+  claim every attempt in @attempts[old @attempts.size..] {
+    attempt.is_own_idea
+      and attempt.started == old @hour()
+      and attempt.venture.owner != @holder()
+      and ambition_of(old self, attempt.venture.owner) == attempt.venture
+  }
+
   if not @can_go(destination) { return false }
   places = @forecast(destination)
   @start_own_ideas()
@@ -335,23 +370,56 @@ fn Day.is_own_idea(self, venture: Venture) -> Bool {
   venture.owner != @holder() and plan_of(self, venture.owner) == :start(venture)
 }
 
+fn Day.own_ideas(self) -> List<Venture> {
+  claim every venture: Venture { result.has(venture) == @is_own_idea(venture) }
+  claim every venture in result { @is_own_idea(venture) and @has_held(venture.owner) }
+  claim every later, second in result {
+    every earlier in 0..later { result[earlier].owner != second.owner }
+  }
+
+  var ideas = List<Venture>()
+  for index, venture in Venture.all {
+    invariant every it in Venture.all[..index] {
+      if @is_own_idea(it) { ideas.has(it) }
+    }
+
+    invariant every it in ideas { Int(it) < index and @is_own_idea(it) }
+    invariant every later, second in ideas {
+      every earlier in 0..later { ideas[earlier].owner != second.owner }
+    }
+
+    if @is_own_idea(venture) { ideas.push(venture) }
+  }
+
+  ideas
+}
+
 fn Day.start_own_ideas(edit self) {
   claim @scenes == old @scenes
   claim every venture: Venture {
     @was_tried(venture) == (old @was_tried(venture) or old @is_own_idea(venture))
   }
 
-  ideas = Venture.all.filter(venture => @is_own_idea(venture))
-  prove every venture in ideas { @has_held(venture.owner) }
+  claim every attempt in @attempts[old @attempts.size..] {
+    attempt.is_own_idea and attempt.started == @hour() and (old self).is_own_idea(attempt.venture)
+  }
+
+  ideas = @own_ideas()
   hour = @hour()
   @attempts += ideas.map(venture => Attempt { venture, started: hour, is_own_idea: true })
-  prove every venture: Venture { ideas.has(venture) == old @is_own_idea(venture) }
   prove every index, venture in ideas { @attempts[old @attempts.size + index].venture == venture }
-  prove every venture in ideas { @was_tried(venture) }
+  prove every venture in ideas {
+    any attempt in @attempts { attempt.venture == venture }
+  }
 }
 
 fn Day.strike_the_hour(edit self, take places: Whereabouts) {
   require not @is_over()
+  proved require every attempt in @attempts {
+    if attempt.fate == :underway { places[Int(attempt.venture.owner)] == attempt.venture.place }
+  }
+
+  claim @attempts.size == old @attempts.size
   claim @scenes
     == old @scenes + [Scene { places, lucky_on_the_hour: old @holder(), holder: old @holder() }]
   claim every venture: Venture { @was_tried(venture) == old @was_tried(venture) }

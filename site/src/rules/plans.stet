@@ -53,14 +53,16 @@ spec fn would_dare(day: Day, person: Person, venture: Venture) -> Bool {
 // For the holder, this is what they'd do if the player left them now.
 pub fn plan_of(day: Day, person: Person) -> Plan {
   claim match result {
-    :tend(_) => day.is_busy(person)
+    :tend(venture) => day.is_busy(person) and day.place_of(person) == venture.place
     :start(venture) => not day.is_busy(person)
       and ambition_of(day, person) == venture
       and day.place_of(person) == venture.place
     :head_for(venture) => not day.is_busy(person)
       and ambition_of(day, person) == venture
       and day.place_of(person) != venture.place
-    :stroll(_) => not day.is_busy(person) and ambition_of(day, person) is none
+    :stroll(place) => not day.is_busy(person)
+      and ambition_of(day, person) is none
+      and (day.is_over() or place == day.almanac.routine[day.hour() + 1][Int(person)])
   }
 
   if day.underway_for(person) is some(attempt) { return :tend(attempt.venture) }
