@@ -1,6 +1,6 @@
 // Sentences that tell the player what a choice would lead to.
 import ./rules/attempts { Attempt }
-import ./rules/clock { time_of }
+import ./rules/clock { last_hour, time_of }
 import ./rules/day { Day }
 import ./rules/plans { ambition_of }
 import ./rules/town { Person, Place }
@@ -21,12 +21,27 @@ pub fn venture_status(day: Day, venture: Venture) -> Text {
 
   match day.obstacle_to(venture) {
     none => "Start now, and it resolves at {time_of(day.hour() + venture.risk.hours)}"
-    some(:too_late) => "There isn’t time today"
-    some(:too_timid) => "At the {venture.place.title}, once you’ve had a success"
-    some(:busy) => "At the {venture.place.title}, once you’re free"
+    some(:too_timid) if next_successes(day).is_empty() => "Nothing is left to give you the nerve"
+    some(:too_timid) if can_come_second(day, venture) =>
+      "At the {venture.place.title}, once you’ve had a success"
+    some(:busy) if can_come_second(day, venture) => "At the {venture.place.title}, once you’re free"
+    some(:too_late | :too_timid | :busy) => "There isn’t time today"
     some(:elsewhere) => "Walk to the {venture.place.title} to start it"
     some(:tried | :not_yours) => panic("this isn't an untried venture of the holder's")
   }
+}
+
+// Returns each venture that could be the holder's next success, with the soonest hour of that.
+fn next_successes(day: Day) -> List<(Venture, Int)> {
+  if day.underway_for(day.holder()) is some(attempt) { return [(attempt.venture, attempt.due())] }
+  ventures_of(day.holder())
+    .filter(venture => day.obstacle_to(venture) is none | some(:elsewhere))
+    .map(venture => (venture, venture.soonest_end(day.here(), day.hour())))
+}
+
+// Returns whether there could still be time for this venture after the holder's next success.
+fn can_come_second(day: Day, venture: Venture) -> Bool {
+  next_successes(day).any(((first, hour)) => venture.soonest_end(first.place, hour) <= last_hour)
 }
 
 pub fn attempt_status(attempt: Attempt) -> Text {

@@ -180,8 +180,7 @@ pub fn Day.has_time_for(self, venture: Venture) -> Bool {
   claim result
     == (hours_to_spare > 0 or (hours_to_spare == 0 and @place_of(venture.owner) == venture.place))
 
-  walk = if @place_of(venture.owner) == venture.place { 0 } else { 1 }
-  @hour() + walk + venture.risk.hours <= last_hour
+  venture.soonest_end(@place_of(venture.owner), @hour()) <= last_hour
 }
 
 // Someone's nerve is the sum of the successes that they remember.

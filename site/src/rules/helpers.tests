@@ -32,3 +32,14 @@ pub fn random_day(seed: Int) -> Day {
   while rng.choice(allowed_moves(day)) is some(move) { expect play(edit day, move) }
   day
 }
+
+// Returns how a day that was played at random stood before each of its moves.
+pub fn random_turns(seed: Int) -> List<Day> {
+  var day = Day(almanac_for(seed)), rng = random.stream(seed, 1), turns = List<Day>()
+  while rng.choice(allowed_moves(day)) is some(move) {
+    turns.push(day)
+    expect play(edit day, move)
+  }
+
+  turns
+}

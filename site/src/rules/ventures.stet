@@ -47,6 +47,12 @@ pub table Venture | owner: Person | risk: Risk | place: Place | friend: Person {
 
 claim every venture: Venture { venture.friend != venture.owner }
 
+// Returns when it would resolve, if its owner set out for it from `place` at `hour`.
+pub fn Venture.soonest_end(self, place: Place, hour: Int) -> Int {
+  walk = if place == @place { 0 } else { 1 }
+  hour + walk + @risk.hours
+}
+
 // Returns them from the safest to the wildest.
 pub fn ventures_of(person: Person) -> List<Venture> {
   Venture.all.filter(venture => venture.owner == person)

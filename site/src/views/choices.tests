@@ -26,6 +26,14 @@ test "each venture's card gives its stakes, and says what stands in its way" {
   expect tab.is_visible("At the Bakery · nerve 2, plus 1 from the luck")
 }
 
+test "a card doesn't say to wait for an hour that won't come" {
+  tab = open_tab("/")
+  stay(tab, 11)
+  choose(tab, "Bake an enormous soufflé")
+  expect tab.texts(css(".standing"))
+    == ["There isn’t time today", "Resolves at 10 pm", "There isn’t time today"]
+}
+
 test "a handshake passes on the luck and the point of view, once an hour" {
   tab = open_tab("/")
   expect tab.texts(css(".hand strong")) == ["Barnaby", "Prudence"]

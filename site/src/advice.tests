@@ -1,0 +1,74 @@
+// Each piece of advice is compared with what happens when real moves are tried.
+import ./rules/clock { last_hour }
+import ./rules/helpers { linger, quiet_day, random_turns }
+import ./rules/moves { Move, play }
+
+fn after(day: Day, move: Move) -> Day? {
+  var next = day
+  if play(edit next, move) { next } else { none }
+}
+
+// Searches for a way to start the venture without giving up the luck.
+fn can_ever_start(day: Day, venture: Venture) -> Bool {
+  if after(day, :start(venture)) is not none { return true }
+  if day.is_busy(day.holder()) {
+    return after(day, :go(day.here())) is some(later) and can_ever_start(later, venture)
+  }
+
+  // Idling never helps, so the only walks to try are those that end in starting something.
+  ventures_of(day.holder()).any(first => {
+    there = if day.here() == first.place { some(day) } else { after(day, :go(first.place)) }
+    there is some(arrived)
+      and after(arrived, :start(first)) is some(started)
+      and (first == venture or can_ever_start(started, venture))
+  })
+}
+
+test "a card holds out hope just when its venture can still be started" (seed: u16) {
+  for day in random_turns(seed) {
+    for venture in ventures_of(day.holder()).filter(it => not day.was_tried(it)) {
+      status = venture_status(day, venture)
+      is_hopeful = ["Start now", "Walk to the", "At the"].any(it => status.starts_with(it))
+      expect is_hopeful == can_ever_start(day, venture)
+      expect status.starts_with("Start now") == (after(day, :start(venture)) is not none)
+      if status.starts_with("Walk to the") {
+        expect after(day, :go(venture.place)) is some(there)
+          and after(there, :start(venture)) is not none
+      }
+    }
+  }
+}
+
+// Returns a day of bad dice, on which Odile has idled until `hour`, and then started `venture`.
+fn started_at(hour: Int, venture: Venture) -> Day {
+  var day = quiet_day(1)
+  linger(edit day, hour)
+  expect day.start(venture)
+  day
+}
+
+test "a card counts the hours until you're free" {
+  expect venture_status(started_at(9, :souffle), :bun) == "At the Bakery, once you’re free"
+  expect venture_status(started_at(10, :souffle), :bun) == "There isn’t time today"
+}
+
+test "a card counts the hours that a first success takes, and the walk after it" {
+  hopeful = "At the Harbor, once you’ve had a success"
+  expect venture_status(started_at(6, :souffle), :gingerbread) == hopeful
+  expect venture_status(started_at(7, :souffle), :gingerbread) == "There isn’t time today"
+
+  var day = quiet_day(1)
+  linger(edit day, 7)
+  expect venture_status(day, :gingerbread) == hopeful
+  linger(edit day, 1)
+  expect venture_status(day, :gingerbread) == "There isn’t time today"
+}
+
+test "a card doesn't ask for a success when there's nothing left to succeed at" {
+  var day = started_at(0, :souffle)
+  expect day.shake(:barnaby)
+  linger(edit day, 5)
+  expect day.shake(:odile)
+  expect ventures_of(:odile).map(it => venture_status(day, it))
+    == ["Flopped at 1 pm", "Flopped at 11 am", "Nothing is left to give you the nerve"]
+}
