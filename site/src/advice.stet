@@ -69,13 +69,12 @@ pub fn prospects(day: Day, person: Person) -> Text {
 // It takes an hour to get there, and the handshake has to come before the last hour is spent.
 fn can_be_rescued(day: Day, attempt: Attempt) -> Bool { attempt.due() >= day.hour() + 2 }
 
-// Returns other people's ventures that can only be saved by being at `place` in an hour.
+// Returns other people's ventures that can only be saved by being at `place` in an hour. It plays
+// that hour, since someone may be about to start one by themselves.
 pub fn last_chances(day: Day, place: Place) -> List<Venture> {
-  day.attempts
-    .filter(
-      it => it.venture.place == place and it.due() == day.hour() + 2 and it.owner() != day.holder()
-    )
-    .map(it => it.venture)
+  var there = copy day
+  if not there.go(place) { return [] }
+  there.due_at(there.hour() + 1).filter(it => there.can_shake(it.owner())).map(it => it.venture)
 }
 
 pub fn needs_luck_now(day: Day, person: Person) -> Bool {

@@ -72,3 +72,49 @@ test "a card doesn't ask for a success when there's nothing left to succeed at" 
   expect ventures_of(:odile).map(it => venture_status(day, it))
     == ["Flopped at 1 pm", "Flopped at 11 am", "Nothing is left to give you the nerve"]
 }
+
+// Searches for a way to have the luck guarantee a venture that has been started.
+fn can_save(day: Day, venture: Venture) -> Bool {
+  attempt = day.attempts.first_where(it => it.venture == venture) else panic("it wasn't started")
+  if attempt.fate != :underway { return attempt.fate == :guaranteed }
+
+  // Any hand may help, since a holder who's busy has to pass the luck to someone who can walk.
+  var moves: List<Move> = [:shake(venture.owner), :go(venture.place)]
+  if day.here() != venture.place {
+    moves += Person.all.map(it => Move.shake(it)) + [Move.go(day.here())]
+  }
+
+  moves.any(move => after(day, move) is some(next) and can_save(next, venture))
+}
+
+test "a last chance is flagged just when no other destination would save it" (seed: u16) {
+  for day in random_turns(seed).filter(it => not it.is_busy(it.holder())) {
+    arrivals = Place.all.filter_map(place => after(day, :go(place)))
+    for there in arrivals {
+      only_here = there.attempts
+        .filter(it => it.fate == :underway and can_save(there, it.venture))
+        .map(it => it.venture)
+        .filter(venture => arrivals.count(it => can_save(it, venture)) == 1)
+      expect last_chances(day, there.here()) == only_here
+    }
+  }
+}
+
+test "any last chance can be taken, and is lost by passing up the next handshake" (seed: u16) {
+  for day in random_turns(seed) {
+    for place in Place.all {
+      for venture in last_chances(day, place) {
+        there = after(day, :go(place)) else panic("the holder can't go there")
+        expect can_save(there, venture) and needs_luck_now(there, venture.owner)
+        expect after(there, :go(place)) is some(later) and not can_save(later, venture)
+      }
+    }
+  }
+}
+
+test "a busy holder hears of a last chance beside them, and not of their own venture" {
+  var day = quiet_day(1)
+  expect day.go(:playhouse) and day.shake(:kit) and day.go(:bakery)
+  expect day.start(:busking)
+  expect last_chances(day, :bakery) == [:bun]
+}

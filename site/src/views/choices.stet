@@ -121,7 +121,7 @@ view Destination(day: Day, place: Place) {
     <Icon name={if place == day.here() { icons.hourglass } else { icons.move_right }}/>
     <span class="lines">
       <strong>{@label}</strong>
-      if day.can_go(place) and not @urgent.is_empty() {
+      if not @urgent.is_empty() {
         <small class="urgent">"Last chance for {@urgent}"</small>
       }
     </span>

@@ -73,6 +73,17 @@ test "taking the last chance saves the venture" {
   expect tab.is_visible("Succeeded at 11 am")
 }
 
+test "a last chance is shown for a venture that its owner is only now starting" {
+  tab = open_tab("/")
+  shake(tab, "Barnaby")
+  expect tab.texts(css(".urgent")) == ["Last chance for Odile’s new bun"]
+  expect tab.count(css(".bakery .urgent")) == 1
+  stay(tab, 1)
+  shake(tab, "Odile")
+  stay(tab, 1)
+  expect tab.count(css(".outcome.guaranteed")) == 1
+}
+
 test "each hand says what its owner could do with the luck" {
   tab = open_tab("/")
   expect tab.texts(css(".hand small")) == ["must walk first", "must walk first"]
