@@ -8,6 +8,10 @@ fn after(day: Day, move: Move) -> Day? {
   if play(edit next, move) { next } else { none }
 }
 
+fn can_start_after_walking(day: Day, venture: Venture) -> Bool {
+  after(day, :go(venture.place)) is some(there) and after(there, :start(venture)) is not none
+}
+
 // Searches for a way to start the venture without giving up the luck.
 fn can_ever_start(day: Day, venture: Venture) -> Bool {
   if after(day, :start(venture)) is not none { return true }
@@ -31,10 +35,7 @@ test "a card holds out hope just when its venture can still be started" (seed: u
       is_hopeful = ["Start now", "Walk to the", "At the"].any(it => status.starts_with(it))
       expect is_hopeful == can_ever_start(day, venture)
       expect status.starts_with("Start now") == (after(day, :start(venture)) is not none)
-      if status.starts_with("Walk to the") {
-        expect after(day, :go(venture.place)) is some(there)
-          and after(there, :start(venture)) is not none
-      }
+      if status.starts_with("Walk to the") { expect can_start_after_walking(day, venture) }
     }
   }
 }
@@ -117,4 +118,60 @@ test "a busy holder hears of a last chance beside them, and not of their own ven
   expect day.go(:playhouse) and day.shake(:kit) and day.go(:bakery)
   expect day.start(:busking)
   expect last_chances(day, :bakery) == [:bun]
+}
+
+test "each hand is labeled with what the luck could really do there" (seed: u16) {
+  for day in random_turns(seed) {
+    for person in Person.all {
+      shaken = after(day, :shake(person)) else continue
+      ventures = ventures_of(person)
+      expected = if day.underway_for(person) is some(attempt) {
+        is_urgent =
+          after(day, :go(day.here())) is some(later) and not can_save(later, attempt.venture)
+        if is_urgent { "needs it now!" } else { "due at {time_of(attempt.due())}" }
+      } else if ventures.any(it => after(shaken, :start(it)) is not none) {
+        "can start here"
+      } else if ventures.any(it => can_start_after_walking(shaken, it)) {
+        "must walk first"
+      } else {
+        "can only carry it"
+      }
+
+      expect use_for_luck(day, person) == expected
+    }
+  }
+}
+
+// Returns the last hour at which shaking the owner's hand would save a venture that's here.
+fn last_hour_to_save(day: Day, venture: Venture) -> Int? {
+  if not can_save(day, venture) { return none }
+  last_hour_to_save(try after(day, :go(day.here())), venture) else day.hour()
+}
+
+// Returns the next venture that someone starts, if the luck never comes back to them.
+fn next_own_idea(day: Day, person: Person) -> Venture? {
+  var rest = copy day
+  linger(edit rest, last_hour - day.hour())
+  rest.attempts[day.attempts.size..].first_where(it => it.owner() == person)?.venture
+}
+
+test "what's said of someone who's left behind comes true" (seed: u16) {
+  for day in random_turns(seed) {
+    giver = day.holder()
+    for left in Person.all.filter_map(person => after(day, :shake(person))) {
+      said = prospects(day, giver)
+      expect prospects(left, giver) == said
+      if day.underway_for(giver) is some(attempt) {
+        expect said.ends_with(match last_hour_to_save(left, attempt.venture) {
+          some(hour) => "unless you shake the luck back by {time_of(hour)}."
+          none => "in 6 chance."
+        })
+      } else {
+        expect said.contains(match next_own_idea(left, giver) {
+          some(venture) => "will try the {story_of(venture).noun} alone"
+          none => "will take no more risks"
+        })
+      }
+    }
+  }
 }
