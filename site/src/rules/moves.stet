@@ -8,6 +8,14 @@ import ./ventures { Venture }
 pub type Move = start(Venture) | shake(Person) | go(Place)
 pub Move is Json
 
+pub spec fn is_allowed(day: Day, move: Move) -> Bool {
+  match move {
+    :start(venture) => day.obstacle_to(venture) is none
+    :shake(person) => day.can_shake(person)
+    :go(place) => day.can_go(place)
+  }
+}
+
 // Returns false, and changes nothing, if the rules don't allow the move.
 pub fn play(edit day: Day, move: Move) -> Bool {
   claim result or identical(day, old day)
@@ -18,11 +26,7 @@ pub fn play(edit day: Day, move: Move) -> Bool {
   claim day.hour() == old day.hour() + if result and move is :go(_) { 1 } else { 0 }
 
   // No move is refused that the rules allow.
-  claim result == match move {
-    :start(venture) => (old day).obstacle_to(venture) is none
-    :shake(person) => (old day).can_shake(person)
-    :go(place) => (old day).can_go(place)
-  }
+  claim result == is_allowed(old day, move)
 
   match move {
     :start(venture) => day.start(venture)
@@ -35,8 +39,32 @@ pub fn play(edit day: Day, move: Move) -> Bool {
 pub fn replay(day_number: Int, moves: [Move]) -> Day {
   // However it's played, a day has the dice and the errands that its number drew.
   claim result.almanac == almanac_for(day_number)
+  claim result == after_moves(Day(result.almanac), moves)
 
   var day = Day(almanac_for(day_number))
-  for move in moves { _ = play(edit day, move) }
+  spec dawn = day
+  for index, move in moves {
+    invariant day == after_moves(dawn, moves[..index])
+
+    _ = play(edit day, move)
+  }
+
   day
+}
+
+// Each move is made in turn, apart from any that's refused.
+pub spec fn after_moves(dawn: Day, moves: [Move]) -> Day {
+  // Leaving out a last move that isn't a walk or a stay leaves the clock as it is.
+  claim if moves.last() is some(:start(_) | :shake(_)) {
+    result.scenes.size == after_moves(dawn, moves[..moves.size - 1]).scenes.size
+  }
+
+  latest = moves.last() else return dawn
+  before = after_moves(dawn, moves[..moves.size - 1])
+  after_move(before, latest) else before
+}
+
+fn after_move(day: Day, move: Move) -> Day? {
+  var next = day
+  if play(edit next, move) { next } else { none }
 }
