@@ -72,3 +72,11 @@ pub fn plan_of(day: Day, person: Person) -> Plan {
     none => :stroll(day.almanac.usual_place(person, min(day.hour() + 1, last_hour)))
   }
 }
+
+// The page shows plans an hour ahead, so they mustn't give away a die that hasn't been seen.
+pub proof fn plans_ignore_the_dice(day: Day, other: Day, person: Person) {
+  require day.scenes == other.scenes and day.attempts == other.attempts
+  require day.almanac.routine == other.almanac.routine
+
+  claim plan_of(day, person) == plan_of(other, person)
+}
