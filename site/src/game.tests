@@ -43,6 +43,30 @@ test "two tabs share one day, and so one lucky streak" {
   }
 }
 
+test "two tabs on different days keep each other's progress" {
+  (first, second) = (open_tab("/"), open_tab("/?day=3"))
+  choose(first, "Bake an enormous soufflé")
+  stay(second, 2)
+  stay(first, 1)
+  choose(second, "Audition for Hamlet")
+  shake(first, "Kit")
+  second.click("Undo")
+  expect first.texts(css(".clock")) == ["9 am of day 1"]
+  expect first.texts(css(".bubble text")) == ["11 am", "2 in 6"]
+  expect second.texts(css(".clock")) == ["10 am of day 3"] and second.count(css(".bubble")) == 0
+}
+
+test "a save from the first version plays on, with the same dice" {
+  tab = open_tab("/")
+  moves = `[{"start":"wrestling"},{"shake":"barnaby"},{"go":"inn"}]`
+  tab.store(:local, "diary", `{"latest":7,"entries":[[7,{"moves":` + moves + `}]]}`)
+  tab.reload()
+  expect tab.texts(css(".clock")) == ["9 am of day 7"]
+  stay(tab, 2)
+  expect tab.texts(css(".reckoning"))
+    == ["Left to the die: rolled 1, needed 5. Marisol −3, Winnie −2"]
+}
+
 test "the game goes on when the browser won't save it" {
   tab = open_tab("/")
   tab.set_storage_full(true)
