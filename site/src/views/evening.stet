@@ -23,6 +23,14 @@ table verdict(happy: Int) -> Str {
   else  => "The town has agreed never to mention today"
 }
 
+test verdict {
+  8 => "They’ll be talking about today for a hundred years"
+  7 => "Just one light is still on in town"
+  5 => "A fine day, for most"
+  4 => "It depends whom you ask"
+  1 => "Luck, it turns out, doesn’t trickle down"
+}
+
 // This takes the place of the choices, so that the last hour's news can be read before the chart.
 pub view Bedtime(day: Day, on.look_back) {
   <section class="bedtime">

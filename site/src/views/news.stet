@@ -106,3 +106,7 @@ view Die(roll: Roll) {
   <rect class="die" x="-12" y="-12" width="24" height="24" rx="5"/>
   <path class="pips" d={pips(roll)}/>
 }
+
+test "each face of the die has its own number of pips" (roll: Roll) {
+  expect Set.of(pips(roll)[1..].split('M').list()).size == roll
+}
