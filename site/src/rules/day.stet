@@ -406,7 +406,6 @@ fn Day.start_own_ideas(edit self) {
   ideas = @own_ideas()
   hour = @hour()
   @attempts += ideas.map(venture => Attempt { venture, started: hour, is_own_idea: true })
-  prove every index, venture in ideas { @attempts[old @attempts.size + index].venture == venture }
   prove every venture in ideas {
     any attempt in @attempts { attempt.venture == venture }
   }

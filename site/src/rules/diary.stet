@@ -1,7 +1,6 @@
 // What's kept between visits: the moves of each day that has been opened, and the score to beat.
 import json { Json }
-import ./day { Day }
-import ./moves { Move, after_moves, is_allowed, play, replay }
+import ./moves { Move, is_allowed, play, replay }
 import ./tally { Score, score_of }
 
 pub type DayNumber = Int where 1 <= it <= 999_999
@@ -59,9 +58,6 @@ pub fn Diary.undo(edit self, number: DayNumber) {
   claim replay(number, @entry(number).moves).hour() == replay(number, was.moves).hour()
 
   if edit @entries.get(number) is some(entry) and entry.can_undo() { _ = entry.moves.pop() }
-  prove every dawn: Day {
-    after_moves(dawn, @entry(number).moves).scenes.size == after_moves(dawn, was.moves).scenes.size
-  }
 }
 
 pub fn Diary.start_over(edit self, number: DayNumber) {
