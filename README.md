@@ -23,24 +23,36 @@ Each day has a number, as in `?day=7`, which fixes its dice and everyone's erran
 - The luck guarantees only its holder's own venture. They still share in a friend's flop.
 - A venture can be tried once a day, keeps its owner in place, and can't be started if it would end after 10 pm.
 - Undo takes back this hour's ventures and handshake, and never an hour.
+- A venture's card says to wait, or to have a success first, only if that could still leave time to finish it today.
+- "Last chance" marks the place where you have to be in an hour to save someone's venture, even one that they're only now starting. It isn't shown on a place that you can't walk to.
 
 ## The rules, and what's proved
 
-These are proved for every day and every order of moves, in `site/src/rules/day.stet` and `plans.stet`.
+These are proved for every day and every order of moves, in `site/src/rules/`.
 
-- **Exactly one person holds the luck.** Each hour names one holder, so the type allows nothing else. It's proved that the luck doesn't change hands as an hour passes.
-- **It passes only between people in the same place,** and a handshake moves nobody.
-- **A venture is guaranteed if, and only if, its owner is lucky when it resolves.** Otherwise it succeeds just when its die meets the odds. Every venture resolves at its hour, by the end of the day.
-- **Former holders choose by their remembered successes.** They pick the longest odds that they have the nerve for, head for that venture, and start it once they're there. With no success, they pick nothing above modest. The checks of whether it has been tried, whether there's time for it, whether they're busy and whether they've held the luck are shared with the claims, and are only tested.
-- Nobody has a venture unless the luck has reached them.
-- No success lowers anyone's joy, and no flop raises it. The amounts and totals are only tested.
+- **Exactly one person holds the luck.** Each hour names one holder, so the type allows nothing else. It starts with whoever the day drew, and only a handshake passes it.
+- **It passes only between people in the same place.** Until the day is over, the holder can shake hands with anyone who's there, once an hour. A handshake moves nobody.
+- **A venture is guaranteed if, and only if, its owner is lucky when it resolves.** Otherwise it succeeds just when its die meets the odds. It resolves exactly when its hours are up, by the end of the day.
+- **Former holders choose by their remembered successes.** Of their untried ventures that there's time for, they pick the longest odds that they have the nerve for, head there, and start it. With no success, they pick nothing above modest. Anyone with nothing to try runs their errands.
+- No move changes the day's dice or errands, who was lucky, where anyone was, when a venture started or how it turned out.
+- A venture is tried at most once a day. People do one at a time, and stay with it until it resolves. Nobody has one unless the luck has reached them.
+- The holder can start a venture just when it's theirs and untried, they're free and at its place, and they have the time and the nerve. Until the day is over they can always stay, and can walk anywhere when they're free.
+- A venture's owner and its friend gain or lose just its stakes, and nobody else does. No success lowers anyone's joy, and no flop raises it. The score adds these up, and counts those above zero as happy.
+- A move is added to the save just when the rules allow it, and a save is replayed in order, leaving out any move that they refuse. Undo takes back the last venture or handshake, and never an hour. Starting over keeps the best finished score. None of these touches another day's moves or score.
+
+### Where the proofs stop
+
+- They take the tables of people, ventures and risks as given, along with whatever dice and errands a day's number draws, and which of two scores is the better.
+- They end at the rules. They don't cover the buttons that call them, the browser's storage, the advice, or anything that's drawn.
+- They're about calls that return. That the page never panics is only tested, and any index, sum or `require` that the compiler can't show to be safe is checked at run time.
 
 ## What's only tested
 
-- That there's one handshake an hour, that people do one venture at a time and stay with it, and what stops the holder from starting one.
-- That the dice are fair, and that each of days 1 to 8 can end with everyone happy. Some later days may not.
+- The risks' numbers, that everyone has one venture of each risk, and that more happy people beats more joy.
+- That the dice are fair, that a sample day still draws the dice and errands that it was published with, and that each of days 1 to 8 can end with everyone happy. Some later days may not.
+- The advice. At every turn of days that are played at random, the ventures' cards, the last chances, the labels on hands and what's said of those left behind are compared with what happens when real moves are tried.
 - All that the page shows: the map, the advice, the news, the chart and the epilogues are read back and compared with answers worked out by hand.
-- Saving, Undo, two tabs on one day, damaged saves, a phone's width, and clicking at random.
+- Saving in the browser, two tabs on one day or on two, old and damaged saves, a phone's width, and clicking at random.
 
 ## The code
 
