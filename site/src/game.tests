@@ -87,6 +87,14 @@ test "starting over in the middle of a day asks first" {
   expect tab.texts(css(".clock b")) == ["8 am"]
 }
 
+test "starting over at bedtime asks first too, since the chart would be lost" {
+  tab = open_tab("/")
+  stay(tab, 14)
+  tab.click("Start over")
+  tab.press("escape")
+  expect tab.texts(css(".clock b")) == ["10 pm"]
+}
+
 test "a day can be lived again, sent to a friend, and followed by the next" {
   tab = open_tab("/")
   choose(tab, "Bake an enormous soufflé")
