@@ -5,6 +5,7 @@ import widgets/tooltips
 import ./game
 import ./rules/clock { time_of }
 import ./rules/day { Day }
+import ./rules/diary { Diary }
 import ./rules/tally { score_of }
 import ./rules/town { population }
 import ./views/choices { Choices }
@@ -16,6 +17,9 @@ import ./views/roster { Roster }
 import ./views/town_map { TownMap }
 
 const config = site.Config { base: "./" }
+
+// No day is erased, finished or not, unless the player has agreed to that.
+claim before Diary.start_over(_, _) { dialog.confirm returned true }
 
 // In one column, the buttons are a screen below the map, so each new hour would go unseen.
 task show_the_new_hour {
