@@ -45,12 +45,15 @@ pub action start_over() {
   skip if running
 
   number = @day_number
-  is_sure = @today.is_over()
-    or await dialog.confirm(
-      "Start this day over?",
-      detail: "Everything since 8 am will be forgotten.",
-      accept: "Back to 8 am",
-      decline: "Keep playing",
-    )
+  is_sure = await dialog.confirm(
+    "Start this day over?",
+    detail: if @today.is_over() {
+      "Its chart will be forgotten, but your best score is kept."
+    } else {
+      "Everything since 8 am will be forgotten."
+    },
+    accept: "Back to 8 am",
+    decline: if @today.is_over() { "Keep the chart" } else { "Keep playing" },
+  )
   if is_sure { @saved.change(it => it.start_over(number)) }
 }

@@ -102,6 +102,7 @@ test "a day can be lived again, sent to a friend, and followed by the next" {
   look_back(tab)
   expect tab.count(css(".best")) == 0
   tab.click("Live it again")
+  tab.click("Back to 8 am")
   stay(tab, 14)
   look_back(tab)
   expect tab.texts(css(".best")) == ["Your best before this was 2 happy, with joy +6."]
