@@ -56,6 +56,14 @@ test "two tabs on different days keep each other's progress" {
   expect second.texts(css(".clock")) == ["10 am of day 3"] and second.count(css(".bubble")) == 0
 }
 
+test "a tab that slept through two hours catches up, and doesn't spend a third" {
+  tab = open_tab("/")
+  diary = `{"latest":1,"entries":[[1,{"moves":[{"go":"inn"},{"go":"inn"}]}]]}`
+  tab.store(:local, "diary", diary, is_heard: false)
+  choose(tab, "Stay at the Bakery")
+  expect tab.texts(css(".clock b")) == ["10 am"] and tab.is_visible("Stay at the Inn")
+}
+
 test "a save from the first version plays on, with the same dice" {
   tab = open_tab("/")
   moves = `[{"start":"wrestling"},{"shake":"barnaby"},{"go":"inn"}]`
