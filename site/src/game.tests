@@ -1,5 +1,8 @@
 import test_tabs { css, open_tab }
-import ./playing { choose, look_back, shake, stay }
+import ./playing { choose, look_back, open_saved, save_of, shake, stay }
+import ./rules/clock { time_of }
+import ./rules/diary { Entry }
+import ./rules/helpers { random_moves }
 
 with test_tabs
 
@@ -62,6 +65,45 @@ test "a tab that slept through two hours catches up, and doesn't spend a third" 
   tab.store(:local, "diary", diary, is_heard: false)
   choose(tab, "Stay at the Bakery")
   expect tab.texts(css(".clock b")) == ["10 am"] and tab.is_visible("Stay at the Inn")
+}
+
+fn button_for(move: Move) -> Text {
+  match move {
+    :start(venture) => css(".venture.{venture.name}")
+    :shake(person) => "Shake hands with {person.title}"
+    :go(place) => css(".destination.{place.name}")
+  }
+}
+
+type Press = next_move | undo | start_over
+
+test "a press changes the save only if the screen was up to date" (
+  seed: u8,
+  shown_turn: u8,
+  saved_turn: u8,
+  press: Press,
+) {
+  number = DayNumber(Int(seed) + 1)
+  moves = random_moves(number)
+  shown = Entry { moves: moves[..Int(shown_turn) % moves.size].list() }
+  newest = Entry { moves: moves[..Int(saved_turn) % moves.size].list() }
+  tab = open_saved(number, shown)
+  tab.store(:local, "diary", save_of(number, newest), is_heard: false)
+
+  match press {
+    :undo if tab.is_enabled("Undo") => tab.click("Undo")
+    :start_over if tab.is_enabled("Start over") => {
+      tab.click("Start over")
+      tab.click("Back to 8 am")
+    }
+    else => tab.click(button_for(moves[shown.moves.size]))
+  }
+
+  is_changed = tab.stored(:local, "diary") != save_of(number, newest)
+  expect is_changed == (shown == newest)
+  if not is_changed {
+    expect tab.texts(css(".clock b")) == [time_of(replay(number, newest.moves).hour())]
+  }
 }
 
 test "a save from the first version plays on, with the same dice" {

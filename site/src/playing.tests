@@ -1,5 +1,21 @@
 // Steps that the page tests share.
-import test_tabs { BrowserTab, css, wait }
+import json
+import test_tabs { BrowserTab, css, open_blank_tab, wait }
+import ./rules/diary { DayNumber, Diary, Entry }
+
+// Returns the text of a save that has just one day.
+pub fn save_of(number: DayNumber, entry: Entry) -> Text {
+  var diary = Diary { latest: number }
+  diary.entries[number] = entry
+  json.encode(diary)
+}
+
+pub fn open_saved(number: DayNumber, entry: Entry) -> BrowserTab {
+  tab = open_blank_tab()
+  tab.store(:local, "diary", save_of(number, entry))
+  tab.visit("/")
+  tab
+}
 
 pub fn choose(tab: BrowserTab, title: Str) { tab.click(css("button strong", text: title)) }
 

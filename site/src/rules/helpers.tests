@@ -2,7 +2,7 @@ import random
 import ./almanac { Almanac, almanac_for }
 import ./clock { last_hour }
 import ./day { Day }
-import ./moves { Move, play }
+import ./moves { Move, play, replay }
 import ./town { Person, Place }
 import ./ventures { Roll, Venture }
 
@@ -27,11 +27,7 @@ pub fn allowed_moves(day: Day) -> List<Move> {
 }
 
 // Returns a whole day that was played at random.
-pub fn random_day(seed: Int) -> Day {
-  var day = Day(almanac_for(seed)), rng = random.stream(seed, 1)
-  while rng.choice(allowed_moves(day)) is some(move) { expect play(edit day, move) }
-  day
-}
+pub fn random_day(seed: Int) -> Day { replay(seed, random_moves(seed)) }
 
 // Returns how a day that was played at random stood before each of its moves.
 pub fn random_turns(seed: Int) -> List<Day> {
@@ -42,4 +38,15 @@ pub fn random_turns(seed: Int) -> List<Day> {
   }
 
   turns
+}
+
+// Returns the moves of a whole day that's played at random.
+pub fn random_moves(day_number: Int) -> List<Move> {
+  var day = Day(almanac_for(day_number)), rng = random.stream(day_number, 1), moves = List<Move>()
+  while rng.choice(allowed_moves(day)) is some(move) {
+    expect play(edit day, move)
+    moves.push(move)
+  }
+
+  moves
 }
