@@ -20,9 +20,11 @@ pub live today = replay(@day_number, @entry.moves)
 
 fn day_in_address() -> DayNumber? { DayNumber.of(try (try router.query("day")).to_int()) }
 
+// A tab that has slept may have missed another's moves. So here and below, a choice counts only if
+// the save is still what the player saw. Otherwise it just brings the screen up to date.
 fn make(move: Move) -> Bool {
-  number = @day_number
-  @saved.change(it => it.record(number, move))
+  (number, seen) = (@day_number, @entry)
+  @saved.change(it => it.entry(number) == seen and it.record(number, move))
 }
 
 pub fn start(venture: Venture) { _ = make(:start(venture)) }
@@ -37,14 +39,14 @@ pub action go(destination: Place) {
 }
 
 pub fn undo() {
-  number = @day_number
-  @saved.change(it => it.undo(number))
+  (number, seen) = (@day_number, @entry)
+  @saved.change(it => if it.entry(number) == seen { it.undo(number) })
 }
 
 pub action start_over() {
   skip if running
 
-  number = @day_number
+  (number, seen) = (@day_number, @entry)
   is_sure = await dialog.confirm(
     "Start this day over?",
     detail: if @today.is_over() {
@@ -55,5 +57,7 @@ pub action start_over() {
     accept: "Back to 8 am",
     decline: if @today.is_over() { "Keep the chart" } else { "Keep playing" },
   )
-  if is_sure { @saved.change(it => it.start_over(number)) }
+  if is_sure {
+    @saved.change(it => if it.entry(number) == seen { it.start_over(number) })
+  }
 }

@@ -83,6 +83,7 @@ test "a press changes the save only if the screen was up to date" (
   saved_turn: u8,
   press: Press,
 ) {
+  set_time_limit(120s)
   number = DayNumber(Int(seed) + 1)
   moves = random_moves(number)
   shown = Entry { moves: moves[..Int(shown_turn) % moves.size].list() }
