@@ -28,6 +28,14 @@ test "a link to another day leaves this one's progress alone" {
   expect tab.texts(css(".clock")) == ["10 am of day 1"]
 }
 
+test "a reload stays on its day, though another tab has played a different one" {
+  (first, second) = (open_tab("/"), open_tab("/?day=3"))
+  stay(first, 2)
+  stay(second, 1)
+  first.reload()
+  expect first.texts(css(".clock")) == ["10 am of day 1"]
+}
+
 test "a day that doesn't exist, or a damaged save, opens on day 1" {
   tab = open_tab("/?day={each("0", "-4", "soon", "99999999999999999999")}")
   tab.store(:local, "diary", "not a diary")
