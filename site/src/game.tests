@@ -36,6 +36,23 @@ test "a reload stays on its day, though another tab has played a different one" 
   expect first.texts(css(".clock")) == ["10 am of day 1"]
 }
 
+type WayBack = reload | back | reload_and_back
+
+test "however a page was opened and come back to, it shows the day that it did" {
+  other = open_tab("/?day=4")
+  stay(other, 1)
+  tab = open_tab(each("/", "/?day=2", "/?day=soon", "/?from=mail"))
+  shown = tab.texts(css(".clock"))
+  other.visit("/?day=5")
+  stay(other, 1)
+
+  way = each(WayBack.all)
+  if way != :reload { tab.visit("/?day=6") }
+  if way != :back { tab.reload() }
+  if way != :reload { tab.back() }
+  expect tab.texts(css(".clock")) == shown
+}
+
 test "a day that doesn't exist, or a damaged save, opens on day 1" {
   tab = open_tab("/?day={each("0", "-4", "soon", "99999999999999999999")}")
   tab.store(:local, "diary", "not a diary")
