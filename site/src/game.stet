@@ -20,6 +20,13 @@ pub live today = replay(@day_number, @entry.moves)
 
 fn day_in_address() -> DayNumber? { DayNumber.of(try (try router.query("day")).to_int()) }
 
+// A reload or Back has only the address to go by, so that has to name the day.
+task name_the_day {
+  if day_in_address() is none {
+    router.replace(router.with_current_query("?day={@day_number}"))
+  }
+}
+
 // A tab that has slept may have missed another's moves. So here and below, a choice counts only if
 // the save is still what the player saw. Otherwise it just brings the screen up to date.
 fn make(move: Move) -> Bool {

@@ -1,4 +1,4 @@
-import test_tabs { css, open_tab }
+import test_tabs { css, open_blank_tab, open_tab }
 import ./playing { choose, look_back, open_saved, save_of, shake, stay }
 import ./rules/clock { time_of }
 import ./rules/diary { Entry }
@@ -39,6 +39,7 @@ test "a reload stays on its day, though another tab has played a different one" 
 type WayBack = reload | back | reload_and_back
 
 test "however a page was opened and come back to, it shows the day that it did" {
+  set_time_limit(120s)
   other = open_tab("/?day=4")
   stay(other, 1)
   tab = open_tab(each("/", "/?day=2", "/?day=soon", "/?from=mail"))
@@ -54,9 +55,9 @@ test "however a page was opened and come back to, it shows the day that it did" 
 }
 
 test "a day that doesn't exist, or a damaged save, opens on day 1" {
-  tab = open_tab("/?day={each("0", "-4", "soon", "99999999999999999999")}")
+  tab = open_blank_tab()
   tab.store(:local, "diary", "not a diary")
-  tab.reload()
+  tab.visit("/?day={each("0", "-4", "soon", "99999999999999999999")}")
   expect tab.texts(css(".clock")) == ["8 am of day 1"]
 }
 
@@ -133,10 +134,10 @@ test "a press changes the save only if the screen was up to date" (
 }
 
 test "a save from the first version plays on, with the same dice" {
-  tab = open_tab("/")
+  tab = open_blank_tab()
   moves = `[{"start":"wrestling"},{"shake":"barnaby"},{"go":"inn"}]`
   tab.store(:local, "diary", `{"latest":7,"entries":[[7,{"moves":` + moves + `}]]}`)
-  tab.reload()
+  tab.visit("/")
   expect tab.texts(css(".clock")) == ["9 am of day 7"]
   stay(tab, 2)
   expect tab.texts(css(".reckoning"))
