@@ -33,3 +33,11 @@ test "the cards follow Odile from her soufflé to the boat that it inspires" {
   expect tab.texts(css(".odile .doing"))
     == ["The gingerbread boat is due at 4 pm, with a 1 in 6 chance."]
 }
+
+test "the keyboard can find out where someone else's ventures are" {
+  tab = open_tab("/")
+  tab.focus(css(".destination.harbor"))
+  for _ in 0..2 { tab.press("tab") }
+  tab.press("enter")
+  expect tab.has_text(css("body"), "Propose to Marisol: wild, at the Harbor")
+}
