@@ -9,6 +9,18 @@ test "the day opens with eight people in town, and one of them lucky" {
   expect tab.texts(css(".resident.lucky .name")) == ["Odile"]
 }
 
+test "no tooltip is out of the keyboard's reach, unless the page says the same elsewhere" {
+  // The map's tips repeat the buttons, a nerve's repeats How to play, and the chart's repeat the
+  // epilogues or what's drawn.
+  out_of_reach = css("[data-tip]:not(button, button *, .town *, .nerve, .weave *)")
+  tab = open_tab("/")
+  expect tab.count(out_of_reach) == 0
+  play_busy_day(tab)
+  expect tab.count(out_of_reach) == 0
+  look_back(tab)
+  expect tab.count(out_of_reach) == 0 and tab.count(css("[data-tip]")) > 0
+}
+
 test "every screen fits a phone" {
   set_time_limit(120s)
   tab = open_tab("/")

@@ -1,4 +1,4 @@
-import test_tabs { css, open_tab }
+import test_tabs { css, open_blank_tab, open_tab }
 import ../playing { choose, shake, stay }
 
 with test_tabs
@@ -40,4 +40,28 @@ test "the keyboard can find out where someone else's ventures are" {
   for _ in 0..2 { tab.press("tab") }
   tab.press("enter")
   expect tab.has_text(css("body"), "Propose to Marisol: wild, at the Harbor")
+}
+
+test "all that a mouse learns from a venture's icon, a key or a finger can too" {
+  set_time_limit(120s)
+  tab = open_blank_tab()
+  has_keyboard = each(true, false)
+  if not has_keyboard { tab.add_touch_screen() }
+  tab.visit("/")
+  choose(tab, "Bake an enormous soufflé")
+  for person in Person.all {
+    card = ".townsperson.{person.name}"
+    if has_keyboard {
+      tab.press_in(css("{card} button"), "enter")
+    } else {
+      tab.tap(css("{card} button"))
+    }
+
+    for nth in 1..=3 {
+      tip = tab.attribute(css("{card} .token:nth-child({nth})"), "data-tip")
+      expect tip is some(text) and tab.has_text(css("body"), text)
+    }
+
+    if has_keyboard { tab.press("escape") } else { tab.tap(css("h1")) }
+  }
 }
