@@ -10,6 +10,10 @@ strong { flex: 1; font-size: 0.88rem }
 .glad { background: var(--good); color: #fff }
 .glum { background: var(--bad); color: #fff }
 
+.tokens { gap: 0.25rem; height: auto; min-height: 0; padding: 0; border-radius: 1rem }
+.ventures { display: grid; gap: 0.4rem; max-width: 17rem; padding: 0.3rem; list-style: none; font-size: 0.82rem; line-height: 1.3 }
+.ventures li { display: grid; grid-template-columns: auto 1fr; gap: 0.5rem; margin: 0 }
+
 .token { display: grid; place-items: center; width: 1.45rem; height: 1.45rem; border: 1px solid var(--rule); border-radius: 50%; color: var(--faint-ink) }
 .token :global(svg) { width: 0.9rem; height: 0.9rem }
 [data-fate=underway] { background: #fff; border: 1.5px dashed var(--ink); color: var(--ink) }

@@ -1,5 +1,6 @@
 // A card for each person, with their joy, their nerve and what they're up to.
 import icons { Icon }
+import widgets/menus
 import ../advice { attempt_status, odds_of, signed }
 import ../rules/clock { time_of }
 import ../rules/day { Day }
@@ -27,7 +28,7 @@ view Card(day: Day, person: Person) {
     </header>
     <p class="doing">{doing(day, person)}</p>
     <footer>
-      for venture in ventures_of(person) { <Token day={day} venture={venture}/> }
+      <Ventures day={day} person={person}/>
       <small class="nerve" data-tip="Their remembered successes. Bold takes 1, and wild takes 2.">
         "nerve {day.nerve(person)}"
       </small>
@@ -61,18 +62,40 @@ fn doing(day: Day, person: Person) -> Text {
   }
 }
 
+// The icons are also a button that spells them out, since only a mouse can hover.
+view Ventures(day: Day, person: Person) {
+  <menus.Popover
+    class="tokens ghost"
+    aria-label="{person.title}’s ventures"
+    popup_label="{person.title}’s ventures"
+  >
+    view label() {
+      for venture in ventures_of(person) { <Token day={day} venture={venture}/> }
+    }
+    <ul class="ventures">
+      for venture in ventures_of(person) {
+        <li><Icon name={icon_of(venture)}/>{describe(day, venture)}</li>
+      }
+    </ul>
+  </menus.Popover>
+}
+
 view Token(day: Day, venture: Venture) {
   live attempt = day.attempts.first_where(it => it.venture == venture)
-  live standing = @attempt.map(attempt_status) else "Not tried"
-  live label = "{story_of(venture).title}: {venture.risk.name}, at the {venture.place.title}, and it matters to {venture.friend.title}. {@standing}."
 
   <span
     class="token"
     data-fate={@attempt?.fate.name}
     role="img"
-    aria-label={@label}
-    data-tip={@label}
+    aria-label={describe(day, venture)}
+    data-tip={describe(day, venture)}
   >
     <Icon name={icon_of(venture)}/>
   </span>
+}
+
+fn describe(day: Day, venture: Venture) -> Text {
+  standing =
+    day.attempts.first_where(it => it.venture == venture).map(attempt_status) else "Not tried"
+  "{story_of(venture).title}: {venture.risk.name}, at the {venture.place.title}, and it matters to {venture.friend.title}. {standing}."
 }
