@@ -66,3 +66,29 @@ test "Barnaby's thread, his name and the luck all end together at the harbor" {
   expect attribute(tab, ".luck.halo", "d").ends_with(" 457 H1196")
   expect attribute(tab, ".life.barnaby > g:last-child", "transform") == "translate(1220 457)"
 }
+
+// Returns the number on each friend's share, or "hidden" where something else lies over it.
+fn shares_in_sight(tab: BrowserTab) -> List<Text> {
+  tab.set_reduced_motion(true)
+  tab.resize(1280, 1400)
+  chart = tab.bounding_box(css(".chart"))
+  tab.bounding_boxes(css(".ripple circle")).map(dot => {
+    tab.point_at(
+      css(".chart"),
+      dot.x + dot.width / 2.0 - chart.x,
+      dot.y + dot.height / 2.0 - chart.y,
+    )
+    tab.texts(css(".ripple:hover text")).first() else "hidden"
+  })
+}
+
+test "a friend's share can be seen while they're busy with a venture of their own" {
+  set_time_limit(120s)
+
+  // Kit is busking when Idris's goose comes through the roof.
+  expect shares_in_sight(busy_chart()).has("−3")
+}
+
+test "two shares that add up to a gain aren't drawn as a flop" {
+  expect busy_chart().texts(css(".ripple.flopped text")) == ["−3", "−1"]
+}
