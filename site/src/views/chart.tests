@@ -1,5 +1,7 @@
-import test_tabs { BrowserTab, css, open_tab }
-import ../playing { look_back, play_busy_day }
+import test_tabs { BoundingBox, BrowserTab, css, open_tab }
+import ../playing { look_back, open_saved, play_busy_day }
+import ../rules/diary
+import ../rules/helpers { random_day, random_moves }
 
 with test_tabs
 
@@ -91,4 +93,43 @@ test "a friend's share can be seen while they're busy with a venture of their ow
 
 test "two shares that add up to a gain aren't drawn as a flop" {
   expect busy_chart().texts(css(".ripple.flopped text")) == ["−3", "−1"]
+}
+
+// Returns what each person got from their friends, at each hour that they got anything.
+fn shares_of(day: Day) -> List<Int> {
+  var shares = Map<(Person, Int), Int>()
+  for attempt in day.attempts {
+    share = attempt.venture.risk.share
+    shares.get_or_insert((attempt.venture.friend, attempt.due()), 0) += if attempt.fate
+        == :flopped {
+      -share
+    } else {
+      share
+    }
+  }
+
+  shares.values()
+}
+
+test "on any day, every share is in sight, red just if it's a loss, and on no seal or caption" {
+  set_time_limit(120s)
+  number = diary.DayNumber(each(1..=8))
+  tab = open_saved(number, diary.Entry { moves: random_moves(number) })
+  look_back(tab)
+  shares = shares_of(random_day(number))
+  expect shares_in_sight(tab).sorted() == shares.map(signed).sorted()
+  expect tab.texts(css(".ripple.flopped text")).sorted()
+    == shares.filter(it => it < 0).map(signed).sorted()
+
+  others = tab.bounding_boxes(css(".span .seal, .caption"))
+  for dot in tab.bounding_boxes(css(".ripple circle")) {
+    middle = BoundingBox {
+      x: dot.x + dot.width / 4.0,
+      y: dot.y + dot.height / 3.0,
+      width: dot.width / 2.0,
+      height: dot.height / 3.0,
+    }
+
+    expect not others.any(it => it.overlaps(middle))
+  }
 }
