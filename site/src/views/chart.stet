@@ -75,9 +75,7 @@ view Lives(day: Day, layout: Weave, followed: Person?) {
     </g>
   }
   for attempt in day.attempts {
-    <g class.faded={is_faded(attempt.people())}>
-      <Ripple day={day} layout={layout} attempt={attempt}/>
-    </g>
+    <g class.faded={is_faded(attempt.people())}><Ripple layout={layout} attempt={attempt}/></g>
   }
   for attempt in day.attempts {
     <g class.faded={is_faded(attempt.people())}><Span layout={layout} attempt={attempt}/></g>
@@ -86,6 +84,15 @@ view Lives(day: Day, layout: Weave, followed: Person?) {
     if scene.has_handshake() {
       <g class.faded={is_faded([scene.lucky_on_the_hour, scene.holder])}>
         <Handshake layout={layout} hour={hour} scene={scene}/>
+      </g>
+    }
+  }
+  for friend in Person.all {
+    for hour in 0..=day.hour() {
+      sources = day.due_at(hour).filter(it => it.venture.friend == friend)
+      if sources.is_empty() { continue }
+      <g class.faded={is_faded(sources.flat_map(it => it.people()))}>
+        <Share day={day} layout={layout} friend={friend} hour={hour} sources={sources}/>
       </g>
     }
   }
@@ -155,18 +162,29 @@ view Seal(fate: Fate) {
   }
 }
 
-// A dotted line carries an outcome to the friend who shares it. Two that reach the same friend at
-// once end in the same dot, so that shows their total.
-view Ripple(day: Day, layout: Weave, attempt: Attempt) {
-  live friend = attempt.venture.friend
-  live x = x_at(attempt.due())
-  live y = layout.y_of(@friend, attempt.due())
-  live shared = day.due_at(attempt.due()).filter(it => it.venture.friend == @friend)
+// A dotted line carries an outcome to the friend who shares it.
+view Ripple(layout: Weave, attempt: Attempt) {
+  live from = layout.y_of(attempt.owner(), attempt.due())
+  live to = layout.y_of(attempt.venture.friend, attempt.due())
 
   <g class="ripple {attempt.fate.name}" data-tip={ending_of(attempt)}>
-    <path d="M{@x} {layout.y_of(attempt.owner(), attempt.due())}V{@y}"/>
+    <path d="M{x_at(attempt.due())} {@from}V{@to}"/>
+  </g>
+}
+
+// The ripples that reach a friend at one hour end in one dot, which shows their total.
+view Share(day: Day, layout: Weave, friend: Person, hour: Int, sources: [Attempt]) {
+  live total = sources.sum(it => joy_from(it, friend))
+
+  // On a venture of the friend's own, it moves to the edge, clear of the caption and the seal.
+  live is_on_a_venture =
+    day.attempts.any(it => it.owner() == friend and it.started < hour <= it.due())
+  live x = x_at(hour) - if @is_on_a_venture { 16 } else { 0 }
+  live y = layout.y_of(friend, hour) - if @is_on_a_venture { 12 } else { 0 }
+
+  <g class="ripple" class.flopped={@total < 0} data-tip={sources.map(ending_of).join(" ")}>
     <circle cx={@x} cy={@y} r="9"/>
-    <text x={@x} y={@y + 4}>{signed(@shared.sum(it => joy_from(it, @friend)))}</text>
+    <text x={@x} y={@y + 4}>{signed(@total)}</text>
   </g>
 }
 

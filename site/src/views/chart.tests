@@ -26,8 +26,9 @@ test "every venture is drawn with its fate, and with whose idea it was" {
     == ["proposal", "flying goose", "busking", "late delivery", "cat rescue", "clock repair"]
   expect tab.count(css(".span .seal.guaranteed")) == 5 and tab.count(css(".span.own-idea")) == 6
 
-  // At 6 pm, Idris gains 3 from the boat and loses 2 from the comedy act.
-  expect tab.texts(css(".ripple text")).join(" ") == "+2 +2 +2 +1 +3 +1 −3 +1 −1 +1 +1 +1 +1"
+  // These go person by person. At 6 pm, Idris gains 3 from the boat and loses 2 from the comedy
+  // act.
+  expect tab.texts(css(".ripple text")).join(" ") == "+2 −1 +1 +2 −3 +2 +1 +1 +1 +3 +1 +1"
 }
 
 test "the soufflé lies on Odile's thread until 11 am, and reaches Prudence on the green" {
@@ -69,12 +70,17 @@ test "Barnaby's thread, his name and the luck all end together at the harbor" {
   expect attribute(tab, ".life.barnaby > g:last-child", "transform") == "translate(1220 457)"
 }
 
+// A day may have no ventures, and `bounding_boxes` needs something to measure.
+fn boxes(tab: BrowserTab, selector: Str) -> List<BoundingBox> {
+  if tab.count(css(selector)) == 0 { [] } else { tab.bounding_boxes(css(selector)) }
+}
+
 // Returns the number on each friend's share, or "hidden" where something else lies over it.
 fn shares_in_sight(tab: BrowserTab) -> List<Text> {
   tab.set_reduced_motion(true)
   tab.resize(1280, 1400)
   chart = tab.bounding_box(css(".chart"))
-  tab.bounding_boxes(css(".ripple circle")).map(dot => {
+  boxes(tab, ".ripple circle").map(dot => {
     tab.point_at(
       css(".chart"),
       dot.x + dot.width / 2.0 - chart.x,
@@ -92,7 +98,7 @@ test "a friend's share can be seen while they're busy with a venture of their ow
 }
 
 test "two shares that add up to a gain aren't drawn as a flop" {
-  expect busy_chart().texts(css(".ripple.flopped text")) == ["−3", "−1"]
+  expect busy_chart().texts(css(".ripple.flopped text")) == ["−1", "−3"]
 }
 
 // Returns what each person got from their friends, at each hour that they got anything.
@@ -121,8 +127,8 @@ test "on any day, every share is in sight, red just if it's a loss, and on no se
   expect tab.texts(css(".ripple.flopped text")).sorted()
     == shares.filter(it => it < 0).map(signed).sorted()
 
-  others = tab.bounding_boxes(css(".span .seal, .caption"))
-  for dot in tab.bounding_boxes(css(".ripple circle")) {
+  others = boxes(tab, ".span .seal, .caption")
+  for dot in boxes(tab, ".ripple circle") {
     middle = BoundingBox {
       x: dot.x + dot.width / 4.0,
       y: dot.y + dot.height / 3.0,
