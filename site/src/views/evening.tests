@@ -1,5 +1,7 @@
 import test_tabs { css, open_tab }
-import ../playing { look_back, play_busy_day, stay }
+import ../playing { look_back, open_saved, play_busy_day, stay }
+import ../rules/diary { Entry }
+import ../rules/helpers { random_moves }
 
 with test_tabs
 
@@ -26,4 +28,11 @@ test "a day on which nothing was tried still has a chart" {
   expect tab.is_visible("The town has agreed never to mention today")
   expect tab.is_visible("It was a day like any other for the mayor.")
   expect tab.count(css(".life")) == 8 and tab.count(css(".span")) == 0
+}
+
+test "a damaged best score doesn't keep the chart from showing" {
+  best = Score { happy: 0, joy: Int.min_value() }
+  tab = open_saved(1, Entry { moves: random_moves(1), best })
+  look_back(tab)
+  expect tab.count(css(".life")) == 8
 }
