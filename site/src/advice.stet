@@ -10,6 +10,9 @@ import ./stories { name_of, story_of }
 pub fn odds_of(venture: Venture) -> Text { "{venture.risk.chances} in 6" }
 
 pub fn signed(number: Int) -> Text {
+  // It shows saved scores, which may have been edited to be any number.
+  claim never panics
+
   if number > 0 { "+{number}" } else if number < 0 { "−{-number}" } else { "0" }
 }
 

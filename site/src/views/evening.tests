@@ -2,6 +2,8 @@ import test_tabs { css, open_tab }
 import ../playing { look_back, open_saved, play_busy_day, stay }
 import ../rules/diary { Entry }
 import ../rules/helpers { random_moves }
+import ../rules/moves { Move }
+import ../rules/town { Place }
 
 with test_tabs
 
@@ -35,4 +37,14 @@ test "a damaged best score doesn't keep the chart from showing" {
   tab = open_saved(1, Entry { moves: random_moves(1), best })
   look_back(tab)
   expect tab.count(css(".life")) == 8
+}
+
+test "any save that can be read has a chart at 10 pm" (entry: Entry) {
+  set_time_limit(120s)
+
+  // The holder can always go to one of the five places, so these are sure to finish the day.
+  walks = List.filled_by(14 * 5, index => Move.go(Place.all[index % 5]))
+  tab = open_saved(1, Entry { ..entry, moves: entry.moves + walks })
+  look_back(tab)
+  expect tab.count(css(".life")) == 8 and tab.is_visible(css(".best")) == (entry.best is not none)
 }
