@@ -13,7 +13,7 @@ pub fn signed(number: Int) -> Text {
   // It shows saved scores, which may have been edited to be any number.
   claim never panics
 
-  if number > 0 { "+{number}" } else if number < 0 { "−{-number}" } else { "0" }
+  if number > 0 { "+{number}" } else { "{number}".replace("-", "−") }
 }
 
 // Says how one of the holder's ventures stands.
