@@ -55,7 +55,7 @@ pub type Day {
         and attempt.fate.is_success == (is_lucky or is_good_roll)
     }
   }
-  // Nothing ever goes wrong for whoever the player spends the hour as.
+  // Whoever the player spends the hour as has no flop of their own, though a friend's still hurts.
   claim every attempt in @attempts {
     if attempt.fate == :flopped { @scenes[attempt.due() - 1].holder != attempt.venture.owner }
   }
@@ -154,6 +154,9 @@ pub fn Day.underway_for(self, person: Person) -> Attempt? {
 }
 
 pub fn Day.due_at(self, hour: Int) -> List<Attempt> {
+  // The news and the advice go by this, so it has every venture whose hours are up then, once.
+  claim result == @attempts.filter(it => hour - it.started == it.venture.risk.hours)
+
   @attempts.filter(attempt => attempt.due() == hour)
 }
 

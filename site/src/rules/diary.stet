@@ -35,6 +35,9 @@ pub fn Diary.record(edit self, number: DayNumber, move: Move) -> Bool {
   claim if result { @entry(number).moves == was.moves + [move] } else { identical(self, old self) }
   claim @entry(number).best == was.best and keeps_other_days(old self, self, number)
 
+  // The day to resume is the one that last had a move.
+  claim if result { @latest == number }
+
   var day = replay(number, @entry(number).moves)
   if not play(edit day, move) { return false }
   @entries.get_or_insert(number, Entry {}).moves.push(move)

@@ -1,6 +1,7 @@
 // The player's moves, as values that can be saved and played again.
 import json { Json }
 import ./almanac { almanac_for }
+import ./attempts { Attempt }
 import ./day { Day, keeps_the_past }
 import ./town { Person, Place }
 import ./ventures { Venture }
@@ -27,6 +28,18 @@ pub fn play(edit day: Day, move: Move) -> Bool {
 
   // No move is refused that the rules allow.
   claim result == is_allowed(old day, move)
+
+  // A move that's made does what the player chose, and a venture or a handshake does nothing else.
+  claim if result {
+    match move {
+      :start(venture) => day.attempts
+          == old day.attempts + [Attempt { venture, started: day.hour() }]
+        and day.scenes == old day.scenes
+      :shake(_) => day.attempts == old day.attempts
+      :go(place) => day.here() == place
+        and every attempt in day.attempts[old day.attempts.size..] { attempt.is_own_idea }
+    }
+  }
 
   match move {
     :start(venture) => day.start(venture)
