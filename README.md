@@ -9,11 +9,18 @@ The town of Little Happenstance has one lucky streak, and you play whoever holds
 
 It's HTML and SVG, written in Stet, and needs Node 22.15 or later to run or test. Stet's pages are experimental, and this one has been tried only in Chromium.
 
+## Open questions for the owner
+
+- **Should the luck shield its holder from a friend's flop?** The brief says that everything goes right for them, but only their own venture is guaranteed. So Marisol can hold the luck and still lose 3 joy to Barnaby's proposal. A holder suffered like that in 26 of 100 days played at random. Shielding them would change the scores of saved days.
+- **Should a busy holder be warned of a last chance elsewhere?** They can't walk there, but someone beside them may be able to, and the warning shows only after that handshake. That came up in 25 of the same 100 days. It could go on the hand instead, at the cost of giving away one of the game's better tricks.
+- **Must every day be winnable?** The page asks for eight happy people every day. A one-off search found a way for each of days 1 to 2,000, but nothing ensures it for the rest. Skipping a day that has none would take a search in the page, or fewer days.
+- **Should a save survive more?** If any part of it can't be read, every day starts afresh with no message, and the old text is kept in the browser as `diary.unread`. A browser that's killed can also lose the last minute. A record for each day would mend both, but existing saves would have to be moved.
+
 ## How to play
 
-A day is fourteen hours. In each, you may start a venture and shake one hand, and then you stay or walk somewhere. To keep a venture safe, its owner has to hold the luck through its last hour. People you've left go on to whatever their successes have given them the nerve for, and a friend shares in each outcome. "How to play" has the numbers.
+A day is fourteen hours. In each, you may shake one hand, and start a venture both before and after that. Then you stay or walk somewhere. To keep a venture safe, its owner has to hold the luck through its last hour. People you've left go on to whatever their successes have given them the nerve for, and a friend shares in each outcome. "How to play" has the numbers, and the icons on each person's card open a list of their ventures.
 
-Each day has a number, as in `?day=7`, which fixes its dice and everyone's errands. So you can live a day again, or send it to a friend. Progress is saved in the browser.
+Each day has a number, as in `?day=7`, which fixes its dice and everyone's errands. So you can live a day again, or send it to a friend. Progress is saved in the browser. An address with no day opens the one that was last played, and then names it.
 
 ## Choices that the brief left open
 
@@ -23,6 +30,8 @@ Each day has a number, as in `?day=7`, which fixes its dice and everyone's erran
 - The luck guarantees only its holder's own venture. They still share in a friend's flop.
 - A venture can be tried once a day, keeps its owner in place, and can't be started if it would end after 10 pm.
 - Undo takes back this hour's ventures and handshake, and never an hour.
+- Starting over always asks first, since even a finished day has its chart to lose.
+- If a tab has missed another's moves, the next choice in it only brings it up to date.
 - A venture's card says to wait, or to have a success first, only if that could still leave time to finish it today.
 - "Last chance" marks the place where you have to be in an hour to save someone's venture, even one that they're only now starting. It isn't shown on a place that you can't walk to.
 
@@ -38,24 +47,28 @@ These are proved for every day and every order of moves, in `site/src/rules/`.
 - A venture is tried at most once a day. People do one at a time, and stay with it until it resolves. Nobody has one unless the luck has reached them.
 - The holder can start a venture just when it's theirs and untried, they're free and at its place, and they have the time and the nerve. Until the day is over they can always stay, and can walk anywhere when they're free.
 - A venture's owner and its friend gain or lose just its stakes, and nobody else does. No success lowers anyone's joy, and no flop raises it. The score adds these up, and counts those above zero as happy.
+- A move that the rules allow starts the venture, shakes the hand or goes to the place that it names.
 - A move is added to the save just when the rules allow it, and a save is replayed in order, leaving out any move that they refuse. Undo takes back the last venture or handshake, and never an hour. Starting over keeps the best finished score. None of these touches another day's moves or score.
+
+One claim is about the page, in `site/src/app.stet`: it never starts a day over until it has asked a question and been told yes. That doesn't cover the question's words, or which day it's about.
 
 ### Where the proofs stop
 
 - They take the tables of people, ventures and risks as given, along with whatever dice and errands a day's number draws, and which of two scores is the better.
-- They end at the rules. They don't cover the buttons that call them, the browser's storage, the advice, or anything that's drawn.
+- Otherwise they end at the rules. They don't cover the buttons that call them, the browser's storage, the advice, or anything that's drawn.
 - They're about calls that return. That the page never panics is only tested, and any index, sum or `require` that the compiler can't show to be safe is checked at run time.
 
 ## What's only tested
 
 - The risks' numbers, that everyone has one venture of each risk, and that more happy people beats more joy.
-- That the dice are fair, that a sample day still draws the dice and errands that it was published with, and that each of days 1 to 8 can end with everyone happy. Some later days may not.
+- That the dice are fair, that a sample day still draws the dice and errands that it was published with, and that each of days 1 to 8 can end with everyone happy.
 - The advice. At every turn of days that are played at random, the ventures' cards, the last chances, the labels on hands and what's said of those left behind are compared with what happens when real moves are tried.
 - All that the page shows: the map, the advice, the news, the chart and the epilogues are read back and compared with answers worked out by hand.
-- Saving in the browser, two tabs on one day or on two, old and damaged saves, a phone's width, and clicking at random.
+- That nothing on the chart covers a friend's share, and that no tooltip says something that only a mouse can find out.
+- Saving in the browser, two tabs on one day or on two, a tab that has slept, reloading and Back, old and damaged saves, a phone's width, and clicking at random.
 
 ## The code
 
 `site/src/rules/` has the rules, with no vars or views. `game.stet` has the state, `views/` draws it, `stories.stet` and `advice.stet` have the words, and `weave.stet` lays out the chart. A save is just a day's number and its moves, so a change to the rules or to `almanac.stet` changes how saved days replay.
 
-It uses Stet's look, icons, dialog, tooltips, toasts and zoomable. It leaves out data_table, since the townspeople are eight fixed cards with nothing to sort, and tabs and shortcuts, since every choice is a button on one screen. The page is always light, because the map has its own day and night.
+It uses Stet's look, icons, dialog, popover, tooltips, toasts and zoomable. It leaves out data_table, since the townspeople are eight fixed cards with nothing to sort, and tabs and shortcuts, since every choice is a button on one screen. The page is always light, because the map has its own day and night.
