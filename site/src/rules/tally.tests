@@ -1,4 +1,6 @@
 import ./helpers { linger, quiet_day }
+import ./moves { replay }
+import ./town { Place }
 
 test "a venture's owner and its friend share how it turns out" {
   var day = quiet_day(1)
@@ -16,3 +18,53 @@ test "a venture's owner and its friend share how it turns out" {
 }
 
 expect Score { happy: 8, joy: 10 } > Score { happy: 7, joy: 60 }
+
+// Returns day 1 at 8 am, just after Odile has left her soufflé to a die that will sink it.
+fn souffle_left_for(holder: Person) -> Day {
+  var day = replay(1, [])
+  expect day.start(:souffle) and day.shake(holder)
+  day
+}
+
+fn joys(day: Day) -> List<Int> { Person.all.map(person => joy_of(day, person)) }
+
+test "a friend who holds the luck loses nothing by a flop, wherever they are" {
+  var day = souffle_left_for(:prudence)
+  linger(edit day, 2)
+  expect day.go(each(Place.bakery, Place.green))
+  expect day.attempts[0].fate == :flopped and joys(day) == [-3, 0, 0, 0, 0, 0, 0, 0]
+}
+
+test "a handshake after the clock strikes doesn't take shelter away" {
+  var day = souffle_left_for(:prudence)
+  linger(edit day, 3)
+  expect day.shake(:barnaby) and joys(day) == [-3, 0, 0, 0, 0, 0, 0, 0]
+}
+
+test "a sheltered flop is still left out of the score at bedtime" {
+  var day = souffle_left_for(:prudence)
+  linger(edit day, 14)
+  expect joys(day) == [-1, 1, 0, 0, 0, 0, 0, 0] and score_of(day) == Score { happy: 1, joy: 0 }
+}
+
+test "a friend who passes the luck on an hour early isn't sheltered" {
+  var day = souffle_left_for(:prudence)
+  linger(edit day, 2)
+  expect day.shake(:kit)
+  linger(edit day, 1)
+  expect joy_of(day, :odile) == -3 and joy_of(day, :prudence) == -2
+}
+
+test "a handshake after the clock strikes gives no shelter" {
+  var day = souffle_left_for(:barnaby)
+  expect day.go(:green)
+  linger(edit day, 2)
+  expect day.shake(:prudence) and joy_of(day, :prudence) == -2
+}
+
+test "a friend who holds the luck still shares in a success" {
+  var day = replay(1, [])
+  expect day.start(:bun) and day.shake(:barnaby)
+  linger(edit day, 2)
+  expect joys(day) == [2, 1, 0, 0, 0, 0, 0, 0]
+}
