@@ -1,5 +1,5 @@
-import ./helpers { linger, quiet_day }
-import ./moves { replay }
+import ./helpers { linger, quiet_day, random_moves }
+import ./moves { play, replay }
 import ./town { Place }
 
 test "a venture's owner and its friend share how it turns out" {
@@ -67,4 +67,24 @@ test "a friend who holds the luck still shares in a success" {
   expect day.start(:bun) and day.shake(:barnaby)
   linger(edit day, 2)
   expect joys(day) == [2, 1, 0, 0, 0, 0, 0, 0]
+}
+
+test "each hour pays everyone their stakes, but for the holder's share of any flop" (seed: u16) {
+  var day = replay(seed, []), expected = Person.all.map(_ => 0)
+  for move in random_moves(seed) {
+    lucky = day.holder()
+    expect play(edit day, move)
+    for attempt in day.due_at(day.hour()).filter(_ => move is :go(_)) {
+      venture = attempt.venture
+      if attempt.fate.is_success {
+        expected[Int(venture.owner)] += venture.risk.prize
+        expected[Int(venture.friend)] += venture.risk.share
+      } else {
+        expected[Int(venture.owner)] -= venture.risk.cost
+        if venture.friend != lucky { expected[Int(venture.friend)] -= venture.risk.share }
+      }
+    }
+
+    expect joys(day) == expected
+  }
 }
