@@ -11,14 +11,13 @@ It's HTML and SVG, written in Stet, and needs Node 22.15 or later to run or test
 
 ## Open questions for the owner
 
-- **Should the luck shield its holder from a friend's flop?** The brief says that everything goes right for them, but only their own venture is guaranteed. So Marisol can hold the luck and still lose 3 joy to Barnaby's proposal. A holder suffered like that in 26 of 100 days played at random. Shielding them would change the scores of saved days.
 - **Should a busy holder be warned of a last chance elsewhere?** They can't walk there, but someone beside them may be able to, and the warning shows only after that handshake. That came up in 25 of the same 100 days. It could go on the hand instead, at the cost of giving away one of the game's better tricks.
 - **Must every day be winnable?** The page asks for eight happy people every day. A one-off search found a way for each of days 1 to 2,000, but nothing ensures it for the rest. Skipping a day that has none would take a search in the page, or fewer days.
 - **Should a save survive more?** If any part of it can't be read, every day starts afresh with no message, and the old text is kept in the browser as `diary.unread`. A browser that's killed can also lose the last minute. A record for each day would mend both, but existing saves would have to be moved.
 
 ## How to play
 
-A day is fourteen hours. In each, you may shake one hand, and start a venture both before and after that. Then you stay or walk somewhere. To keep a venture safe, its owner has to hold the luck through its last hour. People you've left go on to whatever their successes have given them the nerve for, and a friend shares in each outcome. "How to play" has the numbers, and the icons on each person's card open a list of their ventures.
+A day is fourteen hours. In each, you may shake one hand, and start a venture both before and after that. Then you stay or walk somewhere. To keep a venture safe, its owner has to hold the luck through its last hour. People you've left go on to whatever their successes have given them the nerve for, and a friend shares in each outcome, unless it's a flop and they hold the luck. "How to play" has the numbers, and the icons on each person's card open a list of their ventures.
 
 Each day has a number, as in `?day=7`, which fixes its dice and everyone's errands. So you can live a day again, or send it to a friend. Progress is saved in the browser. An address with no day opens the one that was last played, and then names it.
 
@@ -27,7 +26,7 @@ Each day has a number, as in `?day=7`, which fixes its dice and everyone's erran
 - There's one handshake an hour, so that leaving someone costs something.
 - The clock strikes before anyone shakes hands, so arriving at the hour that a venture resolves is too late.
 - People remember every success of their own, lucky or not, and forget their flops. A former holder with nothing to remember still tries their modest venture.
-- The luck guarantees only its holder's own venture. They still share in a friend's flop.
+- A friend who holds the luck when a venture resolves is sheltered, and loses nothing by its flop. That covers every flop of the hour, wherever they are, and a handshake after the clock strikes neither gives shelter nor takes it away. The venture still flops, its owner still pays, and a success is shared as usual.
 - A venture can be tried once a day, keeps its owner in place, and can't be started if it would end after 10 pm.
 - Undo takes back this hour's ventures and handshake, and never an hour.
 - Starting over always asks first, since even a finished day has its chart to lose.
@@ -42,11 +41,12 @@ These are proved for every day and every order of moves, in `site/src/rules/`.
 - **Exactly one person holds the luck.** Each hour names one holder, so the type allows nothing else. It starts with whoever the day drew, and only a handshake passes it.
 - **It passes only between people in the same place.** Until the day is over, the holder can shake hands with anyone who's there, once an hour. A handshake moves nobody.
 - **A venture is guaranteed if, and only if, its owner is lucky when it resolves.** Otherwise it succeeds just when its die meets the odds. It resolves exactly when its hours are up, by the end of the day.
+- **Nobody's joy falls in an hour through which they hold the luck.** A friend is sheltered just when the venture flops and they're lucky as it resolves. The rules here for outcomes, nerve and movement hold with or without shelter.
 - **Former holders choose by their remembered successes.** Of their untried ventures that there's time for, they pick the longest odds that they have the nerve for, head there, and start it. With no success, they pick nothing above modest. Anyone with nothing to try runs their errands.
-- No move changes the day's dice or errands, who was lucky, where anyone was, when a venture started or how it turned out.
+- No move changes the day's dice or errands, who was lucky, where anyone was, when a venture started, how it turned out or who was sheltered.
 - A venture is tried at most once a day. People do one at a time, and stay with it until it resolves. Nobody has one unless the luck has reached them.
 - The holder can start a venture just when it's theirs and untried, they're free and at its place, and they have the time and the nerve. Until the day is over they can always stay, and can walk anywhere when they're free.
-- A venture's owner and its friend gain or lose just its stakes, and nobody else does. No success lowers anyone's joy, and no flop raises it. The score adds these up, and counts those above zero as happy.
+- A venture's owner and its friend gain or lose just its stakes, except that a sheltered friend loses nothing. Nobody else gains or loses by it. No success lowers anyone's joy, and no flop raises it. The score adds these up, and counts those above zero as happy.
 - A move that the rules allow starts the venture, shakes the hand or goes to the place that it names.
 - A move is added to the save just when the rules allow it, and a save is replayed in order, leaving out any move that they refuse. Undo takes back the last venture or handshake, and never an hour. Starting over keeps the best finished score. None of these touches another day's moves or score.
 

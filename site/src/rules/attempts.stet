@@ -11,16 +11,22 @@ pub table Fate   | is_success: Bool {
 }
 
 // `is_own_idea` marks one that a former holder started, with no say from the player.
+// `is_friend_sheltered` marks a flop whose friend held the luck, and so lost nothing by it.
 pub data Attempt {
   key venture: Venture,
   started: Hour,
   is_own_idea: Bool = false,
   fate: Fate = :underway,
+  is_friend_sheltered: Bool = false,
 }
 
 pub fn Attempt.owner(self) -> Person { @venture.owner }
 
 pub fn Attempt.people(self) -> List<Person> { [@owner(), @venture.friend] }
+
+pub fn Attempt.shelters(self, person: Person) -> Bool {
+  @is_friend_sheltered and person == @venture.friend
+}
 
 pub fn Attempt.due(self) -> Int {
   // It takes the hours that its card gives, and that's always several.

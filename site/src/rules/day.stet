@@ -55,7 +55,13 @@ pub type Day {
         and attempt.fate.is_success == (is_lucky or is_good_roll)
     }
   }
-  // Whoever the player spends the hour as has no flop of their own, though a friend's still hurts.
+  // Its friend is sheltered if it flops and they're lucky at that same moment, and only then.
+  claim every attempt in @attempts {
+    attempt.is_friend_sheltered
+      == (attempt.fate == :flopped
+        and @scenes[attempt.due()].lucky_on_the_hour == attempt.venture.friend)
+  }
+  // Whoever the player spends the hour as has no flop of their own.
   claim every attempt in @attempts {
     if attempt.fate == :flopped { @scenes[attempt.due() - 1].holder != attempt.venture.owner }
   }
@@ -100,7 +106,11 @@ pub spec fn keeps_the_past(earlier: Day, later: Day) -> Bool {
     }
     and every index, was in earlier.attempts {
       now = later.attempts[index]
-      now == Attempt { ..was, fate: now.fate } and (was.fate == :underway or now.fate == was.fate)
+      now == Attempt { ..was, fate: now.fate, is_friend_sheltered: now.is_friend_sheltered }
+        and (was.fate == :underway or now == was)
+    }
+    and every added in later.attempts[earlier.attempts.size..] {
+      added.started >= earlier.scenes.size - 1
     }
 }
 
@@ -434,5 +444,6 @@ fn Day.strike_the_hour(edit self, take places: Whereabouts) {
 fn settled(attempt: Attempt, hour: Int, lucky: Person, almanac: Almanac) -> Attempt {
   if attempt.due() != hour { return attempt }
   venture = attempt.venture
-  Attempt { ..attempt, fate: fate_of(venture.risk, almanac.roll(venture), venture.owner == lucky) }
+  fate = fate_of(venture.risk, almanac.roll(venture), venture.owner == lucky)
+  Attempt { ..attempt, fate, is_friend_sheltered: fate == :flopped and venture.friend == lucky }
 }

@@ -3,7 +3,7 @@ import json { Json }
 import ./almanac { almanac_for }
 import ./attempts { Attempt }
 import ./day { Day, keeps_the_past }
-import ./tally { joy_of }
+import ./tally { joy_of, the_lucky_lose_nothing }
 import ./town { Person, Place }
 import ./ventures { Venture }
 
@@ -28,7 +28,9 @@ pub fn play(edit day: Day, move: Move) -> Bool {
   claim day.hour() == old day.hour() + if result and move is :go(_) { 1 } else { 0 }
 
   // Nobody's joy falls in an hour through which they hold the luck.
-  claim joy_of(day, old day.holder()) >= joy_of(old day, old day.holder())
+  claim joy_of(day, old day.holder()) >= joy_of(old day, old day.holder()) by {
+    the_lucky_lose_nothing(old day, day, old day.holder())
+  }
 
   // No move is refused that the rules allow.
   claim result == is_allowed(old day, move)

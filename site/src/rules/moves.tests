@@ -53,5 +53,5 @@ fn promise(day: Day) -> Int {
 
 test "each of the first eight days can end with everyone happy" {
   set_time_limit(120s)
-  expect score_of(well_played(each(1..=8), 40)).happy == 8
+  expect score_of(well_played(each(1..=8), 60)).happy == 8
 }

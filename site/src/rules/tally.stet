@@ -1,7 +1,7 @@
 // The score. Everyone wakes with no joy, and is happy if they have more than that.
 import json { Json }
 import ./attempts { Attempt, Fate }
-import ./day { Day }
+import ./day { Day, keeps_the_past }
 import ./town { Person }
 
 pub fn joy_from(attempt: Attempt, person: Person) -> Int {
@@ -15,8 +15,10 @@ pub fn joy_from(attempt: Attempt, person: Person) -> Int {
     result == paid(attempt.fate, stakes.prize, stakes.cost)
   }
 
+  // Shelter only spares the friend their loss.
   claim if person == attempt.venture.friend {
-    result == paid(attempt.fate, stakes.share, stakes.share)
+    loss = if attempt.is_friend_sheltered { 0 } else { stakes.share }
+    result == paid(attempt.fate, stakes.share, loss)
   }
 
   if attempt.fate == :underway { return 0 }
@@ -24,7 +26,8 @@ pub fn joy_from(attempt: Attempt, person: Person) -> Int {
   if person == attempt.owner() {
     if attempt.fate.is_success { risk.prize } else { -risk.cost }
   } else if person == attempt.venture.friend {
-    if attempt.fate.is_success { risk.share } else { -risk.share }
+    if attempt.fate.is_success { return risk.share }
+    if attempt.is_friend_sheltered { 0 } else { -risk.share }
   } else {
     0
   }
@@ -51,6 +54,33 @@ pub fn joy_of(day: Day, person: Person) -> Int {
   claim if every attempt in day.attempts { attempt.fate != :flopped } { result >= 0 }
 
   day.attempts.sum(attempt => joy_from(attempt, person))
+}
+
+// Someone's joy hasn't fallen if no venture, old or new, has taken any from them.
+proof fn no_loss_adds_up(before: [Attempt], after: [Attempt], person: Person) {
+  require before.size <= after.size
+  require every index, attempt in after {
+    joy_from(attempt, person)
+      >= if index < before.size { joy_from(before[index], person) } else { 0 }
+  }
+
+  claim after.sum(it => joy_from(it, person)) >= before.sum(it => joy_from(it, person))
+
+  if after.size > 0 {
+    rest = after.size - 1
+    no_loss_adds_up(before[..min(before.size, rest)], after[..rest], person)
+  }
+}
+
+pub proof fn the_lucky_lose_nothing(earlier: Day, later: Day, person: Person) {
+  require keeps_the_past(earlier, later)
+  require every hour in earlier.scenes.size..later.scenes.size {
+    later.scenes[hour].lucky_on_the_hour == person
+  }
+
+  claim joy_of(later, person) >= joy_of(earlier, person)
+
+  no_loss_adds_up(earlier.attempts, later.attempts, person)
 }
 
 // A score with more happy people is the better one, however much joy the other has.

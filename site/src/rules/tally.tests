@@ -10,11 +10,12 @@ test "a venture's owner and its friend share how it turns out" {
   linger(edit day, 1)
   expect Person.all.map(person => joy_of(day, person)) == [4, 0, 0, 2, 0, 0, 0, 0]
 
-  // Left to herself, Odile sinks the gingerbread boat and then burns the buns.
+  // Left to herself, Odile sinks the gingerbread boat and then burns the buns. Idris shares in the
+  // first, but the luck shelters Barnaby from the second.
   expect day.shake(:barnaby)
   linger(edit day, 11)
-  expect Person.all.map(person => joy_of(day, person)) == [-3, -1, 0, 2, 0, 0, 0, -3]
-  expect score_of(day) == Score { happy: 1, joy: -5 }
+  expect Person.all.map(person => joy_of(day, person)) == [-3, 0, 0, 2, 0, 0, 0, -3]
+  expect score_of(day) == Score { happy: 1, joy: -4 }
 }
 
 expect Score { happy: 8, joy: 10 } > Score { happy: 7, joy: 60 }
