@@ -26,7 +26,7 @@ Each day has a number, as in `?day=7`, which fixes its dice and everyone's erran
 - There's one handshake an hour, so that leaving someone costs something.
 - The clock strikes before anyone shakes hands, so arriving at the hour that a venture resolves is too late.
 - People remember every success of their own, lucky or not, and forget their flops. A former holder with nothing to remember still tries their modest venture.
-- A friend who holds the luck when a venture resolves is sheltered, and loses nothing by its flop. That covers every flop of the hour, wherever they are, and a handshake after the clock strikes neither gives shelter nor takes it away. The venture still flops, its owner still pays, and a success is shared as usual.
+- A friend who holds the luck when a venture resolves is sheltered, and loses nothing by its flop. That covers every flop of the hour, wherever they are, and a handshake after the clock strikes neither gives shelter nor takes it away. The venture still flops, its owner still pays, and a success is shared as usual. Saved days replay under this rule, but a stored best score is never worked out again.
 - A venture can be tried once a day, keeps its owner in place, and can't be started if it would end after 10 pm.
 - Undo takes back this hour's ventures and handshake, and never an hour.
 - Starting over always asks first, since even a finished day has its chart to lose.
@@ -64,7 +64,7 @@ One claim is about the page, in `site/src/app.stet`: it never starts a day over 
 - That the dice are fair, that a sample day still draws the dice and errands that it was published with, and that each of days 1 to 8 can end with everyone happy.
 - The advice. At every turn of days that are played at random, the ventures' cards, the last chances, the labels on hands and what's said of those left behind are compared with what happens when real moves are tried.
 - All that the page shows: the map, the advice, the news, the chart and the epilogues are read back and compared with answers worked out by hand.
-- That nothing on the chart covers a friend's share, and that no tooltip says something that only a mouse can find out.
+- That nothing on the chart covers a friend's share or the umbrella that marks a shelter, and that no tooltip says something that only a mouse can find out.
 - Saving in the browser, two tabs on one day or on two, a tab that has slept, reloading and Back, old and damaged saves, a phone's width, and clicking at random.
 
 ## The code

@@ -3,6 +3,7 @@ import ./rules/attempts { Attempt }
 import ./rules/clock { last_hour, time_of }
 import ./rules/day { Day }
 import ./rules/plans { ambition_of }
+import ./rules/tally { joy_from }
 import ./rules/town { Person, Place }
 import ./rules/ventures { Venture, ventures_of }
 import ./stories { name_of, story_of }
@@ -14,6 +15,10 @@ pub fn signed(number: Int) -> Text {
   claim never panics
 
   if number > 0 { "+{number}" } else { "{number}".replace("-", "−") }
+}
+
+pub fn effect_on(attempt: Attempt, person: Person) -> Text {
+  if attempt.shelters(person) { "sheltered" } else { signed(joy_from(attempt, person)) }
 }
 
 // Says how one of the holder's ventures stands.

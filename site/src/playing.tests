@@ -33,6 +33,12 @@ pub fn stay(tab: BrowserTab, hours: Int) {
   }
 }
 
+// On day 1, the soufflé then flops at 11 am, and it matters to Prudence.
+pub fn leave_souffle_for(tab: BrowserTab, name: Str) {
+  choose(tab, "Bake an enormous soufflé")
+  shake(tab, name)
+}
+
 // Plays day 1 until 4 pm, when Kit brings the luck to a crowded harbor.
 pub fn play_busy_morning(tab: BrowserTab) {
   choose(tab, "Bake an enormous soufflé")

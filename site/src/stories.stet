@@ -11,6 +11,10 @@ pub fn name_of(venture: Venture) -> Text { "{venture.owner.title}’s {story_of(
 
 pub fn ending_of(attempt: Attempt) -> Text {
   story = story_of(attempt.venture)
+  if attempt.is_friend_sheltered {
+    return "{story.disaster} But {attempt.venture.friend.title} is sheltered by the luck."
+  }
+
   if attempt.fate.is_success { story.triumph } else { story.disaster }
 }
 

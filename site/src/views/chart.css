@@ -36,9 +36,13 @@
 
 .ripple { color: var(--good) }
 .ripple.flopped { color: var(--bad) }
+.ripple.sheltered { color: var(--deep-gold) }
 .ripple path, .dotted { stroke: currentColor; stroke-width: 1.8; stroke-dasharray: 0 5; stroke-linecap: round }
 .ripple circle { fill: #fff; stroke: currentColor }
 .ripple text { font-size: 11px; font-weight: 700; text-anchor: middle; fill: currentColor }
+.umbrella { fill: none; stroke: var(--deep-gold); stroke-width: 1.3; stroke-linecap: round; stroke-linejoin: round }
+.umbrella circle { fill: #fff }
+.canopy { fill: var(--gold) }
 
 .legend { display: flex; flex-wrap: wrap; justify-content: center; gap: 0.2rem 1.1rem; padding: 0; list-style: none; font-size: 0.82rem }
 .legend li { display: flex; align-items: center; gap: 0.2rem; margin: 0 }

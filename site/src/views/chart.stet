@@ -167,14 +167,20 @@ view Ripple(layout: Weave, attempt: Attempt) {
   live from = layout.y_of(attempt.owner(), attempt.due())
   live to = layout.y_of(attempt.venture.friend, attempt.due())
 
-  <g class="ripple {attempt.fate.name}" data-tip={ending_of(attempt)}>
+  <g
+    class="ripple {if attempt.is_friend_sheltered { "sheltered" } else { attempt.fate.name }}"
+    data-tip={ending_of(attempt)}
+  >
     <path d="M{x_at(attempt.due())} {@from}V{@to}"/>
   </g>
 }
 
-// The ripples that reach a friend at one hour end in one dot, which shows their total.
+// The ripples that reach a friend at one hour end in one dot, which shows their total. Flops that
+// the friend was sheltered from end in an umbrella instead, beside any dot.
 view Share(day: Day, layout: Weave, friend: Person, hour: Int, sources: [Attempt]) {
-  live total = sources.sum(it => joy_from(it, friend))
+  live sheltered = sources.filter(it => it.is_friend_sheltered)
+  live felt = sources.filter(it => not it.is_friend_sheltered)
+  live total = @felt.sum(it => joy_from(it, friend))
 
   // On a venture of the friend's own, it moves to the edge, clear of the caption and the seal.
   live is_on_a_venture =
@@ -182,9 +188,28 @@ view Share(day: Day, layout: Weave, friend: Person, hour: Int, sources: [Attempt
   live x = x_at(hour) - if @is_on_a_venture { 16 } else { 0 }
   live y = layout.y_of(friend, hour) - if @is_on_a_venture { 12 } else { 0 }
 
-  <g class="ripple" class.flopped={@total < 0} data-tip={sources.map(ending_of).join(" ")}>
-    <circle cx={@x} cy={@y} r="9"/>
-    <text x={@x} y={@y + 4}>{signed(@total)}</text>
+  if not @sheltered.is_empty() {
+    <g
+      class="shelter"
+      transform="translate({if @felt.is_empty() { @x } else { @x - 20 }} {@y})"
+      data-tip={@sheltered.map(ending_of).join(" ")}
+    >
+      <Umbrella/>
+    </g>
+  }
+  if not @felt.is_empty() {
+    <g class="ripple" class.flopped={@total < 0} data-tip={@felt.map(ending_of).join(" ")}>
+      <circle cx={@x} cy={@y} r="9"/>
+      <text x={@x} y={@y + 4}>{signed(@total)}</text>
+    </g>
+  }
+}
+
+view Umbrella() {
+  <g class="umbrella">
+    <circle r="10"/>
+    <path d="M0 0v5q0 2-1.5 2t-1.5-2"/>
+    <path class="canopy" d="M-7 0a7 6.5 0 0 1 14 0z"/>
   </g>
 }
 
@@ -221,6 +246,7 @@ view Legend() {
     <Entry label="won on the die"><Seal fate={:won_on_the_die}/></Entry>
     <Entry label="flopped"><Seal fate={:flopped}/></Entry>
     <Entry label="a friend’s share"><path class="sample dotted" d="M0-11v22"/></Entry>
+    <Entry label="sheltered by the luck"><Umbrella/></Entry>
   </ul>
 }
 

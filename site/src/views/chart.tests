@@ -1,5 +1,5 @@
 import test_tabs { BoundingBox, BrowserTab, css, open_tab }
-import ../playing { look_back, open_saved, play_busy_day }
+import ../playing { leave_souffle_for, look_back, open_saved, play_busy_day, stay }
 import ../rules/diary
 import ../rules/helpers { random_day, random_moves }
 
@@ -70,22 +70,38 @@ test "Barnaby's thread, his name and the luck all end together at the harbor" {
   expect attribute(tab, ".life.barnaby > g:last-child", "transform") == "translate(1220 457)"
 }
 
+test "a sheltered flop ends in an umbrella on the friend's thread, and not in a loss" {
+  tab = open_tab("/")
+  leave_souffle_for(tab, "Prudence")
+  stay(tab, 14)
+  look_back(tab)
+  expect attribute(tab, ".prudence .touched", "d").starts_with("M132 104 ")
+  expect attribute(tab, ".shelter", "transform") == "translate(360 104)"
+  expect attribute(tab, ".shelter", "data-tip").ends_with("Prudence is sheltered by the luck.")
+  expect attribute(tab, ".ripple.sheltered path", "d") == "M360 50V104"
+  expect tab.texts(css(".ripple text")) == ["+1"] and tab.count(css(".ripple.flopped")) == 0
+  expect tab.texts(css(".caption.flopped")) == ["soufflé"]
+  expect tab.texts(css(".legend li")).last() == "sheltered by the luck"
+  expect tab.count(css(".legend li:last-child .umbrella")) == 1
+}
+
 // A day may have no ventures, and `bounding_boxes` needs something to measure.
 fn boxes(tab: BrowserTab, selector: Str) -> List<BoundingBox> {
   if tab.count(css(selector)) == 0 { [] } else { tab.bounding_boxes(css(selector)) }
 }
 
-// Returns the number on each friend's share, or "hidden" where something else lies over it.
+// Returns what each friend's share shows, or "hidden" where something else lies over it.
 fn shares_in_sight(tab: BrowserTab) -> List<Text> {
   tab.set_reduced_motion(true)
   tab.resize(1280, 1400)
   chart = tab.bounding_box(css(".chart"))
-  boxes(tab, ".ripple circle").map(dot => {
+  boxes(tab, ".ripple circle, .shelter circle").map(dot => {
     tab.point_at(
       css(".chart"),
       dot.x + dot.width / 2.0 - chart.x,
       dot.y + dot.height / 2.0 - chart.y,
     )
+    if tab.count(css(".shelter:hover")) > 0 { return "umbrella" }
     tab.texts(css(".ripple:hover text")).first() else "hidden"
   })
 }
@@ -101,10 +117,14 @@ test "two shares that add up to a gain aren't drawn as a flop" {
   expect busy_chart().texts(css(".ripple.flopped text")) == ["−1", "−3"]
 }
 
+fn spares_the_holder(day: Day, attempt: Attempt) -> Bool {
+  attempt.fate == :flopped and day.scenes[attempt.due() - 1].holder == attempt.venture.friend
+}
+
 // Returns what each person got from their friends, at each hour that they got anything.
 fn shares_of(day: Day) -> List<Int> {
   var shares = Map<(Person, Int), Int>()
-  for attempt in day.attempts {
+  for attempt in day.attempts.filter(it => not spares_the_holder(day, it)) {
     share = attempt.venture.risk.share
     shares.get_or_insert((attempt.venture.friend, attempt.due()), 0) += if attempt.fate
         == :flopped {
@@ -119,16 +139,23 @@ fn shares_of(day: Day) -> List<Int> {
 
 test "on any day, every share is in sight, red just if it's a loss, and on no seal or caption" {
   set_time_limit(120s)
-  number = diary.DayNumber(each(1..=8))
+
+  // In the last five, someone is sheltered during a venture, at the end of one, beside a gain, from
+  // two flops at once, and beside a gain during a venture.
+  number = diary.DayNumber(each(1, 2, 3, 4, 5, 6, 7, 8, 16, 34, 419, 781, 1984))
   tab = open_saved(number, diary.Entry { moves: random_moves(number) })
   look_back(tab)
-  shares = shares_of(random_day(number))
-  expect shares_in_sight(tab).sorted() == shares.map(signed).sorted()
+  day = random_day(number)
+  shares = shares_of(day)
+  sheltered_hours =
+    Set.of(day.attempts.filter(it => spares_the_holder(day, it)).map(it => it.due()))
+  umbrellas: List<Text> = List.filled(sheltered_hours.size, "umbrella")
+  expect shares_in_sight(tab).sorted() == (shares.map(signed) + umbrellas).sorted()
   expect tab.texts(css(".ripple.flopped text")).sorted()
     == shares.filter(it => it < 0).map(signed).sorted()
 
   others = boxes(tab, ".span .seal, .caption")
-  for dot in boxes(tab, ".ripple circle") {
+  for dot in boxes(tab, ".ripple circle, .shelter circle") {
     middle = BoundingBox {
       x: dot.x + dot.width / 4.0,
       y: dot.y + dot.height / 3.0,

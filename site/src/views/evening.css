@@ -22,3 +22,4 @@
 .epilogue p { font: 1rem / 1.25 var(--font-heading) }
 .epilogue b { font: 700 0.78rem var(--font-sans); color: var(--good) }
 .epilogue .flopped { color: var(--bad) }
+.epilogue .sheltered { color: var(--deep-gold) }

@@ -1,13 +1,13 @@
 // The day looked back on: a verdict, the chart, and each person's part in it.
 import browser
 import widgets/toasts
-import ../advice { signed }
+import ../advice { effect_on, signed }
 import ../game
 import ../rules/attempts { Attempt }
 import ../rules/clock { time_of }
 import ../rules/day { Day }
 import ../rules/diary { DayNumber }
-import ../rules/tally { Score, joy_from, joy_of, score_of }
+import ../rules/tally { Score, joy_of, score_of }
 import ../rules/town { Person, population }
 import ../stories { ending_of }
 import ./chart { Chart }
@@ -127,7 +127,9 @@ view Epilogue(day: Day, person: Person) {
 
 view Episode(attempt: Attempt, person: Person) {
   <p>
-    <b class={attempt.fate.name}>"{time_of(attempt.due())}, {signed(joy_from(attempt, person))}"</b>
+    <b class={if attempt.shelters(person) { "sheltered" } else { attempt.fate.name }}>
+      "{time_of(attempt.due())}, {effect_on(attempt, person)}"
+    </b>
     " {ending_of(attempt)}"
   </p>
 }

@@ -1,5 +1,5 @@
 import test_tabs { css, open_tab }
-import ../playing { look_back, open_saved, play_busy_day, stay }
+import ../playing { leave_souffle_for, look_back, open_saved, play_busy_day, stay }
 import ../rules/diary { Entry }
 import ../rules/helpers { random_moves }
 import ../rules/moves { Move }
@@ -21,6 +21,27 @@ test "the evening adds up a busy day" {
   expect tab.texts(css(".epilogue.kit b")) == ["noon, +2", "6 pm, −3", "7 pm, −1"]
   expect tab.texts(css(".epilogue small"))[..4]
     == ["lucky for 4 hours", "lucky for 3 hours", "lucky for 1 hour", "never had an hour of luck"]
+}
+
+test "a friend's epilogue says that they were sheltered, and the owner's that they paid" {
+  tab = open_tab("/")
+  leave_souffle_for(tab, "Prudence")
+  stay(tab, 14)
+  look_back(tab)
+  expect tab.has_text(css(".summary"), "1 of 8 went to bed happy, and the town’s joy is 0.")
+  expect tab.texts(css(".epilogue.prudence p")) == [
+    "11 am, sheltered Odile’s soufflé sinks with a long sigh. "
+      + "Prudence had already called the press. But Prudence is sheltered by the luck.",
+  ]
+  expect tab.texts(css(".epilogue .flopped")) == ["11 am, −3"]
+}
+
+test "a day that was saved before there was shelter replays with it, and keeps its best score" {
+  moves = [Move.start(:souffle), Move.shake(:prudence)] + List.filled(14, Move.go(:bakery))
+  tab = open_saved(1, Entry { moves, best: Score { happy: 1, joy: -2 } })
+  look_back(tab)
+  expect tab.has_text(css(".summary"), "the town’s joy is 0.")
+  expect tab.texts(css(".best")) == ["Your best before this was 1 happy, with joy −2."]
 }
 
 test "a day on which nothing was tried still has a chart" {

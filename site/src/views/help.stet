@@ -49,6 +49,7 @@ view Rules() {
   <p>
     <b>"Nobody fails alone. "</b>
     "Each venture can be tried once, and a friend shares in how it turns out. "
+    "But a friend who holds the luck as the clock strikes is sheltered, wherever they are, and loses nothing by a flop. Its owner still pays. "
     "Anyone whose joy is above zero at {time_of(last_hour)} goes to bed happy. Five is a good day, and all eight is a legend."
   </p>
 }

@@ -12,3 +12,9 @@ test "the rules give the numbers that the game uses" with test_tabs {
   tab.click("Wish me luck")
   expect tab.count(css(".risks")) == 0
 }
+
+test "the rules explain shelter" with test_tabs {
+  tab = open_tab("/")
+  tab.click("How to play")
+  expect tab.has_text(css(".help"), "a friend who holds the luck as the clock strikes is sheltered")
+}

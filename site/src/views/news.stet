@@ -1,9 +1,8 @@
 // What has just happened in town.
-import ../advice { signed }
+import ../advice { effect_on }
 import ../rules/attempts { Attempt }
 import ../rules/clock { last_hour, time_of }
 import ../rules/day { Day }
-import ../rules/tally { joy_from }
 import ../rules/ventures { Roll }
 import ../stories { ending_of, name_of, story_of }
 import ./figures { Clover }
@@ -74,7 +73,7 @@ pub view Outcome(attempt: Attempt, roll: Roll) {
       <p class="ending">{ending_of(attempt)}</p>
       <p class="reckoning">
         "{reason_for(attempt, roll)} "
-        <b>{attempt.people().map(it => "{it.title} {signed(joy_from(attempt, it))}").join(", ")}</b>
+        <b>{attempt.people().map(it => "{it.title} {effect_on(attempt, it)}").join(", ")}</b>
       </p>
     </div>
   </article>

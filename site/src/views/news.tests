@@ -1,5 +1,5 @@
 import test_tabs { css, open_tab }
-import ../playing { choose, shake, stay }
+import ../playing { choose, leave_souffle_for, shake, stay }
 
 with test_tabs
 
@@ -34,6 +34,18 @@ test "an abandoned soufflé shows the die that sank it" {
   expect tab.texts(css(".reckoning"))
     == ["Left to the die: rolled 4, needed 5. Odile −3, Prudence −2"]
   expect (tab.attribute(css(".pips"), "d") else "").bytes.count(it => it == 'M') == 4
+}
+
+test "a friend who's lucky is reported as sheltered, even once they've passed the luck on" {
+  tab = open_tab("/")
+  leave_souffle_for(tab, "Prudence")
+  stay(tab, 3)
+  if each(false, true) { shake(tab, "Barnaby") }
+  expect tab.has_text(css(".ending"), "the press. But Prudence is sheltered by the luck.")
+  expect tab.texts(css(".reckoning"))
+    == ["Left to the die: rolled 4, needed 5. Odile −3, Prudence sheltered"]
+  expect tab.texts(css(".fresh-joy")) == ["−3"]
+  expect tab.texts(css(".joy"))[..4] == ["joy −3", "joy 0", "joy 0", "joy 0"]
 }
 
 test "a former holder's own idea is traced to the success behind it" {
