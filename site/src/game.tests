@@ -1,5 +1,5 @@
-import test_tabs { css, open_blank_tab, open_tab }
-import ./playing { choose, look_back, open_saved, save_of, shake, stay }
+import test_tabs { css, open_blank_tab, open_tab, role }
+import ./playing { choose, look_back, open_save, open_saved, save_of, shake, stay }
 import ./rules/clock { time_of }
 import ./rules/diary { Entry }
 import ./rules/helpers { random_moves }
@@ -59,6 +59,37 @@ test "a day that doesn't exist, or a damaged save, opens on day 1" {
   tab.store(:local, "diary", "not a diary")
   tab.visit("/?day={each("0", "-4", "soon", "99999999999999999999")}")
   expect tab.texts(css(".clock")) == ["8 am of day 1"]
+}
+
+const walk_to_the_moon: Text = `{"latest":1,"entries":[`
+  + `[1,{"moves":[{"start":"souffle"},{"go":"bakery"}],"best":{"happy":8,"joy":30}}],`
+  + `[2,{"moves":[{"go":"moon"}]}]]}`
+
+test "a day that can't be read starts afresh, and the other keeps its moves and its best" {
+  tab = open_save(walk_to_the_moon)
+  expect tab.texts(css(".clock")) == ["9 am of day 1"] and tab.is_visible("Resolves at 11 am")
+  expect tab.has_text(role(:alert), "Day 2 couldn’t be read, so it starts afresh.")
+  tab.visit("/?day=2")
+  expect tab.texts(css(".clock")) == ["8 am of day 2"]
+  stay(tab, 1)
+  tab.reload()
+  expect tab.texts(css(".clock")) == ["9 am of day 2"] and tab.count(role(:alert)) == 0
+  expect tab.stored(:local, "diary.unread") == walk_to_the_moon
+
+  tab.visit("/?day=1")
+  expect tab.texts(css(".clock")) == ["9 am of day 1"] and tab.is_visible("Resolves at 11 am")
+  stay(tab, 13)
+  look_back(tab)
+  expect tab.texts(css(".best")) == ["Your best before this was 8 happy, with joy +30."]
+}
+
+test "if nothing can be read, the page starts afresh, says so and keeps the text" {
+  text = each("not a diary", "", "[]", `{"latest":1,"entr`)
+  tab = open_save(text)
+  expect tab.texts(css(".clock")) == ["8 am of day 1"]
+  expect tab.has_text(role(:alert), "Your save couldn’t be read, so the game starts afresh.")
+  stay(tab, 1)
+  expect tab.stored(:local, "diary.unread") == text
 }
 
 test "two tabs share one day, and so one lucky streak" {

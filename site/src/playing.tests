@@ -10,9 +10,11 @@ pub fn save_of(number: DayNumber, entry: Entry) -> Text {
   json.encode(diary)
 }
 
-pub fn open_saved(number: DayNumber, entry: Entry) -> BrowserTab {
+pub fn open_saved(number: DayNumber, entry: Entry) -> BrowserTab { open_save(save_of(number, entry)) }
+
+pub fn open_save(text: Str) -> BrowserTab {
   tab = open_blank_tab()
-  tab.store(:local, "diary", save_of(number, entry))
+  tab.store(:local, "diary", text)
   tab.visit("/")
   tab
 }
