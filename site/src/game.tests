@@ -1,8 +1,9 @@
+import json
 import test_tabs { css, open_blank_tab, open_tab, role }
 import ./playing { choose, look_back, open_save, open_saved, save_of, shake, stay }
 import ./rules/clock { time_of }
 import ./rules/diary { Entry }
-import ./rules/helpers { random_moves }
+import ./rules/helpers { damaged_save, random_moves }
 
 with test_tabs
 
@@ -90,6 +91,17 @@ test "if nothing can be read, the page starts afresh, says so and keeps the text
   expect tab.has_text(role(:alert), "Your save couldn’t be read, so the game starts afresh.")
   stay(tab, 1)
   expect tab.stored(:local, "diary.unread") == text
+}
+
+test "however one day is damaged, the others outlast the next save, and the player is told" {
+  damaged = damaged_save(each(0..24))
+  tab = open_save(damaged.text)
+  is_unreadable = json.try_decode<Diary>(damaged.text) is none
+  shake(tab, "Barnaby")
+  now = json.decode<Diary>(tab.stored(:local, "diary") else panic("nothing was saved"))
+  for number, was in damaged.undamaged { expect now.entries.get(number) == was }
+  expect tab.is_visible(role(:alert)) == is_unreadable
+  if is_unreadable { expect tab.stored(:local, "diary.unread") == damaged.text }
 }
 
 test "two tabs share one day, and so one lucky streak" {

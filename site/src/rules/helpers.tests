@@ -1,8 +1,11 @@
+import json
 import random
 import ./almanac { Almanac, almanac_for }
 import ./clock { last_hour }
 import ./day { Day }
+import ./diary { Diary, Entry }
 import ./moves { Move, play, replay }
+import ./tally { Score }
 import ./town { Person, Place }
 import ./ventures { Roll, Venture }
 
@@ -49,4 +52,32 @@ pub fn random_moves(day_number: Int) -> List<Move> {
   }
 
   moves
+}
+
+pub data DamagedSave { text: Text, undamaged: Map<Int, Entry> }
+
+const scraps: List<Text> = ["", "moon", "é", "7", "null", ",", ":", "[", "]", `{`, `}`, `"`, `\`]
+
+// Returns a save of three days, in which some stretch of one has been replaced by scraps of JSON.
+pub fn damaged_save(seed: Int) -> DamagedSave {
+  var rng = random.new(seed), diary = Diary {}
+  for number in [482, 135, 906] {
+    moves = random_moves(number)
+    diary.entries[number] = Entry {
+      moves: moves[..rng.below(moves.size + 1)].list(),
+      best: if rng.below(3) == 0 { none } else { Score { happy: rng.below(9), joy: rng.below(60) } },
+    }
+  }
+
+  whole = json.encode(diary)
+  victim = diary.entries.keys()[rng.below(3)]
+  before = json.encode((victim, diary.entries[victim]))
+  from = rng.below(before.size)
+  to = rng.between(from, if rng.below(2) == 0 { from + 1 } else { before.size })
+  junk = rng.sample(scraps, rng.between(1, 3)).join("")
+  diary.entries.retain((number, _) => number != victim)
+  DamagedSave {
+    text: whole.replace(before, "{before[..from]}{junk}{before[to..]}"),
+    undamaged: diary.entries,
+  }
 }
