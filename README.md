@@ -13,13 +13,19 @@ It's HTML and SVG, written in Stet, and needs Node 22.15 or later to run or test
 
 - **Should a busy holder be warned of a last chance elsewhere?** They can't walk there, but someone beside them may be able to, and the warning shows only after that handshake. That came up in 25 of the same 100 days. It could go on the hand instead, at the cost of giving away one of the game's better tricks.
 - **Must every day be winnable?** The page asks for eight happy people every day. A one-off search found a way for each of days 1 to 2,000, but nothing ensures it for the rest. Skipping a day that has none would take a search in the page, or fewer days.
-- **Should a save survive more?** If any part of it can't be read, every day starts afresh with no message, and the old text is kept in the browser as `diary.unread`. A browser that's killed can also lose the last minute. A record for each day would mend both, but existing saves would have to be moved.
 
 ## How to play
 
 A day is fourteen hours. In each, you may shake one hand, and start a venture both before and after that. Then you stay or walk somewhere. To keep a venture safe, its owner has to hold the luck through its last hour. People you've left go on to whatever their successes have given them the nerve for, and a friend shares in each outcome, unless it's a flop and they hold the luck. "How to play" has the numbers, and the icons on each person's card open a list of their ventures.
 
 Each day has a number, as in `?day=7`, which fixes its dice and everyone's errands. So you can live a day again, or send it to a friend. Progress is saved in the browser. An address with no day opens the one that was last played, and then names it.
+
+## Saves
+
+- A day that can't be read starts afresh, and every other day keeps its moves and its best score, even if the save is no longer JSON. If nothing can be read, the whole game starts afresh.
+- A notice says which days couldn't be read, or that nothing could, and stays until it's dismissed. The whole text of the latest damaged save is kept in the browser as `diary.unread`, if there's room.
+- A day whose number is damaged can't be named. If its number has turned into another saved day's, the page keeps the one whose moves that day allows. If both would do, it has to guess, and keeps the one with more moves, or else the better score.
+- A browser that's killed can lose the last minute of play.
 
 ## Choices that the brief left open
 
@@ -65,10 +71,11 @@ One claim is about the page, in `site/src/app.stet`: it never starts a day over 
 - The advice. At every turn of days that are played at random, the ventures' cards, the last chances, the labels on hands and what's said of those left behind are compared with what happens when real moves are tried.
 - All that the page shows: the map, the advice, the news, the chart and the epilogues are read back and compared with answers worked out by hand.
 - That nothing on the chart covers a friend's share or the umbrella that marks a shelter, and that no tooltip says something that only a mouse can find out.
+- That damage to one saved day costs no other its moves or its best score. That's tried with random damage, and with a save that's cut short at every point.
 - Saving in the browser, two tabs on one day or on two, a tab that has slept, reloading and Back, old and damaged saves, a phone's width, and clicking at random.
 
 ## The code
 
-`site/src/rules/` has the rules, with no vars or views. `game.stet` has the state, `views/` draws it, `stories.stet` and `advice.stet` have the words, and `weave.stet` lays out the chart. A save is just a day's number and its moves, so a change to the rules or to `almanac.stet` changes how saved days replay.
+`site/src/rules/` has the rules, with no vars or views. `game.stet` has the state, `views/` draws it, `stories.stet` and `advice.stet` have the words, and `weave.stet` lays out the chart. A save is just a day's number and its moves, so a change to the rules or to `almanac.stet` changes how saved days replay. `rules/salvage.stet` reads what it can of a damaged one.
 
 It uses Stet's look, icons, dialog, popover, tooltips, toasts and zoomable. It leaves out data_table, since the townspeople are eight fixed cards with nothing to sort, and tabs and shortcuts, since every choice is a button on one screen. The page is always light, because the map has its own day and night.

@@ -1,5 +1,5 @@
 import json
-import test_tabs { css, open_blank_tab, open_tab, role }
+import test_tabs { css, open_blank_tab, open_tab }
 import ./playing { choose, look_back, open_save, open_saved, save_of, shake, stay }
 import ./rules/clock { time_of }
 import ./rules/diary { Entry }
@@ -62,6 +62,8 @@ test "a day that doesn't exist, or a damaged save, opens on day 1" {
   expect tab.texts(css(".clock")) == ["8 am of day 1"]
 }
 
+fn damage_notice() -> Text { css("[aria-live] [data-kind=error]") }
+
 const walk_to_the_moon: Text = `{"latest":1,"entries":[`
   + `[1,{"moves":[{"start":"souffle"},{"go":"bakery"}],"best":{"happy":8,"joy":30}}],`
   + `[2,{"moves":[{"go":"moon"}]}]]}`
@@ -69,12 +71,12 @@ const walk_to_the_moon: Text = `{"latest":1,"entries":[`
 test "a day that can't be read starts afresh, and the other keeps its moves and its best" {
   tab = open_save(walk_to_the_moon)
   expect tab.texts(css(".clock")) == ["9 am of day 1"] and tab.is_visible("Resolves at 11 am")
-  expect tab.has_text(role(:alert), "Day 2 couldn’t be read, so it starts afresh.")
+  expect tab.has_text(damage_notice(), "Day 2 couldn’t be read, so it starts afresh.")
   tab.visit("/?day=2")
   expect tab.texts(css(".clock")) == ["8 am of day 2"]
   stay(tab, 1)
   tab.reload()
-  expect tab.texts(css(".clock")) == ["9 am of day 2"] and tab.count(role(:alert)) == 0
+  expect tab.texts(css(".clock")) == ["9 am of day 2"] and tab.count(damage_notice()) == 0
   expect tab.stored(:local, "diary.unread") == walk_to_the_moon
 
   tab.visit("/?day=1")
@@ -88,7 +90,7 @@ test "if nothing can be read, the page starts afresh, says so and keeps the text
   text = each("not a diary", "", "[]", `{"latest":1,"entr`)
   tab = open_save(text)
   expect tab.texts(css(".clock")) == ["8 am of day 1"]
-  expect tab.has_text(role(:alert), "Your save couldn’t be read, so the game starts afresh.")
+  expect tab.has_text(damage_notice(), "Your save couldn’t be read, so the game starts afresh.")
   stay(tab, 1)
   expect tab.stored(:local, "diary.unread") == text
 }
@@ -100,8 +102,41 @@ test "however one day is damaged, the others outlast the next save, and the play
   shake(tab, "Barnaby")
   now = json.decode<Diary>(tab.stored(:local, "diary") else panic("nothing was saved"))
   for number, was in damaged.undamaged { expect now.entries.get(number) == was }
-  expect tab.is_visible(role(:alert)) == is_unreadable
+  expect tab.is_visible(damage_notice()) == is_unreadable
   if is_unreadable { expect tab.stored(:local, "diary.unread") == damaged.text }
+}
+
+test "damage that comes while the page is open is reported once, and kept through any press" {
+  tab = open_tab("/")
+  choose(tab, "Bake an enormous soufflé")
+  text = `{"latest":1,"entries":[[1,{"moves":[{"start":"souffle"}]}],[2,{"moves":[7]}],`
+    + `[3,{"moves":[{"go":"inn"}]}]]}`
+  is_heard = each(true, false)
+  tab.store(:local, "diary", text, is_heard: is_heard)
+  expect tab.count(damage_notice(), showing: "Day 2 couldn’t be read")
+    == if is_heard { 1 } else { 0 }
+  match each(Press.all) {
+    :next_move => stay(tab, 1)
+    :undo => tab.click("Undo")
+    :start_over => {
+      tab.click("Start over")
+      tab.click("Back to 8 am")
+    }
+  }
+
+  expect tab.count(damage_notice(), showing: "Day 2 couldn’t be read") == 1
+  expect tab.stored(:local, "diary") != text and tab.stored(:local, "diary.unread") == text
+  tab.visit("/?day=3")
+  expect tab.texts(css(".clock")) == ["9 am of day 3"]
+}
+
+test "two tabs that opened one damaged save keep each other's progress" {
+  (first, second) = (open_save(walk_to_the_moon), open_tab("/?day=2"))
+  stay(second, 1)
+  stay(first, 1)
+  for tab in [first, second] { tab.reload() }
+  expect first.texts(css(".clock")) == ["10 am of day 1"]
+  expect second.texts(css(".clock")) == ["9 am of day 2"]
 }
 
 test "two tabs share one day, and so one lucky streak" {

@@ -1,0 +1,101 @@
+import ./helpers { damaged_save, random_moves }
+
+test "however one day is damaged, the others are read as they were" (seed: u32) {
+  damaged = damaged_save(seed)
+  reading = read_save(damaged.text)
+  for number, was in damaged.undamaged {
+    expect reading.diary.entries.get(number) == was
+    expect not (reading.damage is some(damage) and damage.lost_days.has(DayNumber(number)))
+  }
+}
+
+const good_day: Text = `[1,{"moves":[{"start":"souffle"}],"best":{"happy":8,"joy":30}}]`
+const good_entry = Entry { moves: [:start(:souffle)], best: Score { happy: 8, joy: 30 } }
+
+fn save_with(days: [Text]) -> Text { `{"latest":2,"entries":[` + days.join(",") + `]}` }
+
+fn report_on(text: Str) -> Text? { read_save(text).damage?.report() }
+
+test "a damaged day is named, and neither it nor its neighbor is taken for the other" {
+  bad_day: Text = each(
+    `[2,{"moves":[{"go":"moon"}]}]`,
+    `[2,{"moves":[{"go":"inn}]}]`,
+    `[2,{"moves":[{"go":"inn"}],"best":{"happy":"all"}}]`,
+    `[2,{"moves":[1,{"go":"inn"}]}]`,
+    `[2,{"moves":[5,6]}]`,
+    `[2,{"moves":]]]}]`,
+    `[2,{"mvoes":[{"go":"inn"}]}]`,
+    `[2,null]`,
+    `[2,`,
+  )
+  reading =
+    read_save(save_with(if each(true, false) { [good_day, bad_day] } else { [bad_day, good_day] }))
+  expect reading.diary.latest == 2
+  expect reading.diary.entries.keys() == [1] and reading.diary.entry(1) == good_entry
+  expect reading.damage == Damage { lost_days: [2], has_unnumbered_day: false, is_total: false }
+}
+
+test "a day whose number is damaged is reported, and doesn't replace the day that has that number" {
+  entry = Entry { moves: if each(true, false) { random_moves(12) } else { [] } }
+  bad_day = "[{each("1", `"twelve"`, "", "1x")},{json.encode(entry)}]"
+  text = save_with(if each(true, false) { [good_day, bad_day] } else { [bad_day, good_day] })
+  expect read_save(text).diary.entries.values() == [good_entry]
+  expect report_on(text)
+    == "Your save was damaged, but the days that could be read are safe. "
+      + "Any day whose number was damaged starts afresh."
+}
+
+test "of two entries that suit a day equally, the one with a best score is kept" {
+  twin: Text = `[1,{"moves":[{"start":"souffle"}],"":{"":0}}]`
+  expect read_save(save_with([twin, good_day, twin])).diary.entry(1) == good_entry
+}
+
+test "a save that's cut short keeps each day that came before the cut" {
+  whole = save_with([good_day, `[2,{"moves":[{"go":"inn"}]}]`])
+  for size in 0..whole.size {
+    reading = read_save(whole[..size])
+    has_day_1 = whole[..size].contains(good_day)
+    expect (reading.diary.entry(1) == good_entry) == has_day_1
+    expect reading.damage?.is_total == not has_day_1
+  }
+}
+
+test "damage outside the days costs none of them" {
+  text = save_with([good_day]).replace(`"latest":2`, `"latest":` + each("0", "soon", `"`))
+  expect read_save(text).diary.latest == 1 and read_save(text).diary.entry(1) == good_entry
+  expect report_on(text) == "Your save was damaged, but the days that could be read are safe."
+}
+
+test "a misspelled field is reported, and costs nothing else" {
+  whole = save_with([good_day, `[2,{"moves":[{"go":"inn"}],"best":{"happy":1,"joy":1}}]`])
+  field = each("entries", `best":{"happy":1,`)
+  reading = read_save(whole.replace(field, "x{field}"))
+  expect reading.diary.entries.keys() == [1, 2] and reading.damage?.lost_days == []
+  expect reading.diary.entry(1) == good_entry and reading.diary.entry(2).moves == [:go(:inn)]
+}
+
+test "every lost day is named in order, even in a save that has been laid out for editing" {
+  text = json.pretty(save_with([`[30,7]`, good_day, `[4,7]`, `[5,7]`]))
+  expect read_save(text).diary.latest == 2 and read_save(text).diary.entry(1) == good_entry
+  expect report_on(text)
+    == "Your save was damaged, but the days that could be read are safe. "
+      + "Days 4, 5 and 30 couldn’t be read, so they start afresh."
+}
+
+test "a lost day is still named when it was the only one" {
+  expect report_on(save_with([`[2,7]`]))
+    == "Your save couldn’t be read, so the game starts afresh. "
+      + "Day 2 couldn’t be read, so it starts afresh."
+}
+
+test "any save that the page has written is read whole, with no report" (diary: Diary) {
+  expect read_save(json.encode(diary)) == Reading { diary, damage: none }
+}
+
+test "any text at all can stand in a day's place" (junk: Text) {
+  // Two entries for one day can't always be told apart, so this day's number isn't in the junk.
+  var number = 1
+  while junk.contains("{number}") { number += 1 }
+  text = save_with([junk, json.encode((number, good_entry)), junk])
+  expect read_save(text).diary.entries.get(number) == good_entry
+}
