@@ -1,5 +1,5 @@
 import test_tabs { css, open_tab }
-import ../playing { choose, play_busy_morning, shake, stay, walk }
+import ../playing { choose, leave_souffle_for, play_busy_morning, shake, stay, walk }
 
 with test_tabs
 
@@ -82,6 +82,19 @@ test "a last chance is shown for a venture that its owner is only now starting" 
   shake(tab, "Odile")
   stay(tab, 1)
   expect tab.count(css(".outcome.guaranteed")) == 1
+}
+
+test "while the holder is busy, a last chance moves to the hand that could take it" {
+  tab = open_tab("/")
+  leave_souffle_for(tab, "Barnaby")
+  walk(tab, "Inn")
+  expect tab.texts(css(".hand strong")) == ["Gus"]
+  expect tab.texts(css(".hand small")) == ["must walk first"]
+  choose(tab, "Deliver a letter lost in 1974")
+  expect tab.texts(css(".hand small")) == ["Last chance for Odile’s soufflé at the Bakery"]
+  expect tab.count(css(".hand .urgent")) == 1 and tab.count(css(".destination .urgent")) == 0
+  stay(tab, 1)
+  expect not tab.has_text(css(".choices"), "Last chance")
 }
 
 test "each hand says what its owner could do with the luck" {
