@@ -88,16 +88,19 @@ fn can_save(day: Day, venture: Venture) -> Bool {
   moves.any(move => after(day, move) is some(next) and can_save(next, venture))
 }
 
+// Returns the ventures that can be saved after going to `place`, and after going nowhere else.
+fn only_saved_at(day: Day, place: Place) -> List<Venture> {
+  there = after(day, :go(place)) else return []
+  arrivals = Place.all.filter_map(it => after(day, :go(it)))
+  there.attempts
+    .filter(it => it.fate == :underway and can_save(there, it.venture))
+    .map(it => it.venture)
+    .filter(venture => arrivals.count(it => can_save(it, venture)) == 1)
+}
+
 test "a last chance is flagged just when no other destination would save it" (seed: u16) {
   for day in random_turns(seed).filter(it => not it.is_busy(it.holder())) {
-    arrivals = Place.all.filter_map(place => after(day, :go(place)))
-    for there in arrivals {
-      only_here = there.attempts
-        .filter(it => it.fate == :underway and can_save(there, it.venture))
-        .map(it => it.venture)
-        .filter(venture => arrivals.count(it => can_save(it, venture)) == 1)
-      expect last_chances(day, there.here()) == only_here
-    }
+    for place in Place.all { expect last_chances(day, place) == only_saved_at(day, place) }
   }
 }
 
@@ -109,6 +112,19 @@ test "any last chance can be taken, and is lost by passing up the next handshake
         expect can_save(there, venture) and needs_luck_now(there, venture.owner)
         expect after(there, :go(place)) is some(later) and not can_save(later, venture)
       }
+    }
+  }
+}
+
+test "whatever can be saved now, and not after staying an hour, has a warning" (seed: u16) {
+  for day in random_turns(seed) {
+    later = after(day, :go(day.here())) else panic("the holder can always stay")
+    notes = Person.all.filter(it => day.can_shake(it)).map(it => use_for_luck(day, it))
+    for venture in day.attempts.map(it => it.venture) {
+      if not can_save(day, venture) or can_save(later, venture) { continue }
+      expect last_chances(day, venture.place).has(venture)
+        or notes.any(it => it.contains(name_of(venture)))
+        or (day.can_shake(venture.owner) and use_for_luck(day, venture.owner) == "needs it now!")
     }
   }
 }
@@ -125,7 +141,14 @@ test "each hand is labeled with what the luck could really do there" (seed: u16)
     for person in Person.all {
       shaken = after(day, :shake(person)) else continue
       ventures = ventures_of(person)
-      expected = if day.underway_for(person) is some(attempt) {
+      rescues = Place.all
+        .filter(it => not day.can_go(it))
+        .flat_map(
+          place => only_saved_at(shaken, place).map(it => "{name_of(it)} at the {place.title}")
+        )
+      expected = if not rescues.is_empty() {
+        "Last chance for {rescues.join(" or ")}"
+      } else if day.underway_for(person) is some(attempt) {
         is_urgent =
           after(day, :go(day.here())) is some(later) and not can_save(later, attempt.venture)
         if is_urgent { "needs it now!" } else { "due at {time_of(attempt.due())}" }
