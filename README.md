@@ -11,7 +11,6 @@ It's HTML and SVG, written in Stet, and needs Node 22.15 or later to run or test
 
 ## Open questions for the owner
 
-- **Should a busy holder be warned of a last chance elsewhere?** They can't walk there, but someone beside them may be able to, and the warning shows only after that handshake. That came up in 25 of the same 100 days. It could go on the hand instead, at the cost of giving away one of the game's better tricks.
 - **Must every day be winnable?** The page asks for eight happy people every day. A one-off search found a way for each of days 1 to 2,000, but nothing ensures it for the rest. Skipping a day that has none would take a search in the page, or fewer days.
 
 ## How to play
@@ -39,6 +38,7 @@ Each day has a number, as in `?day=7`, which fixes its dice and everyone's erran
 - If a tab has missed another's moves, the next choice in it only brings it up to date.
 - A venture's card says to wait, or to have a success first, only if that could still leave time to finish it today.
 - "Last chance" marks the place where you have to be in an hour to save someone's venture, even one that they're only now starting. It isn't shown on a place that you can't walk to.
+- While the holder is busy, a hand names each venture, with its place, that would be a last chance on a walk straight after that handshake. That replaces the hand's usual note. It looks no further ahead, even if everyone is about to leave the holder alone.
 
 ## The rules, and what's proved
 
@@ -68,7 +68,7 @@ One claim is about the page, in `site/src/app.stet`: it never starts a day over 
 
 - The risks' numbers, that everyone has one venture of each risk, and that more happy people beats more joy.
 - That the dice are fair, that a sample day still draws the dice and errands that it was published with, and that each of days 1 to 8 can end with everyone happy.
-- The advice. At every turn of days that are played at random, the ventures' cards, the last chances, the labels on hands and what's said of those left behind are compared with what happens when real moves are tried.
+- The advice. At every turn of days that are played at random, the ventures' cards, the last chances, the labels on hands and what's said of those left behind are compared with what happens when real moves are tried. Any venture that's due within two hours, and that staying an hour would put beyond saving, has a warning.
 - All that the page shows: the map, the advice, the news, the chart and the epilogues are read back and compared with answers worked out by hand.
 - That nothing on the chart covers a friend's share or the umbrella that marks a shelter, and that no tooltip says something that only a mouse can find out.
 - That damage to one saved day costs no other its moves or its best score. That's tried with random damage, and with a save that's cut short at every point.

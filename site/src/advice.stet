@@ -85,12 +85,22 @@ pub fn last_chances(day: Day, place: Place) -> List<Venture> {
   there.due_at(there.hour() + 1).filter(it => there.can_shake(it.owner())).map(it => it.venture)
 }
 
+// A busy holder can't walk, so this returns the last chances that `person` could walk to instead.
+pub fn last_chances_through(day: Day, person: Person) -> List<Venture> {
+  if not day.is_busy(day.holder()) { return [] }
+  var after = copy day
+  if not after.shake(person) { return [] }
+  Place.all.filter(place => place != day.here()).flat_map(place => last_chances(after, place))
+}
+
 pub fn needs_luck_now(day: Day, person: Person) -> Bool {
   day.due_at(day.hour() + 1).any(attempt => attempt.owner() == person)
 }
 
 // Says what the luck would be good for, if it were passed to this person.
 pub fn use_for_luck(day: Day, person: Person) -> Text {
+  rescues = last_chances_through(day, person).map(it => "{name_of(it)} at the {it.place.title}")
+  if not rescues.is_empty() { return "Last chance for {rescues.join(" or ")}" }
   if needs_luck_now(day, person) { return "needs it now!" }
   if day.underway_for(person) is some(attempt) { return "due at {time_of(attempt.due())}" }
   var after = copy day

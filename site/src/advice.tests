@@ -116,17 +116,25 @@ test "any last chance can be taken, and is lost by passing up the next handshake
   }
 }
 
-test "whatever can be saved now, and not after staying an hour, has a warning" (seed: u16) {
+test "whatever is due within two hours, and would be lost by staying, has a warning" (seed: u16) {
   for day in random_turns(seed) {
     later = after(day, :go(day.here())) else panic("the holder can always stay")
     notes = Person.all.filter(it => day.can_shake(it)).map(it => use_for_luck(day, it))
-    for venture in day.attempts.map(it => it.venture) {
+    for venture in day.attempts.filter(it => it.due() <= day.hour() + 2).map(it => it.venture) {
       if not can_save(day, venture) or can_save(later, venture) { continue }
       expect last_chances(day, venture.place).has(venture)
         or notes.any(it => it.contains(name_of(venture)))
         or (day.can_shake(venture.owner) and use_for_luck(day, venture.owner) == "needs it now!")
     }
   }
+}
+
+test "a hand doesn't warn of a venture that's three hours off, even if it's about to leave" {
+  day = random_turns(12894).first_where(it => it.hour() == 11 and it.is_busy(it.holder()))
+    else panic("Barnaby starts his tango at 7 pm")
+  expect can_save(day, :galleon)
+  expect after(day, :go(:playhouse)) is some(alone) and not can_save(alone, :galleon)
+  expect use_for_luck(day, :winnie) == "must walk first"
 }
 
 test "a busy holder hears of a last chance beside them, and not of their own venture" {

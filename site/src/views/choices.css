@@ -28,6 +28,7 @@ h3 small { font: 0.75rem var(--font-sans); letter-spacing: 0; color: var(--faint
 .handshakes { display: grid; gap: 0.4rem; align-content: start; min-height: 5.4rem }
 .hands { display: grid; grid-template-columns: repeat(auto-fit, minmax(7.6rem, 1fr)); gap: 5px }
 .hand { gap: 0.25rem; padding-inline: 0.3rem }
+.wordy { grid-column: 1 / -1 }
 .prospects { color: var(--deep-gold) }
 
 .destination { min-height: 2.4rem }

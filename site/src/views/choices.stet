@@ -80,25 +80,30 @@ view Handshakes(day: Day) {
       <p>"Nobody else is at the {day.here().title}, so the luck stays with you."</p>
     } else {
       <div class="hands">
-        for person in @company {
-          <button
-            class="choice hand"
-            aria-label="Shake hands with {person.title}"
-            on.click={game.shake_hands(person)}
-          >
-            <Portrait person={person} joy={joy_of(day, person)}/>
-            <span class="lines">
-              <strong>{person.title}</strong>
-              <small class.urgent={advice.needs_luck_now(day, person)}>
-                {advice.use_for_luck(day, person)}
-              </small>
-            </span>
-          </button>
-        }
+        for person in @company { <Hand day={day} person={person}/> }
       </div>
       <p class="prospects">"If you do, {advice.prospects(day, @giver)}"</p>
     }
   </div>
+}
+
+view Hand(day: Day, person: Person) {
+  live has_warning = not advice.last_chances_through(day, person).is_empty()
+
+  <button
+    class="choice hand"
+    class.wordy={@has_warning}
+    aria-label="Shake hands with {person.title}"
+    on.click={game.shake_hands(person)}
+  >
+    <Portrait person={person} joy={joy_of(day, person)}/>
+    <span class="lines">
+      <strong>{person.title}</strong>
+      <small class.urgent={@has_warning or advice.needs_luck_now(day, person)}>
+        {advice.use_for_luck(day, person)}
+      </small>
+    </span>
+  </button>
 }
 
 view Destination(day: Day, place: Place) {
