@@ -1,5 +1,5 @@
-import test_tabs { css, open_tab }
-import ./playing { look_back, play_busy_day, walk }
+import test_tabs { BrowserTab, css, open_tab }
+import ./playing { choose, leave_souffle_for, look_back, play_busy_day, shake, walk }
 
 with test_tabs
 
@@ -19,6 +19,25 @@ test "no tooltip is out of the keyboard's reach, unless the page says the same e
   expect tab.count(out_of_reach) == 0
   look_back(tab)
   expect tab.count(out_of_reach) == 0 and tab.count(css("[data-tip]")) > 0
+}
+
+fn gus_to_the_rescue() -> BrowserTab {
+  tab = open_tab("/")
+  leave_souffle_for(tab, "Barnaby")
+  walk(tab, "Inn")
+  choose(tab, "Deliver a letter lost in 1974")
+  shake(tab, "Gus")
+  walk(tab, "Bakery")
+  tab
+}
+
+test "a screen reader hears that Odile needs the luck now" {
+  expect gus_to_the_rescue().name_of(css(".hand", showing: "Odile"))
+    == "Shake hands with Odile: needs it now!"
+}
+
+test "a busy person's card says where they are" {
+  expect gus_to_the_rescue().has_text(css(".townsperson.barnaby"), "at the Inn")
 }
 
 test "every screen fits a phone" {
