@@ -1,5 +1,9 @@
 import test_tabs { BrowserTab, css, open_tab }
-import ./playing { choose, leave_souffle_for, look_back, play_busy_day, shake, walk }
+import ./playing { choose, leave_souffle_for, look_back, open_saved, play_busy_day, shake, walk }
+import ./rules/diary { DayNumber, Entry }
+import ./rules/helpers { random_moves }
+import ./rules/moves { replay }
+import ./rules/town { Person }
 
 with test_tabs
 
@@ -38,6 +42,39 @@ test "a screen reader hears that Odile needs the luck now" {
 
 test "a busy person's card says where they are" {
   expect gus_to_the_rescue().has_text(css(".townsperson.barnaby"), "at the Inn")
+}
+
+// Returns a day that was played at random for some turns, and a tab that shows it.
+fn open_turn(number: DayNumber, turns: Int) -> (Day, BrowserTab) {
+  var moves = random_moves(number)
+  moves.truncate(turns)
+  (replay(number, moves), open_saved(number, Entry { moves }))
+}
+
+test "a screen reader hears every line that's written on a choice" {
+  (_, tab) = open_turn(each(1, 8, 107), each(0, 4, 8, 12))
+  for kind in ["venture", "hand", "destination"] {
+    var heard = 0
+    for nth in 1..=8 {
+      button = ".{kind}:nth-of-type({nth})"
+      for line in tab.texts(css("{button} .lines > *")) {
+        expect tab.name_of(css(button)).contains(line)
+        heard += 1
+      }
+    }
+
+    expect heard == tab.count(css(".{kind} .lines > *"))
+  }
+}
+
+test "every card says where its person is now, from dawn until bedtime" {
+  (day, tab) = open_turn(each(1, 8, 107), each(0, 4, 8, 12, 99))
+  for person in Person.all {
+    expect tab.has_text(
+      css(".townsperson.{person.name}"),
+      "Now at the {day.place_of(person).title}",
+    )
+  }
 }
 
 test "every screen fits a phone" {
