@@ -15,7 +15,7 @@ It's HTML and SVG, written in Stet, and needs Node 22.15 or later to run or test
 
 ## How to play
 
-A day is fourteen hours. In each, you may shake one hand, and start a venture both before and after that. Then you stay or walk somewhere. To keep a venture safe, its owner has to hold the luck through its last hour. People you've left go on to whatever their successes have given them the nerve for, and a friend shares in each outcome, unless it's a flop and they hold the luck. "How to play" has the numbers, and the icons on each person's card open a list of their ventures.
+A day is fourteen hours. In each, you may shake one hand, and start a venture both before and after that. Then you stay or walk somewhere. To keep a venture safe, its owner has to hold the luck through its last hour. People you've left go on to whatever their successes have given them the nerve for, and a friend shares in each outcome, unless it's a flop and they hold the luck. "How to play" has the numbers, and each person's card says where they are now, with icons that open a list of their ventures. A hand's note says what the luck could do there, and a screen reader reads it with the hand.
 
 Each day has a number, as in `?day=7`, which fixes its dice and everyone's errands. So you can live a day again, or send it to a friend. Progress is saved in the browser. An address with no day opens the one that was last played, and then names it.
 
@@ -71,6 +71,7 @@ One claim is about the page, in `site/src/app.stet`: it never starts a day over 
 - The advice. At every turn of days that are played at random, the ventures' cards, the last chances, the labels on hands and what's said of those left behind are compared with what happens when real moves are tried. Any venture that's due within two hours, and that staying an hour would put beyond saving, has a warning.
 - All that the page shows: the map, the advice, the news, the chart and the epilogues are read back and compared with answers worked out by hand.
 - That nothing on the chart covers a friend's share or the umbrella that marks a shelter, and that no tooltip says something that only a mouse can find out.
+- That a screen reader is given every line on a choice, and that each card names the right place. No real screen reader has been tried.
 - That damage to one saved day costs no other its moves or its best score. That's tried with random damage, and with a save that's cut short at every point.
 - Saving in the browser, two tabs on one day or on two, a tab that has slept, reloading and Back, old and damaged saves, a phone's width, and clicking at random.
 

@@ -1,6 +1,6 @@
 import json
 import test_tabs { css, open_blank_tab, open_tab }
-import ./playing { choose, look_back, open_save, open_saved, save_of, shake, stay }
+import ./playing { choose, hand_of, look_back, open_save, open_saved, save_of, shake, stay }
 import ./rules/clock { time_of }
 import ./rules/diary { Entry }
 import ./rules/helpers { damaged_save, random_moves }
@@ -174,7 +174,7 @@ test "a tab that slept through two hours catches up, and doesn't spend a third" 
 fn button_for(move: Move) -> Text {
   match move {
     :start(venture) => css(".venture.{venture.name}")
-    :shake(person) => "Shake hands with {person.title}"
+    :shake(person) => hand_of(person.title)
     :go(place) => css(".destination.{place.name}")
   }
 }

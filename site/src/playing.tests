@@ -10,7 +10,9 @@ pub fn save_of(number: DayNumber, entry: Entry) -> Text {
   json.encode(diary)
 }
 
-pub fn open_saved(number: DayNumber, entry: Entry) -> BrowserTab { open_save(save_of(number, entry)) }
+pub fn open_saved(number: DayNumber, entry: Entry) -> BrowserTab {
+  open_save(save_of(number, entry))
+}
 
 pub fn open_save(text: Str) -> BrowserTab {
   tab = open_blank_tab()
@@ -21,7 +23,9 @@ pub fn open_save(text: Str) -> BrowserTab {
 
 pub fn choose(tab: BrowserTab, title: Str) { tab.click(css("button strong", text: title)) }
 
-pub fn shake(tab: BrowserTab, name: Str) { tab.click("Shake hands with {name}") }
+pub fn hand_of(name: Str) -> Text { css("[aria-label^='Shake hands with {name}:']") }
+
+pub fn shake(tab: BrowserTab, name: Str) { tab.click(hand_of(name)) }
 
 pub fn walk(tab: BrowserTab, place: Str) {
   choose(tab, "Walk to the {place}")

@@ -65,7 +65,11 @@ pub fn damaged_save(seed: Int) -> DamagedSave {
     moves = random_moves(number)
     diary.entries[number] = Entry {
       moves: moves[..rng.below(moves.size + 1)].list(),
-      best: if rng.below(3) == 0 { none } else { Score { happy: rng.below(9), joy: rng.below(60) } },
+      best: if rng.below(3) == 0 {
+        none
+      } else {
+        Score { happy: rng.below(9), joy: rng.below(60) }
+      },
     }
   }
 

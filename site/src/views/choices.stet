@@ -88,20 +88,19 @@ view Handshakes(day: Day) {
 }
 
 view Hand(day: Day, person: Person) {
+  live note = advice.use_for_luck(day, person)
   live has_warning = not advice.last_chances_through(day, person).is_empty()
 
   <button
     class="choice hand"
     class.wordy={@has_warning}
-    aria-label="Shake hands with {person.title}"
+    aria-label="Shake hands with {person.title}: {@note}"
     on.click={game.shake_hands(person)}
   >
     <Portrait person={person} joy={joy_of(day, person)}/>
     <span class="lines">
       <strong>{person.title}</strong>
-      <small class.urgent={@has_warning or advice.needs_luck_now(day, person)}>
-        {advice.use_for_luck(day, person)}
-      </small>
+      <small class.urgent={@has_warning or advice.needs_luck_now(day, person)}>{@note}</small>
     </span>
   </button>
 }

@@ -1,8 +1,9 @@
 .roster { display: grid; grid-template-columns: repeat(4, minmax(0, 1fr)); gap: 0.45rem; padding: 0; list-style: none }
-.townsperson { display: grid; grid-template-rows: auto 1fr auto; gap: 0.15rem; margin: 0; padding: 0.3rem 0.55rem 0.4rem; background: var(--paper); border: 1px solid var(--rule); border-radius: 12px; transition: background-color 0.4s }
+.townsperson { display: grid; grid-template-rows: auto auto 1fr auto; gap: 0.15rem; margin: 0; padding: 0.3rem 0.55rem 0.4rem; background: var(--paper); border: 1px solid var(--rule); border-radius: 12px; transition: background-color 0.4s }
 .holder { background: var(--pale-gold); border-color: #e0b93a }
 header, footer { display: flex; align-items: center; gap: 0.25rem }
 strong { flex: 1; font-size: 0.88rem }
+.whereabouts { font-size: 0.75rem; line-height: 1.1; color: var(--faint-ink) }
 .doing { min-height: 2.5em; font-size: 0.78rem; line-height: 1.25 }
 .nerve { margin-left: auto; font-size: 0.75rem; color: var(--faint-ink) }
 

@@ -1,4 +1,4 @@
-// A card for each person, with their joy, their nerve and what they're up to.
+// A card for each person, with their joy, their nerve, where they are and what they're up to.
 import icons { Icon }
 import widgets/menus
 import ../advice { attempt_status, odds_of, signed }
@@ -26,6 +26,7 @@ view Card(day: Day, person: Person) {
       <strong>{person.title}</strong>
       <Joy amount={@joy}/>
     </header>
+    <p class="whereabouts">"Now at the {day.place_of(person).title}"</p>
     <p class="doing">{doing(day, person)}</p>
     <footer>
       <Ventures day={day} person={person}/>
