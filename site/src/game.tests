@@ -130,6 +130,20 @@ test "damage that comes while the page is open is reported once, and kept throug
   expect tab.texts(css(".clock")) == ["9 am of day 3"]
 }
 
+test "with no room for a copy, a damaged save is left as it is, and the game goes on" {
+  set_time_limit(120s)
+  tab = open_blank_tab()
+
+  // A screen's size takes the test to Chromium, which has room for 5 × 2^20 characters.
+  tab.resize(1280, 1400)
+  tab.store(:local, "diary", walk_to_the_moon)
+  tab.store(:local, "filler", "x".repeat(5 * 1024 * 1024 - walk_to_the_moon.size - 80))
+  tab.visit("/")
+  stay(tab, 2)
+  expect tab.texts(css(".clock")) == ["11 am of day 1"] and tab.count(damage_notice()) == 1
+  expect tab.stored(:local, "diary") == walk_to_the_moon
+}
+
 test "two tabs that opened one damaged save keep each other's progress" {
   (first, second) = (open_save(walk_to_the_moon), open_tab("/?day=2"))
   stay(second, 1)
