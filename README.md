@@ -22,7 +22,7 @@ Each day has a number, as in `?day=7`, which fixes its dice and everyone's erran
 ## Saves
 
 - A day that can't be read starts afresh, and every other day keeps its moves and its best score, even if the save is no longer JSON. If nothing can be read, the whole game starts afresh.
-- A notice says which days couldn't be read, or that nothing could, and stays until it's dismissed. The whole text of the latest damaged save is kept in the browser as `diary.unread`, if there's room.
+- A notice says which days couldn't be read, or that nothing could, and stays until it's dismissed. The next save keeps the whole damaged text in the browser as `diary.unread`, in place of any earlier one. If there's no room for that, the game goes on unsaved.
 - A day whose number is damaged can't be named. If its number has turned into another saved day's, the page keeps the one whose moves that day allows. If both would do, it has to guess, and keeps the one with more moves, or else the better score.
 - A browser that's killed can lose the last minute of play.
 
@@ -77,6 +77,6 @@ One claim is about the page, in `site/src/app.stet`: it never starts a day over 
 
 ## The code
 
-`site/src/rules/` has the rules, with no vars or views. `game.stet` has the state, `views/` draws it, `stories.stet` and `advice.stet` have the words, and `weave.stet` lays out the chart. A save is just a day's number and its moves, so a change to the rules or to `almanac.stet` changes how saved days replay. `rules/salvage.stet` reads what it can of a damaged one.
+`site/src/rules/` has the rules, with no vars or views. `game.stet` has the state, `save.stet` keeps it in the browser, `views/` draws it, `stories.stet` and `advice.stet` have the words, and `weave.stet` lays out the chart. A save is just a day's number and its moves, so a change to the rules or to `almanac.stet` changes how saved days replay. `rules/salvage.stet` reads what it can of a damaged one.
 
 It uses Stet's look, icons, dialog, popover, tooltips, toasts and zoomable. It leaves out data_table, since the townspeople are eight fixed cards with nothing to sort, and tabs and shortcuts, since every choice is a button on one screen. The page is always light, because the map has its own day and night.

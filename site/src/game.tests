@@ -2,7 +2,7 @@ import json
 import test_tabs { css, open_blank_tab, open_tab }
 import ./playing { choose, hand_of, look_back, open_save, open_saved, save_of, shake, stay }
 import ./rules/clock { time_of }
-import ./rules/diary { Entry }
+import ./rules/diary { Diary, Entry }
 import ./rules/helpers { damaged_save, random_moves }
 
 with test_tabs
@@ -128,6 +128,16 @@ test "damage that comes while the page is open is reported once, and kept throug
   expect tab.stored(:local, "diary") != text and tab.stored(:local, "diary.unread") == text
   tab.visit("/?day=3")
   expect tab.texts(css(".clock")) == ["9 am of day 3"]
+}
+
+test "a tab that slept on a damaged save doesn't undo what was played meanwhile" {
+  tab = open_save(walk_to_the_moon)
+  mended = walk_to_the_moon.replace("moon", "inn")
+  newest = if each(true, false) { mended } else { mended.replace(`]]}`, `],[3,7]]}`) }
+  tab.store(:local, "diary", newest, is_heard: false)
+  stay(tab, 1)
+  tab.visit("/?day=2")
+  expect tab.texts(css(".clock")) == ["9 am of day 2"]
 }
 
 test "with no room for a copy, a damaged save is left as it is, and the game goes on" {

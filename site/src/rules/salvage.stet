@@ -17,7 +17,7 @@ pub fn read_save(text: Str) -> Reading {
 }
 
 // The usual reader skips a field whose name is damaged, and so would lose it without a word.
-fn read_exactly<T: Json + Owned>(text: Str) -> T? {
+pub fn read_exactly<T: Json + Owned>(text: Str) -> T? {
   json.decode_strict<T>(text) catch _ { return none }
 }
 
