@@ -9,15 +9,13 @@ The town of Little Happenstance has one lucky streak, and you play whoever holds
 
 It's HTML and SVG, written in Stet, and needs Node 22.15 or later to run or test. Stet's pages are experimental, and this one has been tried only in Chromium.
 
-## Open questions for the owner
-
-- **Must every day be winnable?** The page asks for eight happy people every day. A one-off search found a way for each of days 1 to 2,000, but nothing ensures it for the rest. Skipping a day that has none would take a search in the page, or fewer days.
-
 ## How to play
 
 A day is fourteen hours. In each, you may shake one hand, and start a venture both before and after that. Then you stay or walk somewhere. To keep a venture safe, its owner has to hold the luck through its last hour. People you've left go on to whatever their successes have given them the nerve for, and a friend shares in each outcome, unless it's a flop and they hold the luck. "How to play" has the numbers, and each person's card says where they are now, with icons that open a list of their ventures. A hand's note says what the luck could do there, and a screen reader reads it with the hand.
 
 Each day has a number, as in `?day=7`, which fixes its dice and everyone's errands. So you can live a day again, or send it to a friend. Progress is saved in the browser. An address with no day opens the one that was last played, and then names it.
+
+Not every day has to be winnable. A one-off search under these rules sent all eight to bed happy on each of days 1 to 2,000, and the tests repeat that for days 1 to 8. Later days are unchecked.
 
 ## Saves
 
@@ -61,7 +59,7 @@ One claim is about the page, in `site/src/app.stet`: it never starts a day over 
 ### Where the proofs stop
 
 - They take the tables of people, ventures and risks as given, along with whatever dice and errands a day's number draws, and which of two scores is the better.
-- Otherwise they end at the rules. They don't cover the buttons that call them, the browser's storage, the advice, or anything that's drawn.
+- Otherwise they end at the rules. They don't cover the buttons that call them, the browser's storage, reading a save's text, the advice, or anything that's drawn.
 - They're about calls that return. That the page never panics is only tested, and any index, sum or `require` that the compiler can't show to be safe is checked at run time.
 
 ## What's only tested
