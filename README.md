@@ -13,12 +13,28 @@ It's HTML and SVG, written in Stet, and needs Node 22.15 or later to run or test
 
 A day is fourteen hours. In each, you may shake one hand, and start a venture both before and after that. Then you stay or walk somewhere. To keep a venture safe, its owner has to hold the luck through its last hour. People you've left go on to whatever their successes have given them the nerve for, and a friend shares in each outcome, unless it's a flop and they hold the luck. "How to play" has the numbers, and each person's card says where they are now, with icons that open a list of their ventures. A hand's note says what the luck could do there, and a screen reader reads it with the hand.
 
-Each day has a number, as in `?day=7`, which fixes its dice and everyone's errands. So you can live a day again, or send it to a friend. Progress is saved in the browser. An address with no day opens the one that was last played, and then names it.
+Each day has a number, as in `?day=7`, which fixes its dice and everyone's errands. So you can live a day again, or send it to a friend. Progress is saved in the browser. An address with no day or weekend opens the one that last had a move, or else day 1, and then names it. So does an address whose number is no good, and the page says so.
 
 Not every day has to be winnable. A one-off search under these rules sent all eight to bed happy on each of days 1 to 2,000, and the tests repeat that for days 1 to 8. Later days are unchecked.
 
+## A long weekend
+
+A weekend is Friday, Saturday and Sunday as one story. `?weekend=N` takes its dice and errands from days N, N+1 and N+2, and day 1 follows 999,999. Friday plays just like day N. Day N links to weekend N, which links back. If an address has both, the weekend wins, even if its number is no good. Not every weekend has to be winnable.
+
+After each day's chart, you go on to the next morning:
+
+- Whoever took the luck to bed wakes with it. Everyone wakes where that day's errands put them.
+- Everyone wakes with half their bedtime nerve and half their bedtime joy, each rounded toward zero. The day adds to those.
+- Anyone who has held the luck this weekend is still a former holder, and acts on their nerve from 8 am.
+- Ventures can be tried afresh, except that a wild one that has succeeded, by luck or by the die, is done for the weekend.
+
+The score is happy bedtimes out of 24, and Sunday night's total joy breaks ties. Sunday ends with a verdict and a chart of the whole weekend, from which each day's own chart can be opened.
+
+Undo never crosses a night. Starting over offers this morning or Friday morning, and either keeps the weekend's best finished score.
+
 ## Saves
 
+- A weekend is saved apart from single days and from other weekends. What's said here of a day holds for a weekend too, and one that can't be read starts afresh on Friday.
 - A day that can't be read starts afresh, and every other day keeps its moves and its best score, even if the save is no longer JSON. If nothing can be read, the whole game starts afresh.
 - A notice says which days couldn't be read, or that nothing could, and stays until it's dismissed. The next save keeps the whole damaged text in the browser as `diary.unread`, in place of any earlier one. If there's no room for that, the game goes on unsaved.
 - A day whose number is damaged can't be named. If its number has turned into another saved day's, the page keeps the one whose moves that day allows. If both would do, it has to guess, and keeps the one with more moves, or else the better score.
