@@ -23,10 +23,7 @@ pub fn effect_on(attempt: Attempt, person: Person) -> Text {
 
 // Says how one of the holder's ventures stands.
 pub fn venture_status(day: Day, venture: Venture) -> Text {
-  if day.attempts.first_where(it => it.venture == venture) is some(attempt) {
-    return attempt_status(attempt)
-  }
-
+  if history_of(day, venture) is some(history) { return history }
   match day.obstacle_to(venture) {
     none => "Start now, and it resolves at {time_of(day.hour() + venture.risk.hours)}"
     some(:too_timid) if next_successes(day).is_empty() => "Nothing is left to give you the nerve"
@@ -35,7 +32,7 @@ pub fn venture_status(day: Day, venture: Venture) -> Text {
     some(:busy) if can_come_second(day, venture) => "At the {venture.place.title}, once you’re free"
     some(:too_late | :too_timid | :busy) => "There isn’t time today"
     some(:elsewhere) => "Walk to the {venture.place.title} to start it"
-    some(:tried | :not_yours) => panic("this isn't an untried venture of the holder's")
+    some(:done | :tried | :not_yours) => panic("this isn't an untried venture of the holder's")
   }
 }
 
@@ -52,7 +49,16 @@ fn can_come_second(day: Day, venture: Venture) -> Bool {
   next_successes(day).any(((first, hour)) => venture.soonest_end(first.place, hour) <= last_hour)
 }
 
-pub fn attempt_status(attempt: Attempt) -> Text {
+// Says what has become of a venture, or returns none if it's still there to be tried.
+pub fn history_of(day: Day, venture: Venture) -> Text? {
+  if day.morning.feats.first_where(it => it.venture == venture) is some(feat) {
+    return "Done on {feat.weekday.title}, and once a weekend is enough"
+  }
+
+  day.attempts.first_where(it => it.venture == venture).map(attempt_status)
+}
+
+fn attempt_status(attempt: Attempt) -> Text {
   verb = match attempt.fate {
     :underway => "Resolves"
     :guaranteed | :won_on_the_die => "Succeeded"

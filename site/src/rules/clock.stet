@@ -5,6 +5,12 @@ pub const last_hour = 14
 
 pub type Hour = Int where 0 <= it <= last_hour
 
+pub table Weekday | title: Str {
+  friday | "Friday"
+  saturday | "Saturday"
+  sunday | "Sunday"
+}
+
 pub fn time_of(hour: Int) -> Text {
   on_the_clock = first_clock_hour + hour
   if on_the_clock == 12 { return "noon" }

@@ -3,6 +3,7 @@
 import ./almanac { Almanac, Whereabouts }
 import ./attempts { Attempt, fate_of }
 import ./clock { Hour, last_hour }
+import ./morning { Morning, first_morning }
 import ./plans { ambition_of, plan_of }
 import ./town { Person, Place, population }
 import ./ventures { Venture }
@@ -26,12 +27,12 @@ pub fn Scene.has_handshake(self) -> Bool { @holder != @lucky_on_the_hour }
 
 pub type Day {
   pub readonly almanac: Almanac,
+  pub readonly morning: Morning,
   pub readonly scenes: List<Scene>,
   pub readonly attempts: List<Attempt> = [],
 } where 1 <= scenes.size <= last_hour + 1
-  // The day dawns as its almanac says.
-  claim @scenes[0].lucky_on_the_hour == @almanac.first_holder
-    and @scenes[0].places == @almanac.routine[0]
+  // The day dawns with the luck where the morning has it, and everyone where the almanac says.
+  claim @scenes[0].lucky_on_the_hour == @morning.holder and @scenes[0].places == @almanac.routine[0]
   // The luck passes only between people in the same place.
   claim every scene in @scenes {
     scene.place_of(scene.holder) == scene.place_of(scene.lucky_on_the_hour)
@@ -67,10 +68,12 @@ pub type Day {
   }
   // Nobody is put at risk before the luck has reached them.
   claim every attempt in @attempts {
-    any scene in @scenes {
+    @morning.memory_of(attempt.venture.owner).has_held or any scene in @scenes {
       scene.lucky_on_the_hour == attempt.venture.owner or scene.holder == attempt.venture.owner
     }
   }
+  // Nobody tries what's done for the weekend.
+  claim every attempt in @attempts { not @morning.is_done(attempt.venture) }
   // Each venture is tried once a day, and people finish one before they start another.
   claim every later, second in @attempts {
     every earlier in 0..later {
@@ -93,6 +96,7 @@ pub type Day {
 // Holds if `later` only adds to what had happened by `earlier`.
 pub spec fn keeps_the_past(earlier: Day, later: Day) -> Bool {
   later.almanac == earlier.almanac
+    and later.morning == earlier.morning
     and later.scenes.size >= earlier.scenes.size
     and later.attempts.size >= earlier.attempts.size
     and every hour, was in earlier.scenes {
@@ -114,13 +118,23 @@ pub spec fn keeps_the_past(earlier: Day, later: Day) -> Bool {
     }
 }
 
-pub fn Day.new(take almanac: Almanac) -> Day {
-  claim result.almanac == almanac and result.attempts.is_empty()
-  claim result.scenes.size == 1 and result.scenes[0].holder == almanac.first_holder
+pub fn Day.new(take almanac: Almanac, take morning: Morning) -> Day {
+  claim result.almanac == almanac and result.morning == morning and result.is_at_dawn()
 
-  first = almanac.first_holder
+  first = morning.holder
   dawn = Scene { places: almanac.routine[0], lucky_on_the_hour: first, holder: first }
-  Day { almanac, scenes: [dawn] }
+  Day { almanac, morning, scenes: [dawn] }
+}
+
+// Returns a day that has nothing behind it.
+pub fn first_day(take almanac: Almanac) -> Day {
+  morning = first_morning(almanac.first_holder)
+  Day(almanac, morning)
+}
+
+// Holds until the day's first move.
+pub spec fn Day.is_at_dawn(self) -> Bool {
+  @scenes.size == 1 and @scenes[0].holder == @morning.holder and @attempts.is_empty()
 }
 
 pub fn Day.hour(self) -> Hour { @scenes.size - 1 }
@@ -147,11 +161,14 @@ pub proof fn the_present_is_the_last_scene(day: Day, person: Person) {
 }
 
 pub fn Day.has_held(self, person: Person) -> Bool {
-  // They woke up with the luck, or have been handed it since.
+  // They had the luck on an earlier day, woke up with it, or have been handed it since.
   claim result
-    == (person == @almanac.first_holder or any scene in @scenes { scene.holder == person })
+    == (@morning.memory_of(person).has_held
+      or person == @morning.holder
+      or any scene in @scenes { scene.holder == person })
 
-  @scenes.any(scene => scene.lucky_on_the_hour == person or scene.holder == person)
+  @morning.memory_of(person).has_held
+    or @scenes.any(scene => scene.lucky_on_the_hour == person or scene.holder == person)
 }
 
 pub fn Day.underway_for(self, person: Person) -> Attempt? {
@@ -196,37 +213,40 @@ pub fn Day.has_time_for(self, venture: Venture) -> Bool {
   venture.soonest_end(@place_of(venture.owner), @hour()) <= last_hour
 }
 
-// Someone's nerve is the sum of the successes that they remember.
+// Someone's nerve is what they woke with, and the sum of their successes since.
 pub fn Day.nerve(self, person: Person) -> Int {
-  claim result == remembered(@attempts, person)
+  claim result == remembered(self, person)
 
-  @attempts.sum(attempt => attempt.lesson_for(person))
+  @morning.memory_of(person).nerve + @attempts.sum(attempt => attempt.lesson_for(person))
 }
 
-pub spec fn remembered(attempts: [Attempt], person: Person) -> Int {
-  attempts.sum(
-    attempt => if attempt.venture.owner == person
-        and attempt.fate is :guaranteed | :won_on_the_die {
-      attempt.venture.risk.lesson
-    } else {
-      0
-    }
-  )
+pub spec fn remembered(day: Day, person: Person) -> Int {
+  day.morning.memory_of(person).nerve
+    + day.attempts.sum(
+      attempt => if attempt.venture.owner == person
+          and attempt.fate is :guaranteed | :won_on_the_die {
+        attempt.venture.risk.lesson
+      } else {
+        0
+      }
+    )
 }
 
-pub type Obstacle = not_yours | tried | too_late | too_timid | busy | elsewhere
+pub type Obstacle = not_yours | done | tried | too_late | too_timid | busy | elsewhere
 
 // Returns why the holder can't start this venture now, or none if they can.
 pub fn Day.obstacle_to(self, venture: Venture) -> Obstacle? {
-  spec has_nerve = remembered(@attempts, venture.owner) + 1 >= venture.risk.nerve_needed
+  spec has_nerve = remembered(self, venture.owner) + 1 >= venture.risk.nerve_needed
   claim match result {
     none => venture.owner == @holder()
+      and not @morning.is_done(venture)
       and not @was_tried(venture)
       and @hour() + venture.risk.hours <= last_hour
       and has_nerve
       and not @is_busy(venture.owner)
       and @place_of(venture.owner) == venture.place
     some(:not_yours) => venture.owner != @holder()
+    some(:done) => @morning.is_done(venture)
     some(:tried) => @was_tried(venture)
     some(:too_late) => not @has_time_for(venture)
     some(:too_timid) => not has_nerve
@@ -235,6 +255,7 @@ pub fn Day.obstacle_to(self, venture: Venture) -> Obstacle? {
   }
 
   if venture.owner != @holder() { return :not_yours }
+  if @morning.is_done(venture) { return :done }
   if @was_tried(venture) { return :tried }
   if not @has_time_for(venture) { return :too_late }
   if @nerve(@holder()) + borrowed_nerve < venture.risk.nerve_needed { return :too_timid }
@@ -373,6 +394,7 @@ fn Day.is_own_idea(self, venture: Venture) -> Bool {
   // A former holder is bound by all that would stop the player.
   claim if result {
     @has_held(venture.owner)
+      and not @morning.is_done(venture)
       and not @was_tried(venture)
       and not @is_busy(venture.owner)
       and @place_of(venture.owner) == venture.place

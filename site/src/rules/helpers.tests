@@ -2,7 +2,7 @@ import json
 import random
 import ./almanac { Almanac, almanac_for }
 import ./clock { last_hour }
-import ./day { Day }
+import ./day { Day, first_day }
 import ./diary { Diary, Entry }
 import ./moves { Move, play, replay }
 import ./tally { Score }
@@ -12,7 +12,7 @@ import ./ventures { Roll, Venture }
 // On a quiet day, people keep to their haunts and every die shows `roll`. Odile has the luck, and
 // Barnaby is in the bakery with her.
 pub fn quiet_day(roll: Roll) -> Day {
-  Day(Almanac {
+  first_day(Almanac {
     first_holder: :odile,
     routine: List.filled(last_hour + 1, Person.all.map(person => person.haunt)),
     rolls: List.filled(Venture.all.size, roll),
@@ -34,7 +34,7 @@ pub fn random_day(seed: Int) -> Day { replay(seed, random_moves(seed)) }
 
 // Returns how a day that was played at random stood before each of its moves.
 pub fn random_turns(seed: Int) -> List<Day> {
-  var day = Day(almanac_for(seed)), rng = random.stream(seed, 1), turns = List<Day>()
+  var day = first_day(almanac_for(seed)), rng = random.stream(seed, 1), turns = List<Day>()
   while rng.choice(allowed_moves(day)) is some(move) {
     turns.push(day)
     expect play(edit day, move)
@@ -45,7 +45,9 @@ pub fn random_turns(seed: Int) -> List<Day> {
 
 // Returns the moves of a whole day that's played at random.
 pub fn random_moves(day_number: Int) -> List<Move> {
-  var day = Day(almanac_for(day_number)), rng = random.stream(day_number, 1), moves = List<Move>()
+  var day = first_day(almanac_for(day_number))
+  var rng = random.stream(day_number, 1)
+  var moves = List<Move>()
   while rng.choice(allowed_moves(day)) is some(move) {
     expect play(edit day, move)
     moves.push(move)

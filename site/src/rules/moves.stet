@@ -2,7 +2,7 @@
 import json { Json }
 import ./almanac { almanac_for }
 import ./attempts { Attempt }
-import ./day { Day, keeps_the_past }
+import ./day { Day, first_day, keeps_the_past }
 import ./tally { joy_of, the_lucky_lose_nothing }
 import ./town { Person, Place }
 import ./ventures { Venture }
@@ -58,9 +58,9 @@ pub fn play(edit day: Day, move: Move) -> Bool {
 pub fn replay(day_number: Int, moves: [Move]) -> Day {
   // However it's played, a day has the dice and the errands that its number drew.
   claim result.almanac == almanac_for(day_number)
-  claim result == after_moves(Day(result.almanac), moves)
+  claim result == after_moves(first_day(result.almanac), moves)
 
-  var day = Day(almanac_for(day_number))
+  var day = first_day(almanac_for(day_number))
   spec dawn = day
   for index, move in moves {
     invariant day == after_moves(dawn, moves[..index])

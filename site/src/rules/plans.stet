@@ -28,7 +28,8 @@ pub fn ambition_of(day: Day, person: Person) -> Venture? {
 
   // Nobody runs more than a modest risk without a success of their own to remember.
   claim if result is some(chosen) and chosen.risk != :modest {
-    any attempt in day.attempts { attempt.venture.owner == person and attempt.fate.is_success }
+    day.morning.memory_of(person).nerve > 0
+      or any attempt in day.attempts { attempt.venture.owner == person and attempt.fate.is_success }
   }
 
   if not day.has_held(person) { return none }
@@ -36,6 +37,7 @@ pub fn ambition_of(day: Day, person: Person) -> Venture? {
   within_reach = Venture.all.filter(
     venture => venture.owner == person
       and venture.risk.nerve_needed <= nerve
+      and not day.morning.is_done(venture)
       and not day.was_tried(venture)
       and day.has_time_for(venture)
   )
@@ -45,7 +47,8 @@ pub fn ambition_of(day: Day, person: Person) -> Venture? {
 spec fn would_dare(day: Day, person: Person, venture: Venture) -> Bool {
   day.has_held(person)
     and venture.owner == person
-    and remembered(day.attempts, person) >= venture.risk.nerve_needed
+    and remembered(day, person) >= venture.risk.nerve_needed
+    and not day.morning.is_done(venture)
     and not day.was_tried(venture)
     and day.has_time_for(venture)
 }
@@ -76,7 +79,7 @@ pub fn plan_of(day: Day, person: Person) -> Plan {
 // The page shows plans an hour ahead, so they mustn't give away a die that hasn't been seen.
 pub proof fn plans_ignore_the_dice(day: Day, other: Day, person: Person) {
   require day.scenes == other.scenes and day.attempts == other.attempts
-  require day.almanac.routine == other.almanac.routine
+  require day.almanac.routine == other.almanac.routine and day.morning == other.morning
 
   claim plan_of(day, person) == plan_of(other, person)
 }

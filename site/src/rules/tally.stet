@@ -1,4 +1,5 @@
-// The score. Everyone wakes with no joy, and is happy if they have more than that.
+// The score. The day adds to the joy that someone woke with, and they're happy if that's above
+// zero.
 import json { Json }
 import ./attempts { Attempt, Fate }
 import ./day { Day, keeps_the_past }
@@ -44,16 +45,19 @@ spec fn paid(fate: Fate, gain: Int, loss: Int) -> Int {
 pub fn joy_of(day: Day, person: Person) -> Int {
   // Every venture that touches them counts, once.
   claim result
-    == day.attempts.sum(it => if person == it.venture.owner or person == it.venture.friend {
-      joy_from(it, person)
-    } else {
-      0
-    })
+    == day.morning.memory_of(person).joy
+      + day.attempts.sum(it => if person == it.venture.owner or person == it.venture.friend {
+        joy_from(it, person)
+      } else {
+        0
+      })
 
-  // Nobody is glum on a day when nothing has flopped.
-  claim if every attempt in day.attempts { attempt.fate != :flopped } { result >= 0 }
+  // Nobody loses joy on a day when nothing has flopped.
+  claim if every attempt in day.attempts { attempt.fate != :flopped } {
+    result >= day.morning.memory_of(person).joy
+  }
 
-  day.attempts.sum(attempt => joy_from(attempt, person))
+  day.morning.memory_of(person).joy + day.attempts.sum(attempt => joy_from(attempt, person))
 }
 
 // Someone's joy hasn't fallen if no venture, old or new, has taken any from them.

@@ -1,7 +1,7 @@
 // A card for each person, with their joy, their nerve, where they are and what they're up to.
 import icons { Icon }
 import widgets/menus
-import ../advice { attempt_status, odds_of, signed }
+import ../advice { history_of, odds_of, signed }
 import ../rules/clock { time_of }
 import ../rules/day { Day }
 import ../rules/plans { plan_of }
@@ -96,7 +96,6 @@ view Token(day: Day, venture: Venture) {
 }
 
 fn describe(day: Day, venture: Venture) -> Text {
-  standing =
-    day.attempts.first_where(it => it.venture == venture).map(attempt_status) else "Not tried"
+  standing = history_of(day, venture) else "Not tried"
   "{story_of(venture).title}: {venture.risk.name}, at the {venture.place.title}, and it matters to {venture.friend.title}. {standing}."
 }
