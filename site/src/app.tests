@@ -1,6 +1,7 @@
 import test_tabs { BrowserTab, css, open_tab }
 import ./playing { choose, leave_souffle_for, look_back, open_saved, play_busy_day, shake, walk }
-import ./rules/diary { DayNumber, Entry }
+import ./rules/diary { Entry }
+import ./rules/occasion { DayNumber }
 import ./rules/helpers { random_moves }
 import ./rules/moves { replay }
 import ./rules/town { Person }

@@ -1,7 +1,7 @@
 // The game that's being played. Only the moves are kept, and the day is worked out from them.
 import router
 import widgets/dialog
-import ./rules/diary { DayNumber }
+import ./rules/occasion { DayNumber }
 import ./rules/moves { Move, replay }
 import ./rules/town { Person, Place }
 import ./rules/ventures { Venture }

@@ -200,6 +200,7 @@ fn button_for(move: Move) -> Text {
     :start(venture) => css(".venture.{venture.name}")
     :shake(person) => hand_of(person.title)
     :go(place) => css(".destination.{place.name}")
+    :sleep => css("button.onward")
   }
 }
 

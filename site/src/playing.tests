@@ -1,7 +1,8 @@
 // Steps that the page tests share.
 import json
 import test_tabs { BrowserTab, css, open_blank_tab, wait }
-import ./rules/diary { DayNumber, Diary, Entry }
+import ./rules/diary { Diary, Entry }
+import ./rules/occasion { DayNumber }
 
 // Returns the text of a save that has just one day.
 pub fn save_of(number: DayNumber, entry: Entry) -> Text {

@@ -6,9 +6,9 @@ pub const last_hour = 14
 pub type Hour = Int where 0 <= it <= last_hour
 
 pub table Weekday | title: Str {
-  friday | "Friday"
-  saturday | "Saturday"
-  sunday | "Sunday"
+  friday          | "Friday"
+  saturday        | "Saturday"
+  sunday          | "Sunday"
 }
 
 pub fn time_of(hour: Int) -> Text {

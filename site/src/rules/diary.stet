@@ -1,9 +1,8 @@
 // What's kept between visits: the moves of each day that has been opened, and the score to beat.
 import json { Json }
 import ./moves { Move, is_allowed, play, replay }
+import ./occasion { DayNumber }
 import ./tally { Score, score_of }
-
-pub type DayNumber = Int where 1 <= it <= 999_999
 
 // `best` is the best of the earlier tries that were played to the end.
 pub data Entry { moves: List<Move> = [], best: Score? = none }

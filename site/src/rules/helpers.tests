@@ -1,10 +1,12 @@
 import json
 import random
 import ./almanac { Almanac, almanac_for }
+import ./chronicle { Chronicle }
 import ./clock { last_hour }
 import ./day { Day, first_day }
 import ./diary { Diary, Entry }
 import ./moves { Move, play, replay }
+import ./occasion { DayNumber, weekend }
 import ./tally { Score }
 import ./town { Person, Place }
 import ./ventures { Roll, Venture }
@@ -32,15 +34,51 @@ pub fn allowed_moves(day: Day) -> List<Move> {
 // Returns a whole day that was played at random.
 pub fn random_day(seed: Int) -> Day { replay(seed, random_moves(seed)) }
 
-// Returns how a day that was played at random stood before each of its moves.
+// Seed 0 stands for the weekend that runs past the last day.
+pub fn weekend_for(seed: Int) -> Chronicle { Chronicle(weekend(DayNumber.of(seed) else 999_999)) }
+
+// Returns the moves of a whole weekend that's played at random.
+pub fn random_weekend_moves(seed: Int) -> List<Move> {
+  var chronicle = weekend_for(seed), rng = random.stream(seed, 1), moves = List<Move>()
+  while not chronicle.is_over() {
+    move = rng.choice(allowed_moves(chronicle.today())) else Move.sleep
+    expect chronicle.make(move)
+    moves.push(move)
+  }
+
+  moves
+}
+
+// Returns how each day of a weekend that was played at random stood before each of its moves.
 pub fn random_turns(seed: Int) -> List<Day> {
-  var day = first_day(almanac_for(seed)), rng = random.stream(seed, 1), turns = List<Day>()
-  while rng.choice(allowed_moves(day)) is some(move) {
-    turns.push(day)
-    expect play(edit day, move)
+  var chronicle = weekend_for(seed), turns = List<Day>()
+  for move in random_weekend_moves(seed) {
+    if move != :sleep { turns.push(chronicle.today()) }
+    expect chronicle.make(move)
   }
 
   turns
+}
+
+pub fn hours_at(place: Place, hours: Int) -> List<Move> { List.filled(hours, Move.go(place)) }
+
+// In these three days of weekend 1, Odile never lets go of the luck.
+pub fn souffle_friday() -> List<Move> { [Move.start(:souffle)] + hours_at(:bakery, 14) }
+
+pub fn through_boat_saturday() -> List<Move> {
+  souffle_friday() + [:sleep, :go(:harbor), :start(:gingerbread)] + hours_at(:harbor, 13)
+}
+
+pub fn through_idle_sunday() -> List<Move> {
+  through_boat_saturday() + [:sleep] + hours_at(:harbor, 14)
+}
+
+// On this Friday of weekend 1, Prudence's republic wins on the die, and Kit takes the luck to bed.
+pub fn republic_friday() -> List<Move> {
+  [Move.start(:souffle), Move.shake(:prudence)]
+    + hours_at(:bakery, 2)
+    + [:shake(:kit)]
+    + hours_at(:bakery, 12)
 }
 
 // Returns the moves of a whole day that's played at random.

@@ -7,7 +7,8 @@ import ./tally { joy_of, the_lucky_lose_nothing }
 import ./town { Person, Place }
 import ./ventures { Venture }
 
-pub type Move = start(Venture) | shake(Person) | go(Place)
+// `sleep` goes on to a weekend's next morning, so it's never a move within a day.
+pub type Move = start(Venture) | shake(Person) | go(Place) | sleep
 pub Move is Json
 
 pub spec fn is_allowed(day: Day, move: Move) -> Bool {
@@ -15,6 +16,7 @@ pub spec fn is_allowed(day: Day, move: Move) -> Bool {
     :start(venture) => day.obstacle_to(venture) is none
     :shake(person) => day.can_shake(person)
     :go(place) => day.can_go(place)
+    :sleep => false
   }
 }
 
@@ -44,6 +46,7 @@ pub fn play(edit day: Day, move: Move) -> Bool {
       :shake(_) => day.attempts == old day.attempts
       :go(place) => day.here() == place
         and every attempt in day.attempts[old day.attempts.size..] { attempt.is_own_idea }
+      :sleep => false
     }
   }
 
@@ -51,6 +54,7 @@ pub fn play(edit day: Day, move: Move) -> Bool {
     :start(venture) => day.start(venture)
     :shake(person) => day.shake(person)
     :go(place) => day.go(place)
+    :sleep => false
   }
 }
 

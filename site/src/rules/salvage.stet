@@ -1,8 +1,9 @@
 // Reading a save that may be damaged. It looks like {"latest":1,"entries":[[1,{…}],[2,{…}]]}, and
 // one lost quote would stop a JSON reader, so each day is found by its own brackets and read alone.
 import json { Json }
-import ./diary { DayNumber, Diary, Entry }
+import ./diary { Diary, Entry }
 import ./moves { play, replay }
+import ./occasion { DayNumber }
 import ./tally { Score }
 
 // `has_unnumbered_day` marks the loss of a day that can't be named, since its number was damaged.

@@ -2,6 +2,7 @@ import test_tabs { BoundingBox, BrowserTab, css, open_tab }
 import ../playing { leave_souffle_for, look_back, open_saved, play_busy_day, stay }
 import ../rules/diary
 import ../rules/helpers { random_day, random_moves }
+import ../rules/occasion { DayNumber }
 
 with test_tabs
 
@@ -142,7 +143,7 @@ test "on any day, every share is in sight, red just if it's a loss, and on no se
 
   // In the last five, someone is sheltered during a venture, at the end of one, beside a gain, from
   // two flops at once, and beside a gain during a venture.
-  number = diary.DayNumber(each(1, 2, 3, 4, 5, 6, 7, 8, 16, 34, 419, 781, 1984))
+  number = DayNumber(each(1, 2, 3, 4, 5, 6, 7, 8, 16, 34, 419, 781, 1984))
   tab = open_saved(number, diary.Entry { moves: random_moves(number) })
   look_back(tab)
   day = random_day(number)

@@ -6,7 +6,7 @@ import ../game
 import ../rules/attempts { Attempt }
 import ../rules/clock { time_of }
 import ../rules/day { Day }
-import ../rules/diary { DayNumber }
+import ../rules/occasion { days_after }
 import ../rules/tally { Score, joy_of, score_of }
 import ../rules/town { Person, population }
 import ../stories { ending_of }
@@ -70,7 +70,7 @@ pub view Evening(day: Day) {
 }
 
 view Tomorrow(score: Score) {
-  live next = DayNumber.of(game.day_number + 1) else 1
+  live next = days_after(game.day_number, 1)
 
   <div class="tomorrow">
     <button on.click={copy_challenge(score)}>"Challenge a friend"</button>

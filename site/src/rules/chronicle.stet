@@ -1,0 +1,107 @@
+// An occasion as far as it has been played: one day, or up to three with a night between each.
+import ./almanac { almanac_for }
+import ./clock { Weekday }
+import ./day { Day, first_day, keeps_the_past }
+import ./morning { first_morning }
+import ./moves { Move, is_allowed, play }
+import ./night { follows, has_won, morning_after }
+import ./occasion { Occasion, days_after }
+import ./tally { Score, score_of }
+import ./ventures { Venture }
+
+pub type Chronicle { pub readonly occasion: Occasion, pub readonly days: List<Day> }
+  where 1 <= days.size <= occasion.mode.days
+  // However they're played, the days have the dice and the errands that their numbers drew.
+  claim every index, day in @days {
+    day.almanac == almanac_for(days_after(@occasion.number, index))
+  }
+  // The first day has nothing behind it, and the luck starts with whoever it drew.
+  claim @days[0].morning == first_morning(@days[0].almanac.first_holder)
+  // Every other morning follows from a day that was played to its end.
+  claim every index in 1..@days.size {
+    @days[index - 1].is_over()
+      and follows(@days[index - 1], Weekday.all[index - 1], @days[index].morning)
+  }
+  // Playing on never changes an earlier day, and only adds to this one.
+  claim every method {
+    today = old @days.size - 1
+    @occasion == old @occasion
+      and @days.size > today
+      and keeps_the_past((old @days)[today], @days[today])
+      and every index in 0..@days.size - 1 { @days[index] == (old @days)[index] }
+  }
+
+pub proof fn no_night_moves_the_luck(chronicle: Chronicle) {
+  claim every index in 1..chronicle.days.size {
+    chronicle.days[index].scenes[0].lucky_on_the_hour == chronicle.days[index - 1].scenes[14].holder
+  }
+}
+
+pub proof fn no_wild_venture_succeeds_twice(chronicle: Chronicle, venture: Venture) {
+  require venture.risk == :wild
+
+  claim every later, day in chronicle.days {
+    every earlier in 0..later {
+      not (has_won(chronicle.days[earlier], venture) and has_won(day, venture))
+    }
+  }
+}
+
+pub fn Chronicle.new(occasion: Occasion) -> Chronicle {
+  claim result.occasion == occasion and result.days.size == 1 and result.today().is_at_dawn()
+
+  Chronicle { occasion, days: [first_day(almanac_for(occasion.number))] }
+}
+
+pub fn Chronicle.today(self) -> read Day { @days[@days.size - 1] }
+
+// A single day isn't any day of the week.
+pub fn Chronicle.weekday(self) -> Weekday? {
+  if @occasion.mode == :weekend { Weekday.all[@days.size - 1] } else { none }
+}
+
+pub fn Chronicle.is_over(self) -> Bool {
+  claim result
+    == (@today().is_over() and @days.size == if @occasion.mode == :weekend { 3 } else { 1 })
+
+  @today().is_over() and @days.size == @occasion.mode.days
+}
+
+pub spec fn Chronicle.allows(self, move: Move) -> Bool {
+  if move == :sleep { @today().is_over() and not @is_over() } else { is_allowed(@today(), move) }
+}
+
+// Returns false, and changes nothing, if the rules don't allow the move.
+pub fn Chronicle.make(edit self, move: Move) -> Bool {
+  claim result == old @allows(move)
+  claim result or identical(self, old self)
+  claim if result and move == :sleep {
+    @days.size == old @days.size + 1 and @today().is_at_dawn()
+  } else {
+    // Any other move does to today just what it would do to a single day.
+    @days.size == old @days.size and @today() == played(old @today(), move)
+  }
+
+  today = @days.size - 1
+  if move != :sleep { return play(edit @days[today], move) }
+  if not @today().is_over() or @is_over() { return false }
+  morning = morning_after(@today(), Weekday.all[today])
+  @days.push(Day(almanac_for(days_after(@occasion.number, today + 1)), morning))
+  true
+}
+
+fn played(take day: Day, move: Move) -> Day {
+  _ = play(edit day, move)
+  day
+}
+
+// Every happy bedtime counts, but only the last day's joy does.
+pub fn Chronicle.score(self) -> Score {
+  claim result.happy == @days.sum(day => if day.is_over() { score_of(day).happy } else { 0 })
+  claim result.joy == score_of(@days[@days.size - 1]).joy
+
+  Score {
+    happy: @days.filter(day => day.is_over()).sum(day => score_of(day).happy),
+    joy: score_of(@today()).joy,
+  }
+}
