@@ -2,8 +2,7 @@ import test_tabs { BrowserTab, css, open_tab }
 import ./playing { choose, leave_souffle_for, look_back, open_saved, play_busy_day, shake, walk }
 import ./rules/diary { Entry }
 import ./rules/occasion { DayNumber }
-import ./rules/helpers { random_moves }
-import ./rules/moves { replay }
+import ./rules/helpers { day_after, random_moves }
 import ./rules/town { Person }
 
 with test_tabs
@@ -49,7 +48,7 @@ test "a busy person's card says where they are" {
 fn open_turn(number: DayNumber, turns: Int) -> (Day, BrowserTab) {
   var moves = random_moves(number)
   moves.truncate(turns)
-  (replay(number, moves), open_saved(number, Entry { moves }))
+  (day_after(number, moves), open_saved(number, Entry { moves }))
 }
 
 test "a screen reader hears every line that's written on a choice" {

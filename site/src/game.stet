@@ -1,8 +1,9 @@
 // The game that's being played. Only the moves are kept, and the day is worked out from them.
 import router
 import widgets/dialog
-import ./rules/occasion { DayNumber }
-import ./rules/moves { Move, replay }
+import ./rules/occasion { DayNumber, single_day }
+import ./rules/replays { replay }
+import ./rules/moves { Move }
 import ./rules/town { Person, Place }
 import ./rules/ventures { Venture }
 import ./save
@@ -14,7 +15,7 @@ var resumed_day = save.contents.latest
 
 pub live day_number: DayNumber = day_in_address() else @resumed_day
 pub live entry = save.contents.entry(@day_number)
-pub live today = replay(@day_number, @entry.moves)
+pub live today = replay(single_day(@day_number), @entry.moves).today()
 
 fn day_in_address() -> DayNumber? { DayNumber.of(try (try router.query("day")).to_int()) }
 
@@ -29,7 +30,7 @@ task name_the_day {
 // the save is still what the player saw. Otherwise it just brings the screen up to date.
 fn make(move: Move) -> Bool {
   (number, seen) = (@day_number, @entry)
-  save.change(it => it.entry(number) == seen and it.record(number, move))
+  save.change(it => it.entry(number) == seen and it.record(single_day(number), move))
 }
 
 pub fn start(venture: Venture) { _ = make(:start(venture)) }
@@ -45,7 +46,7 @@ pub action go(destination: Place) {
 
 pub fn undo() {
   (number, seen) = (@day_number, @entry)
-  save.change(it => if it.entry(number) == seen { it.undo(number) })
+  save.change(it => if it.entry(number) == seen { it.undo(single_day(number)) })
 }
 
 pub action start_over() {
@@ -63,6 +64,8 @@ pub action start_over() {
     decline: if @today.is_over() { "Keep the chart" } else { "Keep playing" },
   )
   if is_sure {
-    save.change(it => if it.entry(number) == seen { it.start_over(number) })
+    save.change(it => if it.entry(number) == seen {
+      it.start_over(single_day(number), :first_morning)
+    })
   }
 }

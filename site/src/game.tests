@@ -3,7 +3,7 @@ import test_tabs { css, open_blank_tab, open_tab }
 import ./playing { choose, hand_of, look_back, open_save, open_saved, save_of, shake, stay }
 import ./rules/clock { time_of }
 import ./rules/diary { Diary, Entry }
-import ./rules/helpers { damaged_save, random_moves }
+import ./rules/helpers { damaged_save, day_after, random_moves }
 
 with test_tabs
 
@@ -232,7 +232,7 @@ test "a press changes the save only if the screen was up to date" (
   is_changed = tab.stored(:local, "diary") != save_of(number, newest)
   expect is_changed == (shown == newest)
   if not is_changed {
-    expect tab.texts(css(".clock b")) == [time_of(replay(number, newest.moves).hour())]
+    expect tab.texts(css(".clock b")) == [time_of(day_after(number, newest.moves).hour())]
   }
 }
 

@@ -1,12 +1,19 @@
-// What's kept between visits: the moves of each day that has been opened, and the score to beat.
+// What's kept between visits: the moves of each occasion that has been played, and the score to
+// beat. Single days have one diary, and weekends have another.
 import json { Json }
-import ./moves { Move, is_allowed, play, replay }
-import ./occasion { DayNumber }
-import ./tally { Score, score_of }
+import ./moves { Move }
+import ./occasion { DayNumber, Occasion }
+import ./replays { is_morning_of, is_same_time, moves_before_today, replay }
+import ./tally { Score }
 
-// `best` is the best of the earlier tries that were played to the end.
-pub data Entry { moves: List<Move> = [], best: Score? = none }
+// `best` is the best of the earlier tries that were played to the end. A weekend's entry repeats
+// its number, so that damage to a number can't pass it off as another's.
+pub data Entry { moves: List<Move> = [], best: Score? = none, weekend: DayNumber? = none }
 pub Entry is Json
+
+fn blank_entry(occasion: Occasion) -> Entry {
+  Entry { weekend: if occasion.mode == :weekend { occasion.number } else { none } }
+}
 
 pub data Diary { latest: DayNumber = 1, entries: Map<Int, Entry> = Map() }
 pub Diary is Json
@@ -21,55 +28,67 @@ pub fn Diary.entry(self, number: DayNumber) -> Entry {
   @entries.get(number) else Entry {}
 }
 
-spec fn keeps_other_days(was: Diary, now: Diary, number: DayNumber) -> Bool {
+spec fn keeps_the_others(was: Diary, now: Diary, number: DayNumber) -> Bool {
   every other: Int {
     other == number or now.entries.get(other) == was.entries.get(other)
   }
 }
 
 // Returns false, and changes nothing, if the rules don't allow the move.
-pub fn Diary.record(edit self, number: DayNumber, move: Move) -> Bool {
+pub fn Diary.record(edit self, occasion: Occasion, move: Move) -> Bool {
+  spec number = occasion.number
   spec was = old @entry(number)
-  claim result == is_allowed(replay(number, was.moves), move)
+  claim result == replay(occasion, was.moves).allows(move)
   claim if result { @entry(number).moves == was.moves + [move] } else { identical(self, old self) }
-  claim @entry(number).best == was.best and keeps_other_days(old self, self, number)
+  claim @entry(number).best == was.best and keeps_the_others(old self, self, number)
 
-  // The day to resume is the one that last had a move.
+  // The one to resume is the one that last had a move.
   claim if result { @latest == number }
 
-  var day = replay(number, @entry(number).moves)
-  if not play(edit day, move) { return false }
-  @entries.get_or_insert(number, Entry {}).moves.push(move)
-  @latest = number
+  var chronicle = replay(occasion, @entry(occasion.number).moves)
+  if not chronicle.make(move) { return false }
+  @entries.get_or_insert(occasion.number, blank_entry(occasion)).moves.push(move)
+  @latest = occasion.number
   true
 }
 
 // Once the clock has struck, the dice have been seen, so only this hour's moves can be taken back.
 pub fn Entry.can_undo(self) -> Bool { @moves.last() is some(:start(_) | :shake(_)) }
 
-pub fn Diary.undo(edit self, number: DayNumber) {
+pub fn Diary.undo(edit self, occasion: Occasion) {
+  spec number = occasion.number
   spec was = old @entry(number)
   claim @entry(number).moves == match was.moves.last() {
-    none | some(:go(_)) => was.moves
+    none | some(:go(_) | :sleep) => was.moves
     else => was.moves[..was.moves.size - 1]
   }
 
-  claim @entry(number).best == was.best and keeps_other_days(old self, self, number)
+  claim @entry(number).best == was.best and keeps_the_others(old self, self, number)
 
-  // It never turns back the clock.
-  claim replay(number, @entry(number).moves).hour() == replay(number, was.moves).hour()
+  // It never turns back the clock, or crosses a night.
+  claim is_same_time(replay(occasion, @entry(number).moves), replay(occasion, was.moves))
 
-  if edit @entries.get(number) is some(entry) and entry.can_undo() { _ = entry.moves.pop() }
+  if edit @entries.get(occasion.number) is some(entry) and entry.can_undo() {
+    _ = entry.moves.pop()
+  }
 }
 
-pub fn Diary.start_over(edit self, number: DayNumber) {
+pub type Restart = this_morning | first_morning
+
+pub fn Diary.start_over(edit self, occasion: Occasion, from: Restart) {
+  spec number = occasion.number
   spec was = old @entry(number)
-  spec played = replay(number, was.moves)
-  claim @entry(number).moves.is_empty() and keeps_other_days(old self, self, number)
+  spec played = replay(occasion, was.moves)
+  claim keeps_the_others(old self, self, number)
+  claim match from {
+    :this_morning => is_morning_of(replay(occasion, @entry(number).moves), played)
+    :first_morning => @entry(number).moves.is_empty()
+  }
+
   claim if played.is_over() {
     @entry(number).best is some(best)
-      and best >= score_of(played)
-      and (best == score_of(played) or was.best == best)
+      and best >= played.score()
+      and (best == played.score() or was.best == best)
   } else {
     @entry(number).best == was.best
   }
@@ -77,12 +96,15 @@ pub fn Diary.start_over(edit self, number: DayNumber) {
   // A best score is never lost to a worse one.
   claim if was.best is some(earlier) { @entry(number).best is some(best) and best >= earlier }
 
-  edit entry = @entries.get_or_insert(number, Entry {})
-  day = replay(number, entry.moves)
-  if day.is_over() {
-    score = score_of(day)
+  edit entry = @entries.get_or_insert(occasion.number, blank_entry(occasion))
+  chronicle = replay(occasion, entry.moves)
+  if chronicle.is_over() {
+    score = chronicle.score()
     entry.best = max(score, entry.best else score)
   }
 
-  entry.moves.clear()
+  match from {
+    :this_morning => entry.moves.truncate(moves_before_today(occasion, entry.moves))
+    :first_morning => entry.moves.clear()
+  }
 }

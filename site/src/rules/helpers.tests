@@ -5,7 +5,7 @@ import ./chronicle { Chronicle }
 import ./clock { last_hour }
 import ./day { Day, first_day }
 import ./diary { Diary, Entry }
-import ./moves { Move, play, replay }
+import ./moves { Move, play }
 import ./occasion { DayNumber, weekend }
 import ./tally { Score }
 import ./town { Person, Place }
@@ -31,8 +31,15 @@ pub fn allowed_moves(day: Day) -> List<Move> {
     + Place.all.filter(it => day.can_go(it)).map(it => Move.go(it))
 }
 
+// Returns how a single day stands after these moves.
+pub fn day_after(day_number: Int, moves: [Move]) -> Day {
+  var day = first_day(almanac_for(day_number))
+  for move in moves { expect play(edit day, move) }
+  day
+}
+
 // Returns a whole day that was played at random.
-pub fn random_day(seed: Int) -> Day { replay(seed, random_moves(seed)) }
+pub fn random_day(seed: Int) -> Day { day_after(seed, random_moves(seed)) }
 
 // Seed 0 stands for the weekend that runs past the last day.
 pub fn weekend_for(seed: Int) -> Chronicle { Chronicle(weekend(DayNumber.of(seed) else 999_999)) }

@@ -1,8 +1,7 @@
 // The player's moves, as values that can be saved and played again.
 import json { Json }
-import ./almanac { almanac_for }
 import ./attempts { Attempt }
-import ./day { Day, first_day, keeps_the_past }
+import ./day { Day, keeps_the_past }
 import ./tally { joy_of, the_lucky_lose_nothing }
 import ./town { Person, Place }
 import ./ventures { Venture }
@@ -56,38 +55,4 @@ pub fn play(edit day: Day, move: Move) -> Bool {
     :go(place) => day.go(place)
     :sleep => false
   }
-}
-
-// Saved moves may have been edited by hand, so each one goes through the rules again.
-pub fn replay(day_number: Int, moves: [Move]) -> Day {
-  // However it's played, a day has the dice and the errands that its number drew.
-  claim result.almanac == almanac_for(day_number)
-  claim result == after_moves(first_day(result.almanac), moves)
-
-  var day = first_day(almanac_for(day_number))
-  spec dawn = day
-  for index, move in moves {
-    invariant day == after_moves(dawn, moves[..index])
-
-    _ = play(edit day, move)
-  }
-
-  day
-}
-
-// Each move is made in turn, apart from any that's refused.
-pub spec fn after_moves(dawn: Day, moves: [Move]) -> Day {
-  // Leaving out a last move that isn't a walk or a stay leaves the clock as it is.
-  claim if moves.last() is some(:start(_) | :shake(_)) {
-    result.scenes.size == after_moves(dawn, moves[..moves.size - 1]).scenes.size
-  }
-
-  latest = moves.last() else return dawn
-  before = after_moves(dawn, moves[..moves.size - 1])
-  after_move(before, latest) else before
-}
-
-fn after_move(day: Day, move: Move) -> Day? {
-  var next = day
-  if play(edit next, move) { next } else { none }
 }

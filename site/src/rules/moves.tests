@@ -1,8 +1,11 @@
-import ./helpers { allowed_moves, random_day }
+import ./helpers { allowed_moves, day_after, random_day }
+import ./occasion { single_day }
+import ./replays { replay }
 import ./tally { score_of }
 
 test "moves that break the rules are left out of a replay" {
-  day = replay(1, [:start(:proposal), :start(:souffle), :go(:harbor), :go(:bakery)])
+  moves: List<Move> = [:start(:proposal), :start(:souffle), :go(:harbor), :sleep, :go(:bakery)]
+  day = replay(single_day(1), moves).today()
   expect day.hour() == 1 and day.here() == :bakery
   expect day.attempts.map(attempt => attempt.venture) == [:souffle]
 }
@@ -33,7 +36,7 @@ fn next_hours(day: Day) -> List<Day> {
 
 // Follows the most promising few lines of play to the end of the day.
 fn well_played(day_number: Int, width: Int) -> Day {
-  var lines: List<Day> = [replay(day_number, [])]
+  var lines: List<Day> = [day_after(day_number, [])]
   while not lines[0].is_over() {
     lines = lines.flat_map(next_hours)
     lines.sort_by_int(day => -promise(day))

@@ -1,9 +1,9 @@
 // Reading a save that may be damaged. It looks like {"latest":1,"entries":[[1,{…}],[2,{…}]]}, and
 // one lost quote would stop a JSON reader, so each day is found by its own brackets and read alone.
 import json { Json }
+import ./chronicle { Chronicle }
 import ./diary { Diary, Entry }
-import ./moves { play, replay }
-import ./occasion { DayNumber }
+import ./occasion { DayNumber, single_day }
 import ./tally { Score }
 
 // `has_unnumbered_day` marks the loss of a day that can't be named, since its number was damaged.
@@ -76,9 +76,9 @@ fn leading_number(text: Str) -> DayNumber? {
 // Rates how likely it is that the entry is this day's. The page only saves moves that a day allows,
 // so one that's refused counts against it more than having none. A tie keeps the better score.
 fn fit(number: DayNumber, entry: Entry) -> (Int, List<Score>) {
-  var day = replay(number, [])
+  var chronicle = Chronicle(single_day(number))
   for move in entry.moves {
-    if not play(edit day, move) { return (-1, []) }
+    if not chronicle.make(move) { return (-1, []) }
   }
 
   (entry.moves.size, if entry.best is some(best) { [best] } else { [] })

@@ -1,5 +1,5 @@
-import ./helpers { linger, quiet_day, random_moves }
-import ./moves { play, replay }
+import ./helpers { day_after, linger, quiet_day, random_moves }
+import ./moves { play }
 import ./town { Place }
 
 test "a venture's owner and its friend share how it turns out" {
@@ -22,7 +22,7 @@ expect Score { happy: 8, joy: 10 } > Score { happy: 7, joy: 60 }
 
 // Returns day 1 at 8 am, just after Odile has left her soufflé to a die that will sink it.
 fn souffle_left_for(holder: Person) -> Day {
-  var day = replay(1, [])
+  var day = day_after(1, [])
   expect day.start(:souffle) and day.shake(holder)
   day
 }
@@ -64,14 +64,14 @@ test "a handshake after the clock strikes gives no shelter" {
 }
 
 test "a friend who holds the luck still shares in a success" {
-  var day = replay(1, [])
+  var day = day_after(1, [])
   expect day.start(:bun) and day.shake(:barnaby)
   linger(edit day, 2)
   expect joys(day) == [2, 1, 0, 0, 0, 0, 0, 0]
 }
 
 test "each hour pays everyone their stakes, but for the holder's share of any flop" (seed: u16) {
-  var day = replay(seed, []), expected = Person.all.map(_ => 0)
+  var day = day_after(seed, []), expected = Person.all.map(_ => 0)
   for move in random_moves(seed) {
     lucky = day.holder()
     expect play(edit day, move)

@@ -1,0 +1,63 @@
+// Working out an occasion from its saved moves.
+import ./chronicle { Chronicle }
+import ./moves { Move }
+import ./occasion { Occasion }
+
+// Saved moves may have been edited by hand, so each one goes through the rules again.
+pub fn replay(occasion: Occasion, moves: [Move]) -> Chronicle {
+  claim result.occasion == occasion and result == after_moves(Chronicle(occasion), moves)
+
+  var chronicle = Chronicle(occasion)
+  spec start = chronicle
+  for index, move in moves {
+    invariant chronicle == after_moves(start, moves[..index])
+
+    _ = chronicle.make(move)
+  }
+
+  chronicle
+}
+
+// Each move is made in turn, apart from any that's refused.
+pub spec fn after_moves(start: Chronicle, moves: [Move]) -> Chronicle {
+  claim result.occasion == start.occasion
+
+  // Leaving out a last move that's a venture or a handshake leaves the clock as it is.
+  claim if moves.last() is some(:start(_) | :shake(_)) {
+    is_same_time(result, after_moves(start, moves[..moves.size - 1]))
+  }
+
+  latest = moves.last() else return start
+  after_move(after_moves(start, moves[..moves.size - 1]), latest)
+}
+
+fn after_move(take chronicle: Chronicle, move: Move) -> Chronicle {
+  _ = chronicle.make(move)
+  chronicle
+}
+
+pub spec fn is_same_time(one: Chronicle, other: Chronicle) -> Bool {
+  one.days.size == other.days.size and one.today().hour() == other.today().hour()
+}
+
+// Returns how many of the moves had been made when the latest day dawned.
+pub fn moves_before_today(occasion: Occasion, moves: [Move]) -> Int {
+  claim 0 <= result <= moves.size
+  claim is_morning_of(replay(occasion, moves[..result]), replay(occasion, moves))
+
+  var chronicle = Chronicle(occasion), count = 0
+  for index, move in moves {
+    is_made = chronicle.make(move)
+    if is_made and move == :sleep { count = index + 1 }
+  }
+
+  count
+}
+
+// Holds if `morning` is `later` with all of its latest day's moves taken back, and no others.
+pub spec fn is_morning_of(morning: Chronicle, later: Chronicle) -> Bool {
+  morning.days.size == later.days.size
+    and morning.today().is_at_dawn()
+    and morning.today().morning == later.today().morning
+    and every index in 0..later.days.size - 1 { morning.days[index] == later.days[index] }
+}
