@@ -96,7 +96,7 @@ test "if nothing can be read, the page starts afresh, says so and keeps the text
 }
 
 test "however one day is damaged, the others outlast the next save, and the player is told" {
-  damaged = damaged_save(each(0..24))
+  damaged = damaged_save(:day, each(0..24))
   tab = open_save(damaged.text)
   is_unreadable = json.try_decode<Diary>(damaged.text) is none
   shake(tab, "Barnaby")

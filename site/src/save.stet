@@ -3,17 +3,17 @@
 import storage
 import widgets/toasts
 import ./rules/diary { Diary }
-import ./rules/salvage { read_exactly, read_save }
+import ./rules/salvage { read_save, read_sound_save }
 
 const save_key = "diary"
 
-live slot = storage.slot(save_key, Diary {}, from_text: read_exactly<Diary>)
+live slot = storage.slot(save_key, Diary {}, from_text: read_sound_save(:day, _))
 live other_tabs = storage.watch(save_key, on.outside_change: look_for_damage())
 
 var damaged_text = unreadable_text()
 
 // What could be read of a damaged save stands in for the slot's value until the next change.
-var salvaged = @damaged_text.map(text => read_save(text))
+var salvaged = @damaged_text.map(text => read_save(:day, text))
 
 pub live contents: Diary = @salvaged?.diary else @slot.value
 
@@ -22,7 +22,9 @@ fn unreadable_text() -> Text? {
 }
 
 fn report_any_damage() {
-  if @salvaged?.damage is some(damage) { toasts.show(damage.report(), kind: :error, duration: 0s) }
+  if @salvaged?.damage is some(damage) {
+    toasts.show(damage.report(:day, true), kind: :error, duration: 0s)
+  }
 }
 
 task report_on_opening { report_any_damage() }
@@ -31,7 +33,7 @@ fn look_for_damage() {
   @slot.read_again()
   text = unreadable_text()
   if text == @damaged_text { return }
-  @salvaged = text.map(it => read_save(it))
+  @salvaged = text.map(it => read_save(:day, it))
   @damaged_text = text
   report_any_damage()
 }

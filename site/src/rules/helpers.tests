@@ -6,7 +6,7 @@ import ./clock { last_hour }
 import ./day { Day, first_day }
 import ./diary { Diary, Entry }
 import ./moves { Move, play }
-import ./occasion { DayNumber, weekend }
+import ./occasion { DayNumber, Mode, weekend }
 import ./tally { Score }
 import ./town { Person, Place }
 import ./ventures { Roll, Venture }
@@ -105,11 +105,11 @@ pub data DamagedSave { text: Text, undamaged: Map<Int, Entry> }
 
 const scraps: List<Text> = ["", "moon", "é", "7", "null", ",", ":", "[", "]", `{`, `}`, `"`, `\`]
 
-// Returns a save of three days, in which some stretch of one has been replaced by scraps of JSON.
-pub fn damaged_save(seed: Int) -> DamagedSave {
+// Returns a save of three days or weekends, with some stretch of one replaced by scraps of JSON.
+pub fn damaged_save(mode: Mode, seed: Int) -> DamagedSave {
   var rng = random.new(seed), diary = Diary {}
   for number in [482, 135, 906] {
-    moves = random_moves(number)
+    moves = if mode == :day { random_moves(number) } else { random_weekend_moves(number) }
     diary.entries[number] = Entry {
       moves: moves[..rng.below(moves.size + 1)].list(),
       best: if rng.below(3) == 0 {
@@ -117,6 +117,7 @@ pub fn damaged_save(seed: Int) -> DamagedSave {
       } else {
         Score { happy: rng.below(9), joy: rng.below(60) }
       },
+      weekend: if mode == :day { none } else { DayNumber.of(number) },
     }
   }
 

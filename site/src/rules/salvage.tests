@@ -1,8 +1,10 @@
 import ./helpers { damaged_save, random_moves }
+import ./occasion { weekend }
 
 test "however one day is damaged, the others are read as they were" (seed: u32) {
-  damaged = damaged_save(seed)
-  reading = read_save(damaged.text)
+  mode = each(Mode.all)
+  damaged = damaged_save(mode, seed)
+  reading = read_save(mode, damaged.text)
   for number, was in damaged.undamaged {
     expect reading.diary.entries.get(number) == was
     expect not (reading.damage is some(damage) and damage.lost_days.has(DayNumber(number)))
@@ -14,7 +16,7 @@ const good_entry = Entry { moves: [:start(:souffle)], best: Score { happy: 8, jo
 
 fn save_with(days: [Text]) -> Text { `{"latest":2,"entries":[` + days.join(",") + `]}` }
 
-fn report_on(text: Str) -> Text? { read_save(text).damage?.report() }
+fn report_on(text: Str) -> Text? { read_save(:day, text).damage?.report(:day, true) }
 
 test "a damaged day is named, and neither it nor its neighbor is taken for the other" {
   bad_day: Text = each(
@@ -28,8 +30,10 @@ test "a damaged day is named, and neither it nor its neighbor is taken for the o
     `[2,null]`,
     `[2,`,
   )
-  reading =
-    read_save(save_with(if each(true, false) { [good_day, bad_day] } else { [bad_day, good_day] }))
+  reading = read_save(
+    :day,
+    save_with(if each(true, false) { [good_day, bad_day] } else { [bad_day, good_day] }),
+  )
   expect reading.diary.latest == 2
   expect reading.diary.entries.keys() == [1] and reading.diary.entry(1) == good_entry
   expect reading.damage == Damage { lost_days: [2], has_unnumbered_day: false, is_total: false }
@@ -39,7 +43,7 @@ test "a day whose number is damaged is reported, and doesn't replace the day tha
   entry = Entry { moves: if each(true, false) { random_moves(12) } else { [] } }
   bad_day = "[{each("1", `"twelve"`, "", "1x")},{json.encode(entry)}]"
   text = save_with(if each(true, false) { [good_day, bad_day] } else { [bad_day, good_day] })
-  expect read_save(text).diary.entries.values() == [good_entry]
+  expect read_save(:day, text).diary.entries.values() == [good_entry]
   expect report_on(text)
     == "Your save was damaged, but the days that could be read are safe. "
       + "Any day whose number was damaged starts afresh."
@@ -47,13 +51,13 @@ test "a day whose number is damaged is reported, and doesn't replace the day tha
 
 test "of two entries that suit a day equally, the one with a best score is kept" {
   twin: Text = `[1,{"moves":[{"start":"souffle"}],"":{"":0}}]`
-  expect read_save(save_with([twin, good_day, twin])).diary.entry(1) == good_entry
+  expect read_save(:day, save_with([twin, good_day, twin])).diary.entry(1) == good_entry
 }
 
 test "a save that's cut short keeps each day that came before the cut" {
   whole = save_with([good_day, `[2,{"moves":[{"go":"inn"}]}]`])
   for size in 0..whole.size {
-    reading = read_save(whole[..size])
+    reading = read_save(:day, whole[..size])
     has_day_1 = whole[..size].contains(good_day)
     expect (reading.diary.entry(1) == good_entry) == has_day_1
     expect reading.damage?.is_total == not has_day_1
@@ -62,21 +66,23 @@ test "a save that's cut short keeps each day that came before the cut" {
 
 test "damage outside the days costs none of them" {
   text = save_with([good_day]).replace(`"latest":2`, `"latest":` + each("0", "soon", `"`))
-  expect read_save(text).diary.latest == 1 and read_save(text).diary.entry(1) == good_entry
+  expect read_save(:day, text).diary.latest == 1
+    and read_save(:day, text).diary.entry(1) == good_entry
   expect report_on(text) == "Your save was damaged, but the days that could be read are safe."
 }
 
 test "a misspelled field is reported, and costs nothing else" {
   whole = save_with([good_day, `[2,{"moves":[{"go":"inn"}],"best":{"happy":1,"joy":1}}]`])
   field = each("entries", `best":{"happy":1,`)
-  reading = read_save(whole.replace(field, "x{field}"))
+  reading = read_save(:day, whole.replace(field, "x{field}"))
   expect reading.diary.entries.keys() == [1, 2] and reading.damage?.lost_days == []
   expect reading.diary.entry(1) == good_entry and reading.diary.entry(2).moves == [:go(:inn)]
 }
 
 test "every lost day is named in order, even in a save that has been laid out for editing" {
   text = json.pretty(save_with([`[30,7]`, good_day, `[4,7]`, `[5,7]`]))
-  expect read_save(text).diary.latest == 2 and read_save(text).diary.entry(1) == good_entry
+  expect read_save(:day, text).diary.latest == 2
+    and read_save(:day, text).diary.entry(1) == good_entry
   expect report_on(text)
     == "Your save was damaged, but the days that could be read are safe. "
       + "Days 4, 5 and 30 couldn’t be read, so they start afresh."
@@ -89,7 +95,7 @@ test "a lost day is still named when it was the only one" {
 }
 
 test "any save that the page has written is read whole, with no report" (diary: Diary) {
-  expect read_save(json.encode(diary)) == Reading { diary, damage: none }
+  expect read_save(:day, json.encode(diary)) == Reading { diary, damage: none }
 }
 
 test "any text at all can stand in a day's place" (junk: Text) {
@@ -97,5 +103,32 @@ test "any text at all can stand in a day's place" (junk: Text) {
   var number = 1
   while junk.contains("{number}") { number += 1 }
   text = save_with([junk, json.encode((number, good_entry)), junk])
-  expect read_save(text).diary.entries.get(number) == good_entry
+  expect read_save(:day, text).diary.entries.get(number) == good_entry
+}
+
+// Either weekend would allow the other's moves, and weekend 1 has more of them.
+fn two_weekends() -> Diary {
+  var diary = Diary {}
+  for number in [1, 1, 2] { expect diary.record(weekend(DayNumber(number)), :go(:inn)) }
+  diary
+}
+
+test "a weekend whose number is damaged is still named, and never takes another's place" {
+  whole = json.encode(two_weekends())
+  expect read_save(:weekend, whole) == Reading { diary: two_weekends(), damage: none }
+  reading = read_save(:weekend, whole.replace("[1,", each("[2,", "[x,", "[0,", "")))
+  expect reading.diary.entries.keys() == [2] and reading.diary.entry(2) == two_weekends().entry(2)
+  expect reading.damage?.report(:weekend, true)
+    == "Your save was damaged, but the weekends that could be read are safe. "
+      + "Weekend 1 couldn’t be read, so it starts afresh."
+}
+
+test "a weekend that was never played doesn't gain the moves of one whose number is damaged" {
+  reading = read_save(:weekend, json.encode(two_weekends()).replace("[1,", "[7,"))
+  expect reading.diary.entries.keys() == [2] and reading.damage?.lost_days == [1, 7]
+}
+
+test "losing every single day isn't called losing the game, while there are weekends" {
+  expect read_save(:day, "[]").damage?.report(:day, false)
+    == "Your saved days couldn’t be read, but the rest of the game is safe."
 }
