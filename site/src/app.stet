@@ -2,10 +2,12 @@ import site
 import widgets/dialog
 import widgets/toasts
 import widgets/tooltips
+import ./address { link_to }
 import ./game
+import ./rules/chronicle { Chronicle }
 import ./rules/clock { time_of }
-import ./rules/day { Day }
 import ./rules/diary { Diary }
+import ./rules/occasion { single_day, weekend }
 import ./rules/tally { score_of }
 import ./rules/town { population }
 import ./views/choices { Choices }
@@ -23,31 +25,42 @@ claim before Diary.start_over(_, _) { dialog.confirm returned true }
 
 // In one column, the buttons are a screen below the map, so each new hour would go unseen.
 task show_the_new_hour {
-  restart on game.today.hour()
+  restart on game.chronicle.today().hour()
 
   if Window.matches_media("(max-width: 62rem)") { Window.scroll_to("top") }
 }
 
 view Page() {
   <main class="page light">
-    <Masthead day={game.today}/>
-    <Stage day={game.today}/>
+    <Masthead chronicle={game.chronicle}/>
+    <Stage chronicle={game.chronicle} key={address.occasion.mode}/>
     <dialog.ConfirmDialog/>
     <toasts.ToastList/>
     <tooltips.Tooltips/>
   </main>
 }
 
-view Masthead(day: Day) {
-  live score = score_of(day)
+view Masthead(chronicle: Chronicle) {
+  live score = score_of(chronicle.today())
+  live number = chronicle.occasion.number
 
   <header class="masthead" id="top">
     <h1><svg viewBox="-12 -12 24 24" aria-hidden="true"><Clover/></svg>"Pass the Luck Along"</h1>
     <p class="gauge clock">
-      <b>{time_of(day.hour())}</b>" of day {game.day_number}"
+      <b>{time_of(chronicle.today().hour())}</b>
+      match chronicle.weekday() {
+        some(weekday) => " on {weekday.title} of weekend {@number}"
+        none => " of day {@number}"
+      }
     </p>
     <p class="gauge happy"><b>"{@score.happy} of {population}"</b>" happy"</p>
     <div class="tools">
+      match chronicle.occasion.mode {
+        :day => <a class="button small ghost" href={link_to(weekend(@number))}>"Play a weekend"</a>
+        :weekend => <a class="button small ghost" href={link_to(single_day(@number))}>
+          "Play single days"
+        </a>
+      }
       <Help/>
       <button
         class="small ghost"
@@ -60,28 +73,29 @@ view Masthead(day: Day) {
   </header>
 }
 
-view Stage(day: Day) {
+view Stage(chronicle: Chronicle) {
   var is_looking_back = false
+  live day = chronicle.today()
 
   task face_the_morning {
-    run while not day.is_over()
+    run while not @day.is_over()
 
     @is_looking_back = false
   }
 
-  if day.is_over() and @is_looking_back {
-    <Evening day={day}/>
+  if @day.is_over() and @is_looking_back {
+    <Evening day={@day}/>
   } else {
     <div class="daytime">
-      <div class="stage"><TownMap day={day}/><News day={day}/></div>
+      <div class="stage"><TownMap day={@day}/><News day={@day}/></div>
       <div class="controls">
-        if day.is_over() {
-          <Bedtime day={day} on.look_back={@is_looking_back = true}/>
+        if @day.is_over() {
+          <Bedtime day={@day} on.look_back={@is_looking_back = true}/>
         } else {
-          <Choices day={day}/>
+          <Choices day={@day}/>
         }
       </div>
-      <Roster day={day}/>
+      <Roster day={@day}/>
     </div>
   }
 }

@@ -4,6 +4,7 @@ import ./rules/diary { Entry }
 import ./rules/occasion { DayNumber }
 import ./rules/helpers { day_after, random_moves }
 import ./rules/town { Person }
+import ./rules/day { Day }
 
 with test_tabs
 

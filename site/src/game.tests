@@ -4,6 +4,7 @@ import ./playing { choose, hand_of, look_back, open_save, open_saved, save_of, s
 import ./rules/clock { time_of }
 import ./rules/diary { Diary, Entry }
 import ./rules/helpers { damaged_save, day_after, random_moves }
+import ./rules/occasion { DayNumber }
 
 with test_tabs
 

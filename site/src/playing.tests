@@ -2,6 +2,7 @@
 import json
 import test_tabs { BrowserTab, css, open_blank_tab, wait }
 import ./rules/diary { Diary, Entry }
+import ./rules/moves { Move }
 import ./rules/occasion { DayNumber }
 
 // Returns the text of a save that has just one day.
@@ -21,6 +22,18 @@ pub fn open_save(text: Str) -> BrowserTab {
   tab.visit("/")
   tab
 }
+
+// Opens a weekend whose moves so far are already saved.
+pub fn open_weekend(number: DayNumber, moves: [Move]) -> BrowserTab {
+  tab = open_blank_tab()
+  tab.store(:local, "weekends", save_of(number, Entry { moves: moves.list(), weekend: number }))
+  tab.visit("/?weekend={number}")
+  tab
+}
+
+pub fn time_shown(tab: BrowserTab) -> Text { tab.texts(css(".clock")).join("") }
+
+pub fn notices(tab: BrowserTab) -> Text { tab.texts(css("[aria-live] [data-kind]")).join(" ") }
 
 pub fn choose(tab: BrowserTab, title: Str) { tab.click(css("button strong", text: title)) }
 

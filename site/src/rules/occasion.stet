@@ -1,4 +1,5 @@
 // What there is to play: single days and long weekends, each with a number.
+import json { Json }
 
 const last_day_number = 999_999
 
@@ -8,6 +9,8 @@ pub table Mode | title: Str | days: Int {
   day          | "Day"      | 1
   weekend      | "Weekend"  | 3
 }
+
+pub Mode is Json
 
 pub data Occasion { mode: Mode, number: DayNumber }
 

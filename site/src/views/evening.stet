@@ -1,6 +1,7 @@
 // The day looked back on: a verdict, the chart, and each person's part in it.
 import browser
 import widgets/toasts
+import ../address
 import ../advice { effect_on, signed }
 import ../game
 import ../rules/attempts { Attempt }
@@ -70,7 +71,7 @@ pub view Evening(day: Day) {
 }
 
 view Tomorrow(score: Score) {
-  live next = days_after(game.day_number, 1)
+  live next = days_after(address.occasion.number, 1)
 
   <div class="tomorrow">
     <button on.click={copy_challenge(score)}>"Challenge a friend"</button>
@@ -84,7 +85,7 @@ view Tomorrow(score: Score) {
 action copy_challenge(score: Score) {
   skip if running
 
-  link = "{window.origin}{window.location.pathname}?day={game.day_number}"
+  link = "{window.origin}{window.location.pathname}?day={address.occasion.number}"
   boast =
     "I sent {score.happy} of {population} to bed happy in Pass the Luck Along. Your turn: {link}"
   if await Clipboard.write(boast) {
