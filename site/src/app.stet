@@ -5,9 +5,9 @@ import widgets/tooltips
 import ./address { link_to }
 import ./game
 import ./rules/chronicle { Chronicle }
-import ./rules/clock { time_of }
+import ./rules/clock { Weekday, time_of }
 import ./rules/diary { Diary }
-import ./rules/occasion { single_day, weekend }
+import ./rules/occasion { Mode, single_day, weekend }
 import ./rules/tally { score_of }
 import ./rules/town { population }
 import ./views/choices { Choices }
@@ -33,6 +33,7 @@ task show_the_new_hour {
 view Page() {
   <main class="page light">
     <Masthead chronicle={game.chronicle}/>
+    if address.occasion.mode == :weekend { <Bedtimes chronicle={game.chronicle}/> }
     <Stage chronicle={game.chronicle} key={address.occasion.mode}/>
     <dialog.ConfirmDialog/>
     <toasts.ToastList/>
@@ -73,6 +74,22 @@ view Masthead(chronicle: Chronicle) {
   </header>
 }
 
+view Bedtimes(chronicle: Chronicle) {
+  <ul class="bedtimes" aria-label="The weekend so far">
+    for weekday in Weekday.all {
+      <li aria-current={if chronicle.weekday() == weekday { "step" }}>
+        <b>{weekday.title}</b>
+        match chronicle.days.get(Int(weekday)) {
+          some(day) if day.is_over() => " {score_of(day).happy} happy"
+          some(_) => " today"
+          none => " to come"
+        }
+      </li>
+    }
+    <li><b>"{chronicle.score().happy} of {Mode.weekend.bedtimes()}"</b>" in all"</li>
+  </ul>
+}
+
 view Stage(chronicle: Chronicle) {
   var is_looking_back = false
   live day = chronicle.today()
@@ -84,10 +101,10 @@ view Stage(chronicle: Chronicle) {
   }
 
   if @day.is_over() and @is_looking_back {
-    <Evening day={@day}/>
+    <Evening chronicle={chronicle}/>
   } else {
     <div class="daytime">
-      <div class="stage"><TownMap day={@day}/><News day={@day}/></div>
+      <div class="stage"><TownMap day={@day}/><News day={@day} weekday={chronicle.weekday()}/></div>
       <div class="controls">
         if @day.is_over() {
           <Bedtime day={@day} on.look_back={@is_looking_back = true}/>

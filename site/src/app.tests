@@ -1,8 +1,11 @@
 import test_tabs { BrowserTab, css, open_tab }
-import ./playing { choose, leave_souffle_for, look_back, open_saved, play_busy_day, shake, walk }
+import ./playing {
+  choose, go_on_to, leave_souffle_for, look_back, open_saved, open_weekend, play_busy_day, shake,
+  stay, time_shown, walk,
+}
 import ./rules/diary { Entry }
 import ./rules/occasion { DayNumber }
-import ./rules/helpers { day_after, random_moves }
+import ./rules/helpers { day_after, random_moves, souffle_friday }
 import ./rules/town { Person }
 import ./rules/day { Day }
 
@@ -76,6 +79,41 @@ test "every card says where its person is now, from dawn until bedtime" {
       "Now at the {day.place_of(person).title}",
     )
   }
+}
+
+test "Friday's chart leads to a Saturday that remembers it" {
+  tab = open_tab("/?weekend=1")
+  choose(tab, "Bake an enormous soufflé")
+  stay(tab, 13)
+  expect tab.texts(css(".bedtimes li"))
+    == ["Friday today", "Saturday to come", "Sunday to come", "0 of 24 in all"]
+  stay(tab, 1)
+  go_on_to(tab, "Saturday")
+  expect time_shown(tab) == "8 am on Saturday of weekend 1" and tab.is_disabled("Undo")
+  expect tab.texts(css(".bedtimes li"))
+    == ["Friday 2 happy", "Saturday today", "Sunday to come", "2 of 24 in all"]
+  expect tab.is_visible("You are Odile, the baker")
+  expect tab.is_visible("At the Playhouse · nerve 1, plus 1 from the luck")
+  expect tab.texts(css(".joy"))[..4] == ["joy +2", "joy 0", "joy 0", "joy +1"]
+  expect tab.texts(css(".souffle .standing")) == ["Walk to the Bakery to start it"]
+}
+
+test "on Sunday, both of the boat's cards say that it was done on Saturday" {
+  tab = open_weekend(1, souffle_friday() + [:sleep])
+  walk(tab, "Harbor")
+  choose(tab, "Launch a gingerbread boat")
+  stay(tab, 13)
+  go_on_to(tab, "Sunday")
+  expect tab.texts(css(".bedtimes li"))
+    == ["Friday 2 happy", "Saturday 3 happy", "Sunday today", "5 of 24 in all"]
+  expect tab.texts(css(".joy")).join(" ").replace("joy ", "") == "+5 0 0 0 0 0 0 +1"
+  expect tab.texts(css(".odile .nerve")) == ["nerve 2"]
+  walk(tab, "Harbor")
+  done = "Done on Saturday, and once a weekend is enough"
+  expect tab.texts(css(".gingerbread .standing")) == [done]
+    and tab.is_disabled(css(".venture.gingerbread"))
+  expect tab.name_of(css(".odile .token:last-child")).ends_with("{done}.")
+  expect tab.count(css(".token.done")) == 1
 }
 
 test "every screen fits a phone" {

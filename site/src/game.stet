@@ -35,6 +35,8 @@ pub action go(destination: Place) {
   if make(:go(destination)) { await sleep(walking_time) }
 }
 
+pub fn sleep_until_morning() { _ = make(:sleep) }
+
 pub fn undo() {
   (occasion, seen) = (address.occasion, @entry)
   save.change(occasion.mode, it => if it.entry(occasion.number) == seen { it.undo(occasion) })

@@ -99,3 +99,8 @@ pub fn play_busy_day(tab: BrowserTab) {
 }
 
 pub fn look_back(tab: BrowserTab) { tab.click("See how the lives crossed") }
+
+pub fn go_on_to(tab: BrowserTab, weekday: Str) {
+  look_back(tab)
+  tab.click("On to {weekday}")
+}

@@ -60,6 +60,10 @@ pub fn Chronicle.weekday(self) -> Weekday? {
   if @occasion.mode == :weekend { Weekday.all[@days.size - 1] } else { none }
 }
 
+pub fn Chronicle.tomorrow(self) -> Weekday? {
+  if @days.size < @occasion.mode.days { Weekday.all[@days.size] } else { none }
+}
+
 pub fn Chronicle.is_over(self) -> Bool {
   claim result
     == (@today().is_over() and @days.size == if @occasion.mode == :weekend { 3 } else { 1 })

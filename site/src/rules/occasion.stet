@@ -1,5 +1,6 @@
 // What there is to play: single days and long weekends, each with a number.
 import json { Json }
+import ./town { population }
 
 const last_day_number = 999_999
 
@@ -11,6 +12,8 @@ pub table Mode | title: Str | days: Int {
 }
 
 pub Mode is Json
+
+pub fn Mode.bedtimes(self) -> Int { @days * population }
 
 pub data Occasion { mode: Mode, number: DayNumber }
 

@@ -103,10 +103,15 @@ view Lives(day: Day, layout: Weave, followed: Person?) {
   }
 }
 
-// A life is drawn faintly until the luck first reaches it.
+// A life is drawn faintly until the luck first reaches it, which may have been on an earlier day.
 view Life(day: Day, layout: Weave, person: Person) {
-  live touched = day.scenes.find_where(it => it.lucky_on_the_hour == person or it.holder == person)
-    else day.hour()
+  live memory = day.morning.memory_of(person)
+  live touched = if @memory.has_held {
+    0
+  } else {
+    day.scenes.find_where(it => it.lucky_on_the_hour == person or it.holder == person)
+      else day.hour()
+  }
 
   <path class="thread untouched" stroke={person.color} d={layout.thread(person, 0, @touched)}/>
   <path
@@ -115,7 +120,7 @@ view Life(day: Day, layout: Weave, person: Person) {
     d={layout.thread(person, @touched, day.hour())}
   />
   <g transform="translate({x_at(0) - 14} {layout.y_of(person, 0)})">
-    <g transform="translate(0 2) scale(0.6)"><Head person={person} joy={0}/></g>
+    <g transform="translate(0 2) scale(0.6)"><Head person={person} joy={@memory.joy}/></g>
     <text class="who" x="-15" y="5" text-anchor="end">{person.title}</text>
   </g>
   <g transform="translate({x_at(day.hour()) + 24} {layout.y_of(person, day.hour())})">

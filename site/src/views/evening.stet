@@ -5,6 +5,7 @@ import ../address
 import ../advice { effect_on, signed }
 import ../game
 import ../rules/attempts { Attempt }
+import ../rules/chronicle { Chronicle }
 import ../rules/clock { time_of }
 import ../rules/day { Day }
 import ../rules/occasion { days_after }
@@ -42,8 +43,9 @@ pub view Bedtime(day: Day, on.look_back) {
   </section>
 }
 
-pub view Evening(day: Day) {
-  live score = score_of(day)
+pub view Evening(chronicle: Chronicle) {
+  live day = chronicle.today()
+  live score = score_of(@day)
 
   <div class="evening">
     <header class="verdict">
@@ -53,19 +55,25 @@ pub view Evening(day: Day) {
           <b>
             "{@score.happy} of {population} went to bed happy, and the town’s joy is {signed(@score.joy)}. "
           </b>
-          {summary(day)}
+          {summary(@day)}
         </p>
-        if game.entry.best is some(best) {
+        if chronicle.is_over() and game.entry.best is some(best) {
           <p class="best">
             "Your best before this was {best.happy} happy, with joy {signed(best.joy)}."
           </p>
         }
       </div>
-      <Tomorrow score={@score}/>
+      if chronicle.tomorrow() is some(tomorrow) {
+        <button class="onward" on.click={game.sleep_until_morning()}>
+          "On to {tomorrow.title}"
+        </button>
+      } else {
+        <Tomorrow score={@score}/>
+      }
     </header>
-    <Chart day={day}/>
+    <Chart day={@day}/>
     <div class="epilogues">
-      for person in Person.all { <Epilogue day={day} person={person}/> }
+      for person in Person.all { <Epilogue day={@day} person={person}/> }
     </div>
   </div>
 }
@@ -104,6 +112,7 @@ fn summary(day: Day) -> Text {
 
 view Epilogue(day: Day, person: Person) {
   live lucky_hours = day.scenes[..day.hour()].count(scene => scene.holder == person)
+  live memory = day.morning.memory_of(person)
   live events = day.attempts.filter(it => it.people().has(person)).sorted_by(it => it.due())
 
   <article class="epilogue {person.name}" style.border-top-color={person.color}>
@@ -112,7 +121,9 @@ view Epilogue(day: Day, person: Person) {
       <div>
         <h3>{person.title}</h3>
         <small>
-          if @lucky_hours == 0 {
+          if @lucky_hours == 0 and @memory.has_held {
+            "no hour of luck today"
+          } else if @lucky_hours == 0 {
             "never had an hour of luck"
           } else {
             "lucky for {@lucky_hours.with_noun("hour", "hours")}"
@@ -121,6 +132,9 @@ view Epilogue(day: Day, person: Person) {
       </div>
       <Joy amount={joy_of(day, person)}/>
     </header>
+    if @memory.joy != 0 {
+      <p class="waking">"{person.title} woke with {signed(@memory.joy)}."</p>
+    }
     if @events.is_empty() { <p>"It was a day like any other for the {person.job}."</p> }
     for attempt in @events { <Episode attempt={attempt} person={person}/> }
   </article>

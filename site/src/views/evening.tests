@@ -1,7 +1,7 @@
 import test_tabs { css, open_tab }
-import ../playing { leave_souffle_for, look_back, open_saved, play_busy_day, stay }
+import ../playing { leave_souffle_for, look_back, open_saved, open_weekend, play_busy_day, stay }
 import ../rules/diary { Entry }
-import ../rules/helpers { random_moves }
+import ../rules/helpers { random_moves, through_boat_saturday }
 import ../rules/moves { Move }
 import ../rules/town { Place }
 
@@ -68,4 +68,12 @@ test "any save that can be read has a chart at 10 pm" (entry: Entry) {
   tab = open_saved(1, Entry { ..entry, moves: entry.moves + walks })
   look_back(tab)
   expect tab.count(css(".life")) == 8 and tab.is_visible(css(".best")) == (entry.best is not none)
+}
+
+test "an epilogue gives the joy that its person woke with, so that its numbers add up" {
+  tab = open_weekend(1, through_boat_saturday())
+  look_back(tab)
+  expect tab.texts(css(".waking")) == ["Odile woke with +2.", "Prudence woke with +1."]
+  expect tab.texts(css(".epilogue b")) == ["1 pm, +8", "1 pm, +3"]
+  expect tab.texts(css(".joy")).join(" ").replace("joy ", "") == "+10 0 0 +1 0 0 0 +3"
 }

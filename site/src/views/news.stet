@@ -1,18 +1,22 @@
 // What has just happened in town.
 import ../advice { effect_on }
 import ../rules/attempts { Attempt }
-import ../rules/clock { last_hour, time_of }
+import ../rules/clock { Weekday, last_hour, time_of }
 import ../rules/day { Day }
+import ../rules/plans { plan_of }
+import ../rules/town { Person }
 import ../rules/ventures { Roll }
 import ../stories { ending_of, name_of, story_of }
 import ./figures { Clover }
 
-pub view News(day: Day) {
+pub view News(day: Day, weekday: Weekday?) {
   live resolved = day.due_at(day.hour())
   live begun = day.attempts.filter(it => it.is_own_idea and it.started == day.hour() - 1)
 
   <section class="news" role="status" aria-label="News">
-    if day.hour() == 0 {
+    if day.hour() == 0 and weekday is some(today) and today != :friday {
+      <MorningNews day={day} weekday={today}/>
+    } else if day.hour() == 0 {
       <Welcome day={day}/>
     } else if @resolved.is_empty() {
       <p class="lull">"The clock strikes {time_of(day.hour())}. {next_up(day)}"</p>
@@ -41,6 +45,33 @@ view Welcome(day: Day) {
   </p>
 }
 
+view MorningNews(day: Day, weekday: Weekday) {
+  live outings = Person.all.filter(it => it != day.holder()).filter_map(it => outing(day, it))
+
+  <p class="lull">
+    <b>"It’s {weekday.title}, and {day.morning.holder.title} woke up with the luck. "</b>
+    if day.now().has_handshake() { "Now {day.holder().title} has it. " }
+    "Everyone has half of last night’s joy and nerve."
+  </p>
+  <p class="gossip">
+    if @outings.is_empty() {
+      "Nobody else is setting out for a venture."
+    } else {
+      {@outings.join(" ")}
+    }
+  </p>
+}
+
+fn outing(day: Day, person: Person) -> Text? {
+  match plan_of(day, person) {
+    :head_for(venture) =>
+      "{person.title} is off to the {venture.place.title} for the {story_of(venture).noun}."
+    :start(venture) | :tend(venture) =>
+      "{person.title} is starting the {story_of(venture).noun} at the {venture.place.title}."
+    :stroll(_) => none
+  }
+}
+
 fn next_up(day: Day) -> Text {
   if day.is_over() { return "Good night, Little Happenstance." }
   underway = day.attempts.filter(attempt => attempt.fate == :underway)
@@ -51,9 +82,10 @@ fn next_up(day: Day) -> Text {
 
 fn gossip(day: Day, attempt: Attempt) -> Text {
   person = attempt.owner()
-  memories = day.attempts
+  var memories = day.attempts
     .filter(it => it.lesson_for(person) > 0)
     .map(it => "the {story_of(it.venture).noun}")
+  if day.morning.memory_of(person).nerve > 0 { memories.insert(0, "past glories") }
   motive = if memories.is_empty() {
     "Still tingling"
   } else {

@@ -17,6 +17,7 @@ strong { flex: 1; font-size: 0.88rem }
 
 .token { display: grid; place-items: center; width: 1.45rem; height: 1.45rem; border: 1px solid var(--rule); border-radius: 50%; color: var(--faint-ink) }
 .token :global(svg) { width: 0.9rem; height: 0.9rem }
+.token.done { background: var(--faint-ink); color: #fff }
 [data-fate=underway] { background: #fff; border: 1.5px dashed var(--ink); color: var(--ink) }
 [data-fate=guaranteed] { background: var(--gold); color: var(--ink) }
 [data-fate=won_on_the_die] { background: var(--good); color: #fff }

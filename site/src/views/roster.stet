@@ -86,6 +86,7 @@ view Token(day: Day, venture: Venture) {
 
   <span
     class="token"
+    class.done={day.morning.is_done(venture)}
     data-fate={@attempt?.fate.name}
     role="img"
     aria-label={describe(day, venture)}
