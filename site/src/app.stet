@@ -15,13 +15,21 @@ import ./views/evening { Bedtime, Evening }
 import ./views/figures { Clover }
 import ./views/help { Help }
 import ./views/news { News }
+import ./views/restart { RestartDialog, ask_which_morning }
 import ./views/roster { Roster }
 import ./views/town_map { TownMap }
 
 const config = site.Config { base: "./" }
 
-// No day is erased, finished or not, unless the player has agreed to that.
-claim before Diary.start_over(_, _) { dialog.confirm returned true }
+// No day is erased, finished or not, unless the player has agreed to that. A weekend goes back
+// only to the morning that they chose.
+claim before Diary.start_over(_, occasion, from) {
+  if occasion.mode == :day {
+    dialog.confirm returned true
+  } else {
+    ask_which_morning returned some(from)
+  }
+}
 
 // In one column, the buttons are a screen below the map, so each new hour would go unseen.
 task show_the_new_hour {
@@ -36,6 +44,7 @@ view Page() {
     if address.occasion.mode == :weekend { <Bedtimes chronicle={game.chronicle}/> }
     <Stage chronicle={game.chronicle} key={address.occasion.mode}/>
     <dialog.ConfirmDialog/>
+    <RestartDialog/>
     <toasts.ToastList/>
     <tooltips.Tooltips/>
   </main>

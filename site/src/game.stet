@@ -1,11 +1,13 @@
 // The game that's being played. Only the moves are kept, and the days are worked out from them.
 import widgets/dialog
 import ./address
+import ./rules/diary { Restart }
 import ./rules/moves { Move }
 import ./rules/replays { replay }
 import ./rules/town { Person, Place }
 import ./rules/ventures { Venture }
 import ./save
+import ./views/restart { ask_which_morning }
 
 const walking_time = 500ms
 
@@ -46,7 +48,19 @@ pub action start_over() {
   skip if running
 
   (occasion, seen) = (address.occasion, @entry)
-  is_sure = await dialog.confirm(
+  answer: Restart? = match occasion.mode {
+    :day => if await confirm_new_day() { :first_morning } else { none }
+    :weekend => await ask_which_morning()
+  }
+
+  from = answer else return
+  save.change(occasion.mode, it => if it.entry(occasion.number) == seen {
+    it.start_over(occasion, from)
+  })
+}
+
+fn confirm_new_day() -> Bool {
+  await dialog.confirm(
     "Start this day over?",
     detail: if @chronicle.is_over() {
       "Its chart will be forgotten, but your best score is kept."
@@ -56,9 +70,4 @@ pub action start_over() {
     accept: "Back to 8 am",
     decline: if @chronicle.is_over() { "Keep the chart" } else { "Keep playing" },
   )
-  if is_sure {
-    save.change(occasion.mode, it => if it.entry(occasion.number) == seen {
-      it.start_over(occasion, :first_morning)
-    })
-  }
 }
