@@ -1,5 +1,6 @@
 // The diaries, as the browser keeps them. Single days and weekends each have a slot, so nothing
 // that happens to one can reach the other.
+import json
 import storage
 import widgets/toasts
 import ./rules/diary { Diary, Entry }
@@ -98,8 +99,14 @@ helper kept_diary(slot: storage.slot<Diary>, save_key: Str, mode: Mode, on.damag
   }
 
   pub fn mend() {
-    if @salvaged is not none {
-      change(_ => {})
-    }
+    if @salvaged is none { return }
+
+    // Another tab may have mended it already, and played on.
+    look_for_damage()
+    text = json.encode(@salvaged?.diary else return)
+
+    // This goes around the slot, which sees no need to save a diary that has come out blank.
+    is_copied = Storage.set(:local, "{save_key}.unread", @damaged_text)
+    if is_copied and Storage.set(:local, save_key, text) { look_for_damage() }
   }
 }

@@ -1,0 +1,124 @@
+// Weekends in the browser's storage. game.tests has the same promises for single days.
+import json
+import test_tabs { BrowserTab, css, open_blank_tab, open_tab }
+import ./playing {
+  choose, go_on_to, look_back, notices, open_save, open_weekend, save_of, shake, stay, time_shown,
+}
+import ./rules/helpers { damaged_save, souffle_friday, through_boat_saturday }
+
+with test_tabs
+
+const old_save: Text = `{"latest":2,"entries":[[2,{"moves":[{"go":"playhouse"}]}]]}`
+
+fn stored(tab: BrowserTab, key: Str) -> Text {
+  tab.stored(:local, key) else panic("nothing was saved")
+}
+
+fn time_at(tab: BrowserTab, query: Str) -> Text {
+  tab.visit("/{query}")
+  time_shown(tab)
+}
+
+test "an old save carries on beside weekends, and one that's damaged costs the others nothing" {
+  tab = open_save(old_save)
+  tab.visit("/?weekend=1")
+  choose(tab, "Bake an enormous soufflé")
+  stay(tab, 14)
+  go_on_to(tab, "Saturday")
+  expect time_at(tab, "") == "8 am on Saturday of weekend 1" and notices(tab) == ""
+  expect time_at(tab, "?day=2") == "9 am of day 2" and time_at(tab, "?day=1") == "8 am of day 1"
+  expect time_at(tab, "?weekend=2") == "8 am on Friday of weekend 2"
+  stay(tab, 1)
+
+  damaged = stored(tab, "weekends").replace(`{"start":"souffle"}`, `{"go":"moon"}`)
+  tab.store(:local, "weekends", damaged)
+  expect time_at(tab, "?weekend=1") == "8 am on Friday of weekend 1"
+  expect notices(tab).contains("Weekend 1 couldn’t be read, so it starts afresh.")
+  stay(tab, 2)
+  expect time_at(tab, "?weekend=2") == "9 am on Friday of weekend 2" and notices(tab) == ""
+  expect time_at(tab, "?day=2") == "9 am of day 2"
+  expect stored(tab, "weekends.unread") == damaged and stored(tab, "diary") == old_save
+}
+
+test "losing one diary leaves the other, and a move in either ends the reports" {
+  (key, kept_query, kept_time) = each(
+    ("diary", "?weekend=1", "10 am on Friday of weekend 1"),
+    ("weekends", "?day=2", "10 am of day 2"),
+  )
+  tab = open_weekend(1, [:go(:inn)])
+  tab.store(:local, "diary", old_save)
+  tab.store(:local, key, "not a diary")
+  tab.visit("/{kept_query}")
+  expect notices(tab).contains("couldn’t be read, but the rest of the game is safe.")
+  stay(tab, 1)
+  expect time_at(tab, "") == kept_time and notices(tab) == ""
+  expect stored(tab, "{key}.unread") == "not a diary"
+}
+
+test "however one weekend is damaged, even while the tab sleeps, the others outlast the next save" {
+  set_time_limit(120s)
+  damaged = damaged_save(:weekend, each(0..8))
+  tab = open_tab("/?weekend=1")
+  tab.store(:local, "weekends", damaged.text, is_heard: each(true, false))
+  shake(tab, "Barnaby")
+  now = json.decode<Diary>(stored(tab, "weekends"))
+  for number, was in damaged.undamaged { expect now.entries.get(number) == was }
+  expect now.entry(1).moves == [:shake(:barnaby)]
+}
+
+test "tabs on a day, on its weekend and on another weekend keep each other's progress" {
+  (day, first, second) = (open_tab("/?day=1"), open_tab("/?weekend=1"), open_tab("/?weekend=2"))
+  for tab in [day, first, second, first, day, second] { stay(tab, 1) }
+  first.click("Start over")
+  first.click("Friday morning")
+  stay(second, 1)
+  for tab in [day, first, second] { tab.reload() }
+  expect [day, first, second].map(time_shown)
+    == ["10 am of day 1", "8 am on Friday of weekend 1", "11 am on Friday of weekend 2"]
+}
+
+test "two tabs on one weekend wake up together" {
+  (first, second) = (open_weekend(1, souffle_friday()), open_tab("/?weekend=1"))
+  look_back(second)
+  go_on_to(first, "Saturday")
+  expect time_shown(second) == "8 am on Saturday of weekend 1" and second.count(css(".chart")) == 0
+}
+
+test "a tab that slept through Saturday catches up, and doesn't skip its chart" {
+  tab = open_weekend(1, souffle_friday())
+  look_back(tab)
+  newest = save_of(1, Entry { moves: through_boat_saturday(), weekend: 1 })
+  tab.store(:local, "weekends", newest, is_heard: false)
+  tab.click("On to Saturday")
+  expect time_shown(tab) == "10 pm on Saturday of weekend 1" and stored(tab, "weekends") == newest
+}
+
+test "a weekend goes on when the browser won't save it" {
+  tab = open_weekend(1, souffle_friday())
+  tab.set_storage_full(true)
+  go_on_to(tab, "Saturday")
+  stay(tab, 2)
+  expect time_shown(tab) == "10 am on Saturday of weekend 1"
+}
+
+test "a tab that slept on damaged days doesn't undo what was played in them meanwhile" {
+  tab = open_save(old_save.replace("playhouse", "moon"))
+  tab.visit("/?weekend=1")
+  tab.store(:local, "diary", old_save, is_heard: false)
+  stay(tab, 1)
+  expect stored(tab, "diary") == old_save
+}
+
+test "with no room for a copy, playing a day leaves damaged weekends as they are" {
+  set_time_limit(120s)
+  tab = open_blank_tab()
+  damaged = "junk".repeat(500)
+
+  // A screen's size takes the test to Chromium, which has room for 5 × 2^20 characters.
+  tab.resize(1280, 1400)
+  tab.store(:local, "weekends", damaged)
+  tab.store(:local, "filler", "x".repeat(5 * 1024 * 1024 - damaged.size - 500))
+  tab.visit("/")
+  stay(tab, 1)
+  expect time_at(tab, "") == "9 am of day 1" and stored(tab, "weekends") == damaged
+}
