@@ -13,6 +13,7 @@ import ./rules/town { population }
 import ./views/choices { Choices }
 import ./views/evening { Bedtime, Evening }
 import ./views/figures { Clover }
+import ./views/finale { Finale }
 import ./views/help { Help }
 import ./views/news { News }
 import ./views/restart { RestartDialog, ask_which_morning }
@@ -109,7 +110,9 @@ view Stage(chronicle: Chronicle) {
     @is_looking_back = false
   }
 
-  if @day.is_over() and @is_looking_back {
+  if chronicle.weekday() == :sunday and @day.is_over() and @is_looking_back {
+    <Finale chronicle={chronicle}/>
+  } else if @day.is_over() and @is_looking_back {
     <Evening chronicle={chronicle}/>
   } else {
     <div class="daytime">

@@ -3,23 +3,23 @@
 .bedtime h2 { font-size: 1.5rem }
 .bedtime button { background: var(--gold); color: var(--ink) }
 
-.evening { display: grid; grid-template-columns: minmax(0, 1fr); gap: 0.8rem }
+:global(.evening) { display: grid; grid-template-columns: minmax(0, 1fr); gap: 0.8rem }
 .verdict { display: flex; flex-wrap: wrap; justify-content: space-between; align-items: center; gap: 0.7rem 1.5rem; padding: 0.8rem 1.2rem; background: linear-gradient(110deg, #151a45, #383b7d); color: var(--paper); border-radius: 14px }
 .verdict h2 { font-size: 1.7rem; line-height: 1.2; color: var(--gold); outline: none; scroll-margin-top: 12rem }
 .summary, .best { font-size: 0.88rem }
-.summary b { display: block }
+.summary :global(b) { display: block }
 .tomorrow { display: flex; flex-wrap: wrap; gap: 0.5rem }
 .tomorrow button { background: #ffffff26; color: var(--paper) }
 .tomorrow button:hover { background: #ffffff40 }
 .onward { background: var(--gold); color: var(--ink); font-weight: 700 }
 
-.epilogues { display: grid; grid-template-columns: repeat(auto-fit, minmax(16.5rem, 1fr)); gap: 0.7rem }
+:global(.epilogues) { display: grid; grid-template-columns: repeat(auto-fit, minmax(16.5rem, 1fr)); gap: 0.7rem }
 .epilogue { --portrait: 2.6rem; display: grid; gap: 0.5rem; align-content: start; padding: 0.6rem 0.85rem 0.85rem; background: var(--paper); border: 1px solid var(--rule); border-top-width: 4px; border-radius: 12px }
 .epilogue header { display: flex; align-items: center; gap: 0.5rem; line-height: 1.1 }
 .epilogue header div { flex: 1 }
 .epilogue h3 { font-size: 1.2rem; line-height: 1.1 }
 .epilogue small { color: var(--faint-ink) }
-.epilogue p { font: 1rem / 1.25 var(--font-heading) }
+.epilogue :global(p) { font: 1rem / 1.25 var(--font-heading) }
 .epilogue b { font: 700 0.78rem var(--font-sans); color: var(--good) }
 .epilogue .flopped { color: var(--bad) }
 .epilogue .sheltered { color: var(--deep-gold) }

@@ -1,14 +1,14 @@
 // The day looked back on: a verdict, the chart, and each person's part in it.
 import browser
 import widgets/toasts
-import ../address
+import ../address { link_to }
 import ../advice { effect_on, signed }
 import ../game
 import ../rules/attempts { Attempt }
 import ../rules/chronicle { Chronicle }
 import ../rules/clock { time_of }
 import ../rules/day { Day }
-import ../rules/occasion { days_after }
+import ../rules/occasion { Occasion, days_after }
 import ../rules/tally { Score, joy_of, score_of }
 import ../rules/town { Person, population }
 import ../stories { ending_of }
@@ -45,83 +45,106 @@ pub view Bedtime(day: Day, on.look_back) {
 
 pub view Evening(chronicle: Chronicle) {
   live day = chronicle.today()
-  live score = score_of(@day)
 
   <div class="evening">
-    <header class="verdict">
-      <div>
-        <h2 tabindex="-1" autofocus>{verdict(@score.happy)}</h2>
-        <p class="summary">
-          <b>
-            "{@score.happy} of {population} went to bed happy, and the town’s joy is {signed(@score.joy)}. "
-          </b>
-          {summary(@day)}
-        </p>
-        if chronicle.is_over() and game.entry.best is some(best) {
-          <p class="best">
-            "Your best before this was {best.happy} happy, with joy {signed(best.joy)}."
-          </p>
-        }
-      </div>
-      if chronicle.tomorrow() is some(tomorrow) {
-        <button class="onward" on.click={game.sleep_until_morning()}>
-          "On to {tomorrow.title}"
-        </button>
-      } else {
-        <Tomorrow score={@score}/>
-      }
-    </header>
-    <Chart day={@day}/>
-    <div class="epilogues">
-      for person in Person.all { <Epilogue day={@day} person={person}/> }
-    </div>
+    <Verdict chronicle={chronicle} title={verdict(score_of(@day).happy)}>
+      <b>"{headline(@day)} "</b>{summary([@day])}
+    </Verdict>
+    <DayReview day={@day}/>
   </div>
 }
 
-view Tomorrow(score: Score) {
-  live next = days_after(address.occasion.number, 1)
+pub view Verdict(chronicle: Chronicle, title: Str, children: view()) {
+  <header class="verdict">
+    <div>
+      <h2 tabindex="-1" autofocus>{title}</h2>
+      <p class="summary">children()</p>
+      if chronicle.is_over() and game.entry.best is some(best) {
+        <p class="best">
+          "Your best before this was {best.happy} happy, with joy {signed(best.joy)}."
+        </p>
+      }
+    </div>
+    if chronicle.tomorrow() is some(tomorrow) {
+      <button class="onward" on.click={game.sleep_until_morning()}>"On to {tomorrow.title}"</button>
+    } else {
+      <Tomorrow occasion={chronicle.occasion} score={chronicle.score()}/>
+    }
+  </header>
+}
+
+pub view DayReview(day: Day) {
+  <Chart day={day}/>
+  <div class="epilogues">
+    for person in Person.all { <Epilogue day={day} person={person}/> }
+  </div>
+}
+
+view Tomorrow(occasion: Occasion, score: Score) {
+  live next = Occasion { ..occasion, number: days_after(occasion.number, occasion.mode.days) }
 
   <div class="tomorrow">
-    <button on.click={copy_challenge(score)}>"Challenge a friend"</button>
+    <button on.click={copy_challenge(occasion, score)}>"Challenge a friend"</button>
     <button data-tip="The dice will fall the same way" on.click={game.start_over()}>
       "Live it again"
     </button>
-    <a class="button onward" href="?day={@next}">"On to day {@next}"</a>
+    <a class="button onward" href={link_to(@next)}>"On to {@next.mode.name} {@next.number}"</a>
   </div>
 }
 
-action copy_challenge(score: Score) {
+action copy_challenge(occasion: Occasion, score: Score) {
   skip if running
 
-  link = "{window.origin}{window.location.pathname}?day={address.occasion.number}"
-  boast =
-    "I sent {score.happy} of {population} to bed happy in Pass the Luck Along. Your turn: {link}"
+  link = "{window.origin}{window.location.pathname}{link_to(occasion)}"
+  boast = "I sent {score.happy} of {occasion.mode.bedtimes()} to bed happy in Pass the Luck Along. Your turn: {link}"
   if await Clipboard.write(boast) {
-    toasts.show("Copied your score, and a link to this day.", kind: :success)
+    toasts.show("Copied your score, and a link to this {occasion.mode.name}.", kind: :success)
   } else {
     toasts.show("This browser wouldn’t copy it. The link is {link}", kind: :warning, duration: 0s)
   }
 }
 
-fn summary(day: Day) -> Text {
-  handshakes = day.scenes.count(scene => scene.has_handshake()).with_noun("handshake", "handshakes")
-  ventures = day.attempts.size.with_noun("venture", "ventures")
-  abandoned = day.attempts.count(attempt => attempt.fate != :guaranteed)
+pub fn headline(day: Day) -> Text {
+  score = score_of(day)
+  "{score.happy} of {population} went to bed happy, and the town’s joy is {signed(score.joy)}."
+}
+
+pub fn summary(days: [Day]) -> Text {
+  attempts = days.flat_map(day => day.attempts)
+  handshakes = days
+    .sum(day => day.scenes.count(scene => scene.has_handshake()))
+    .with_noun("handshake", "handshakes")
+  ventures = attempts.size.with_noun("venture", "ventures")
+  abandoned = attempts.count(attempt => attempt.fate != :guaranteed)
   "It took {handshakes} and {ventures}, with {abandoned} left to the die."
 }
 
 view Epilogue(day: Day, person: Person) {
-  live lucky_hours = day.scenes[..day.hour()].count(scene => scene.holder == person)
-  live memory = day.morning.memory_of(person)
+  live waking_joy = day.morning.memory_of(person).joy
   live events = day.attempts.filter(it => it.people().has(person)).sorted_by(it => it.due())
+
+  <LifeCard days={[day]} person={person}>
+    if @waking_joy != 0 {
+      <p class="waking">"{person.title} woke with {signed(@waking_joy)}."</p>
+    }
+    if @events.is_empty() { <p>"It was a day like any other for the {person.job}."</p> }
+    for attempt in @events { <Episode attempt={attempt} person={person}/> }
+  </LifeCard>
+}
+
+// Heads someone's part in these days with their hours of luck, and the joy that they ended on.
+pub view LifeCard(days: [Day], person: Person, children: view()) {
+  live lucky_hours =
+    days.sum(day => day.scenes[..day.hour()].count(scene => scene.holder == person))
+  live joy = joy_of(days[days.size - 1], person)
 
   <article class="epilogue {person.name}" style.border-top-color={person.color}>
     <header>
-      <Portrait person={person} joy={joy_of(day, person)}/>
+      <Portrait person={person} joy={@joy}/>
       <div>
         <h3>{person.title}</h3>
         <small>
-          if @lucky_hours == 0 and @memory.has_held {
+          if @lucky_hours == 0 and days[0].morning.memory_of(person).has_held {
             "no hour of luck today"
           } else if @lucky_hours == 0 {
             "never had an hour of luck"
@@ -130,13 +153,9 @@ view Epilogue(day: Day, person: Person) {
           }
         </small>
       </div>
-      <Joy amount={joy_of(day, person)}/>
+      <Joy amount={@joy}/>
     </header>
-    if @memory.joy != 0 {
-      <p class="waking">"{person.title} woke with {signed(@memory.joy)}."</p>
-    }
-    if @events.is_empty() { <p>"It was a day like any other for the {person.job}."</p> }
-    for attempt in @events { <Episode attempt={attempt} person={person}/> }
+    children()
   </article>
 }
 
