@@ -1,10 +1,19 @@
 // The layout of the closing chart. Time runs across it, each place is a band, and each person is a
 // thread that moves from band to band.
+import ./rules/attempts { Attempt }
 import ./rules/clock { last_hour }
-import ./rules/day { Scene }
+import ./rules/day { Day, Scene }
 import ./rules/town { Person, Place }
+import ./stories { story_of }
 
-const lane_height = 27
+// A lane has a row for a venture's name, and below that a row for the thread and its marks.
+pub const plate_height = 16
+const mark_reach = 12
+const lane_height = plate_height + 2 * mark_reach
+
+const letter_width = 7
+const plate_padding = 6
+const clearance = 7
 const band_padding = 7
 const axis_height = 30
 const hour_width = 76
@@ -75,7 +84,7 @@ pub fn Weave.bottom(self) -> Int { axis_height + @bands.sum(band => band.height)
 
 pub fn Weave.y_of(self, person: Person, hour: Int) -> Int {
   band = @bands[Int(@scenes[hour].place_of(person))]
-  band.top + band_padding + @lanes[hour][Int(person)] * lane_height + lane_height / 2
+  band.top + band_padding + @lanes[hour][Int(person)] * lane_height + plate_height + mark_reach
 }
 
 // Returns the SVG path of a person's thread, from one hour to a later one.
@@ -100,4 +109,46 @@ fn Weave.curve(self, person: Person, hour: Int) -> Text {
   middle = (handshake_x(hour) + end) / 2
   (from, to) = (@y_of(person, hour), @y_of(person, hour + 1))
   "C{middle} {from} {middle} {to} {end} {to}"
+}
+
+// What a venture's name is written on.
+pub data Plate { left: Int, top: Int, width: Int }
+
+// The line of a handshake or a share, which joins two threads.
+data Upright { x: Int, from: Int, to: Int }
+
+// A name goes at the first place along its venture that the fewest lines cross. Any line that it
+// can't avoid passes behind it.
+pub fn Weave.plate_for(self, day: Day, attempt: Attempt) -> Plate {
+  width = story_of(attempt.venture).noun.char_count() * letter_width + 2 * plate_padding
+  top = @y_of(attempt.owner(), attempt.started) - mark_reach - plate_height
+  var plates = List<Plate>()
+  for left in handshake_x(attempt.started) + clearance..x_at(attempt.due()) - width by 4 {
+    plates.push(Plate { left, top, width })
+  }
+
+  uprights = @uprights(day)
+  plates.min_by(plate => uprights.count(line => line.crosses(plate)))
+    else panic("every name is shorter than its venture")
+}
+
+fn Weave.uprights(self, day: Day) -> List<Upright> {
+  var lines = day.attempts.map(it => Upright {
+    x: x_at(it.due()),
+    from: @y_of(it.owner(), it.due()),
+    to: @y_of(it.venture.friend, it.due()),
+  })
+
+  for hour, scene in day.scenes {
+    if not scene.has_handshake() { continue }
+    (from, to) = (@y_of(scene.lucky_on_the_hour, hour), @y_of(scene.holder, hour))
+    lines.push(Upright { x: handshake_x(hour), from, to })
+  }
+
+  lines
+}
+
+fn Upright.crosses(self, plate: Plate) -> Bool {
+  plate.left - clearance < @x < plate.left + plate.width + clearance
+    and min(@from, @to) < plate.top < max(@from, @to)
 }

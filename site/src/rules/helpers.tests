@@ -56,6 +56,12 @@ pub fn random_weekend_moves(seed: Int) -> List<Move> {
   moves
 }
 
+pub fn random_weekend(seed: Int) -> List<Day> {
+  var chronicle = weekend_for(seed)
+  for move in random_weekend_moves(seed) { expect chronicle.make(move) }
+  chronicle.days
+}
+
 // Returns how each day of a weekend that was played at random stood before each of its moves.
 pub fn random_turns(seed: Int) -> List<Day> {
   var chronicle = weekend_for(seed), turns = List<Day>()

@@ -24,9 +24,9 @@
 .who { font-size: 13px; font-weight: 700; fill: var(--ink) }
 
 .span rect { fill: currentColor; stroke: currentColor; stroke-width: 1.8 }
-.caption { font-size: 12px; font-weight: 700; text-anchor: middle; fill: #fff; stroke: currentColor; stroke-width: 3.5; stroke-linejoin: round; paint-order: stroke; pointer-events: none }
+.caption { font-size: 12px; font-weight: 700; text-anchor: middle; fill: var(--ink); pointer-events: none }
 .own-idea rect { fill: #fff }
-.caption.own-idea { fill: var(--ink); stroke: #fff }
+.plate { fill: var(--paper) }
 .seal { stroke: var(--paper); stroke-width: 1.5 }
 .seal.guaranteed { fill: var(--gold); stroke: var(--deep-gold) }
 .seal.won_on_the_die { fill: var(--good) }

@@ -7,7 +7,7 @@ import ../rules/day { Day, Scene }
 import ../rules/tally { joy_from, joy_of }
 import ../rules/town { Person }
 import ../stories { ending_of, story_of }
-import ../weave { Weave, chart_width, handshake_x, x_at }
+import ../weave { Plate, Weave, chart_width, handshake_x, plate_height, x_at }
 import ./figures { Clover, Head, Portrait }
 
 const room_for_zoom_buttons = 50
@@ -97,9 +97,11 @@ view Lives(day: Day, layout: Weave, followed: Person?) {
     }
   }
 
-  // The captions come last, so that no handshake covers one.
+  // The captions come last, so that no line runs over one.
   for attempt in day.attempts {
-    <g class.faded={is_faded(attempt.people())}><Caption layout={layout} attempt={attempt}/></g>
+    <g class.faded={is_faded(attempt.people())}>
+      <Caption plate={layout.plate_for(day, attempt)} attempt={attempt}/>
+    </g>
   }
 }
 
@@ -145,13 +147,22 @@ view Span(layout: Weave, attempt: Attempt) {
   </g>
 }
 
-view Caption(layout: Weave, attempt: Attempt) {
+view Caption(plate: Plate, attempt: Attempt) {
+  <rect
+    class="plate"
+    stroke={attempt.owner().color}
+    x={plate.left}
+    y={plate.top}
+    width={plate.width}
+    height={plate_height}
+    rx="5"
+    data-tip={ending_of(attempt)}
+  />
   <text
     class="caption {attempt.fate.name}"
     class.own-idea={attempt.is_own_idea}
-    style.color={attempt.owner().color}
-    x={(x_at(attempt.started) + x_at(attempt.due())) / 2}
-    y={layout.y_of(attempt.owner(), attempt.due()) + 4}
+    x={plate.left + plate.width / 2}
+    y={plate.top + 12}
   >
     {story_of(attempt.venture).noun}
   </text>
@@ -187,11 +198,10 @@ view Share(day: Day, layout: Weave, friend: Person, hour: Int, sources: [Attempt
   live felt = sources.filter(it => not it.is_friend_sheltered)
   live total = @felt.sum(it => joy_from(it, friend))
 
-  // On a venture of the friend's own, it moves to the edge, clear of the caption and the seal.
-  live is_on_a_venture =
-    day.attempts.any(it => it.owner() == friend and it.started < hour <= it.due())
-  live x = x_at(hour) - if @is_on_a_venture { 16 } else { 0 }
-  live y = layout.y_of(friend, hour) - if @is_on_a_venture { 12 } else { 0 }
+  // It moves aside for the seal on a venture of the friend's own.
+  live has_seal = day.due_at(hour).any(it => it.owner() == friend)
+  live x = x_at(hour) - if @has_seal { 22 } else { 0 }
+  live y = layout.y_of(friend, hour)
 
   if not @sheltered.is_empty() {
     <g

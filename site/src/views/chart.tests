@@ -34,21 +34,21 @@ test "every venture is drawn with its fate, and with whose idea it was" {
 
 test "the soufflé lies on Odile's thread until 11 am, and reaches Prudence on the green" {
   tab = busy_chart()
-  expect attribute(tab, ".odile .touched", "d").starts_with("M132 50 ")
-  expect attribute(tab, ".span.souffle", "transform") == "translate(0 50)"
+  expect attribute(tab, ".odile .touched", "d").starts_with("M132 65 ")
+  expect attribute(tab, ".span.souffle", "transform") == "translate(0 65)"
   expect attribute(tab, ".span.souffle > g", "transform") == "translate(360 0)"
   expect attribute(tab, ".span.souffle rect", "width") == "216"
 
-  // The bakery and the playhouse never hold more than three, so the green begins at 30 + 2 × 95.
-  expect attribute(tab, ".band.green", "y") == "222"
-  expect attribute(tab, ".ripple[data-tip*=skylight] path", "d") == "M360 50V267"
+  // The bakery and the playhouse never hold more than three, so the green begins at 30 + 2 × 134.
+  expect attribute(tab, ".band.green", "y") == "300"
+  expect attribute(tab, ".ripple[data-tip*=skylight] path", "d") == "M360 65V373"
 }
 
 test "each handshake joins the two threads that it passed between" {
   tab = busy_chart()
   expect tab.count(css(".handshake")) == 11
   first = `.handshake[data-tip="8 am: Odile passes the luck to Barnaby"] path`
-  expect attribute(tab, first, "d") == "M-2 50V77h4V50z"
+  expect attribute(tab, first, "d") == "M-2 65V105h4V65z"
 
   // Gus's thread turns bold at 2 pm, when the luck reaches him.
   expect attribute(tab, ".gus .touched", "d").starts_with("M588 ")
@@ -65,10 +65,10 @@ test "following one life fades the others, until it's pressed again" {
 
 test "Barnaby's thread, his name and the luck all end together at the harbor" {
   tab = busy_chart()
-  expect attribute(tab, ".band.harbor", "y") == "439"
-  expect attribute(tab, ".barnaby .touched", "d").ends_with(" 457 H1196")
-  expect attribute(tab, ".luck.halo", "d").ends_with(" 457 H1196")
-  expect attribute(tab, ".life.barnaby > g:last-child", "transform") == "translate(1220 457)"
+  expect attribute(tab, ".band.harbor", "y") == "608"
+  expect attribute(tab, ".barnaby .touched", "d").ends_with(" 641 H1196")
+  expect attribute(tab, ".luck.halo", "d").ends_with(" 641 H1196")
+  expect attribute(tab, ".life.barnaby > g:last-child", "transform") == "translate(1220 641)"
 }
 
 test "a sheltered flop ends in an umbrella on the friend's thread, and not in a loss" {
@@ -76,10 +76,10 @@ test "a sheltered flop ends in an umbrella on the friend's thread, and not in a 
   leave_souffle_for(tab, "Prudence")
   stay(tab, 14)
   look_back(tab)
-  expect attribute(tab, ".prudence .touched", "d").starts_with("M132 104 ")
-  expect attribute(tab, ".shelter", "transform") == "translate(360 104)"
+  expect attribute(tab, ".prudence .touched", "d").starts_with("M132 145 ")
+  expect attribute(tab, ".shelter", "transform") == "translate(360 145)"
   expect attribute(tab, ".shelter", "data-tip").ends_with("Prudence is sheltered by the luck.")
-  expect attribute(tab, ".ripple.sheltered path", "d") == "M360 50V104"
+  expect attribute(tab, ".ripple.sheltered path", "d") == "M360 65V145"
   expect tab.texts(css(".ripple text")) == ["+1"] and tab.count(css(".ripple.flopped")) == 0
   expect tab.texts(css(".caption.flopped")) == ["soufflé"]
   expect tab.texts(css(".legend li")).last() == "sheltered by the luck"
@@ -166,4 +166,36 @@ test "on any day, every share is in sight, red just if it's a loss, and on no se
 
     expect not others.any(it => it.overlaps(middle))
   }
+}
+
+const round_marks: Text = ".weave circle, .weave .head, .span > rect"
+
+fn is_any_name_under(tab: BrowserTab, marks: Str, names: Str) -> Bool {
+  covers = boxes(tab, marks)
+  tab.bounding_boxes(names).any(name => covers.any(it => it.overlaps(name)))
+}
+
+test "on the busy day, not even a line touches the boat's, the busking's or the cat's name" {
+  set_time_limit(120s)
+  tab = busy_chart()
+  for name in ["gingerbread boat", "busking", "cat rescue"] {
+    expect not is_any_name_under(
+      tab,
+      "{round_marks}, .handshake, .ripple",
+      css(".caption", text: name),
+    )
+  }
+}
+
+test "on any day, no mark touches a name, and each venture's name fits on its plate" {
+  set_time_limit(120s)
+  number = DayNumber(each(1, 2, 3, 419, 1984))
+  tab = open_saved(number, diary.Entry { moves: random_moves(number) })
+  look_back(tab)
+  expect not is_any_name_under(tab, round_marks, css(".caption, .who, .place"))
+  plates = boxes(tab, ".plate")
+  for index, name in boxes(tab, ".caption") { expect name.width < plates[index].width }
+
+  // Nothing is drawn after the plates, so no line can run over one.
+  expect tab.count(css(".lives > g:has(.plate) ~ :not(:has(.plate))")) == 0
 }
