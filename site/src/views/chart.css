@@ -2,6 +2,10 @@
 .followers { --portrait: 1.4rem; display: flex; flex-wrap: wrap; justify-content: center; align-items: center; gap: 0.35rem; font-size: 0.85rem }
 .followers [aria-pressed=true] { background: var(--gold); color: var(--ink) }
 
+/* The smallest words are 12 of the drawing's 1306 across, so at this width they're over 10 pixels. */
+.scroller { overflow-x: auto }
+.scroller > :global(.zoomable) { min-width: 1120px }
+
 .weave { display: block; width: 100%; background: var(--paper) }
 .band.bakery { fill: #fcebd9 }
 .band.playhouse { fill: #f9e6ea }
@@ -39,7 +43,7 @@
 .ripple.sheltered { color: var(--deep-gold) }
 .ripple path, .dotted { stroke: currentColor; stroke-width: 1.8; stroke-dasharray: 0 5; stroke-linecap: round }
 .ripple circle { fill: #fff; stroke: currentColor }
-.ripple text { font-size: 11px; font-weight: 700; text-anchor: middle; fill: currentColor }
+.ripple text { font-size: 12px; font-weight: 700; text-anchor: middle; fill: currentColor }
 .umbrella { fill: none; stroke: var(--deep-gold); stroke-width: 1.3; stroke-linecap: round; stroke-linejoin: round }
 .umbrella circle { fill: #fff }
 .canopy { fill: var(--gold) }
@@ -50,8 +54,6 @@
 .sample { fill: #fff; stroke: var(--faint-ink); stroke-width: 1.8 }
 .filled { fill: var(--faint-ink) }
 
-/* A taller frame leaves room to zoom into, and keeps the buttons off the threads. */
 @media (max-width: 40rem) {
   .chart { padding-inline: 0.2rem }
-  .weave { aspect-ratio: 6 / 5 }
 }

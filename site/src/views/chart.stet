@@ -30,19 +30,28 @@ pub view Chart(day: Day) {
         </button>
       }
     </div>
+    <Frame height={@layout.bottom()} label="Eight lives as threads, which are told in words below">
+      <Grid layout={@layout}/>
+      <g class="lives"><Lives day={day} layout={@layout} followed={@followed}/></g>
+    </Frame>
+    <Legend/>
+  </section>
+}
+
+// Holds a drawing that's `chart_width` wide. It scrolls sideways sooner than shrink the words.
+pub view Frame(height: Int, label: Str, children: view()) {
+  <div class="scroller" role="group" aria-label="The chart’s frame" tabindex="0">
     <Zoomable label="Chart" most={5.0}>
       <svg
         class="weave"
-        viewBox="0 0 {chart_width} {@layout.bottom() + room_for_zoom_buttons}"
+        viewBox="0 0 {chart_width} {height + room_for_zoom_buttons}"
         role="img"
-        aria-label="Eight lives as threads, which are told in words below"
+        aria-label={label}
       >
-        <Grid layout={@layout}/>
-        <g class="lives"><Lives day={day} layout={@layout} followed={@followed}/></g>
+        children()
       </svg>
     </Zoomable>
-    <Legend/>
-  </section>
+  </div>
 }
 
 view Grid(layout: Weave) {

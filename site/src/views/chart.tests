@@ -1,5 +1,7 @@
-import test_tabs { BoundingBox, BrowserTab, css, open_tab }
-import ../playing { leave_souffle_for, look_back, open_saved, play_busy_day, stay }
+import test_tabs { BoundingBox, BrowserTab, css, open_tab, wait }
+import ../playing {
+  expect_a_readable_chart, leave_souffle_for, look_back, open_saved, play_busy_day, stay,
+}
 import ../rules/diary
 import ../rules/helpers { random_day, random_moves }
 import ../rules/occasion { DayNumber }
@@ -198,4 +200,18 @@ test "on any day, no mark touches a name, and each venture's name fits on its pl
 
   // Nothing is drawn after the plates, so no line can run over one.
   expect tab.count(css(".lives > g:has(.plate) ~ :not(:has(.plate))")) == 0
+}
+
+test "on a phone, the words can be read, and a finger scrolls the chart and not the page" {
+  set_time_limit(120s)
+  tab = busy_chart()
+  tab.resize(390, 800)
+  expect_a_readable_chart(tab)
+  (title, chart) = (tab.bounding_box(css("h1")), tab.bounding_box(css(".weave")))
+  tab.finger_down(css(".scroller"), 330.0, 100.0)
+  tab.finger_move(css(".scroller"), 30.0, 100.0)
+  tab.finger_up()
+  wait(1s)
+  expect tab.bounding_box(css(".weave")).x < chart.x - 200.0
+  expect tab.bounding_box(css("h1")).x == title.x
 }
