@@ -60,6 +60,12 @@ pub fn joy_of(day: Day, person: Person) -> Int {
   day.morning.memory_of(person).joy + day.attempts.sum(attempt => joy_from(attempt, person))
 }
 
+// Returns someone's joy as it stood once the clock had struck `hour`.
+pub fn joy_at(day: Day, person: Person, hour: Int) -> Int {
+  day.morning.memory_of(person).joy
+    + day.attempts.filter(it => it.due() <= hour).sum(it => joy_from(it, person))
+}
+
 // Someone's joy hasn't fallen if no venture, old or new, has taken any from them.
 proof fn no_loss_adds_up(before: [Attempt], after: [Attempt], person: Person) {
   require before.size <= after.size

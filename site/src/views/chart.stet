@@ -274,6 +274,6 @@ view Legend() {
   </ul>
 }
 
-view Entry(label: Str, children: view()) {
+pub view Entry(label: Str, children: view()) {
   <li><svg viewBox="-16 -12 32 24" aria-hidden="true">children()</svg>{label}</li>
 }

@@ -7,6 +7,7 @@ import ../rules/day { Day }
 import ../rules/tally { joy_of, score_of }
 import ../rules/town { Person }
 import ./evening { DayReview, LifeCard, Verdict, headline, summary }
+import ./weekend_chart { WeekendChart }
 
 type Extent = whole | day(Weekday)
 
@@ -70,6 +71,7 @@ pub view Finale(chronicle: Chronicle) {
 }
 
 view WeekendReview(days: [Day]) {
+  <WeekendChart days={days}/>
   <section class="travels">
     <h3>"Where the luck went"</h3>
     for weekday in Weekday.all {
