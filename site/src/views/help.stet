@@ -3,6 +3,7 @@ import widgets/dialog
 import ../advice { signed }
 import ../rules/clock { last_hour, time_of }
 import ../rules/day { borrowed_nerve }
+import ../rules/occasion { Mode }
 import ../rules/ventures { Risk }
 
 pub view Help() {
@@ -13,6 +14,8 @@ pub view Help() {
     <dialog.Dialog class="help" aria-label="The rules" on.close={@is_open = false}>
       <h2 tabindex="-1" autofocus>"How the luck works"</h2>
       <Rules/>
+      <h3>"A long weekend"</h3>
+      <WeekendRules/>
       <button class="primary" on.click={@is_open = false}>"Wish me luck"</button>
     </dialog.Dialog>
   }
@@ -48,8 +51,23 @@ view Rules() {
   </p>
   <p>
     <b>"Nobody fails alone. "</b>
-    "Each venture can be tried once, and a friend shares in how it turns out. "
+    "Each venture can be tried once a day, and a friend shares in how it turns out. "
     "But a friend who holds the luck as the clock strikes is sheltered, wherever they are, and loses nothing by a flop. Its owner still pays. "
     "Anyone whose joy is above zero at {time_of(last_hour)} goes to bed happy. Five is a good day, and all eight is a legend."
+  </p>
+}
+
+view WeekendRules() {
+  <p>
+    <b>"The town remembers. "</b>
+    "A weekend is Friday, Saturday and Sunday as one story. Whoever takes the luck to bed wakes with it. "
+    "Everyone wakes where that day’s errands put them, with half their bedtime nerve and half their bedtime joy, each rounded toward zero. "
+    "Anyone who has held the luck this weekend acts on their nerve from {time_of(0)}. "
+    "Ventures can be tried afresh each day, but a wild one that has succeeded is done for the weekend."
+  </p>
+  <p>
+    <b>"Every bedtime counts. "</b>
+    "The score is happy bedtimes out of {Mode.weekend.bedtimes()}, and Sunday night’s total joy breaks ties. "
+    "Undo never crosses a night, but you can start over from this morning or from Friday morning, and keep your best finished score."
   </p>
 }

@@ -18,3 +18,11 @@ test "the rules explain shelter" with test_tabs {
   tab.click("How to play")
   expect tab.has_text(css(".help"), "a friend who holds the luck as the clock strikes is sheltered")
 }
+
+test "the rules explain the weekend" with test_tabs {
+  tab = open_tab("/")
+  tab.click("How to play")
+  for rule in ["half their bedtime joy", "done for the weekend", "happy bedtimes out of 24"] {
+    expect tab.has_text(css(".help"), rule)
+  }
+}
