@@ -4,7 +4,7 @@ import ./clock { Weekday }
 import ./day { Day, first_day, keeps_the_past }
 import ./morning { first_morning }
 import ./moves { Move, is_allowed, play }
-import ./night { follows, has_won, morning_after }
+import ./night { a_wild_success_stays_done, follows, has_won, morning_after }
 import ./occasion { Occasion, days_after }
 import ./tally { Score, score_of }
 import ./ventures { Venture }
@@ -44,6 +44,20 @@ pub proof fn no_wild_venture_succeeds_twice(chronicle: Chronicle, venture: Ventu
     every earlier in 0..later {
       not (has_won(chronicle.days[earlier], venture) and has_won(day, venture))
     }
+  }
+
+  prove every index in 1..chronicle.days.size {
+    yesterday = chronicle.days[index - 1]
+    if has_won(yesterday, venture) or yesterday.morning.is_done(venture) {
+      chronicle.days[index].morning.is_done(venture)
+    }
+  } by {
+    a_wild_success_stays_done(
+      chronicle.days[index - 1],
+      Weekday.all[index - 1],
+      chronicle.days[index].morning,
+      venture,
+    )
   }
 }
 

@@ -3,7 +3,7 @@
 import json { Json }
 import ./moves { Move }
 import ./occasion { DayNumber, Occasion }
-import ./replays { is_morning_of, is_same_time, moves_before_today, replay }
+import ./replays { a_choice_takes_no_time, is_morning_of, is_same_time, moves_before_today, replay }
 import ./tally { Score }
 
 // `best` is the best of the earlier tries that were played to the end. A weekend's entry repeats
@@ -66,7 +66,11 @@ pub fn Diary.undo(edit self, occasion: Occasion) {
   claim @entry(number).best == was.best and keeps_the_others(old self, self, number)
 
   // It never turns back the clock, or crosses a night.
-  claim is_same_time(replay(occasion, @entry(number).moves), replay(occasion, was.moves))
+  claim is_same_time(replay(occasion, @entry(number).moves), replay(occasion, was.moves)) by {
+    if was.can_undo() {
+      a_choice_takes_no_time(occasion, was.moves, @entry(number).moves)
+    }
+  }
 
   if edit @entries.get(occasion.number) is some(entry) and entry.can_undo() {
     _ = entry.moves.pop()

@@ -56,3 +56,17 @@ pub spec fn has_won(day: Day, venture: Venture) -> Bool {
     attempt.venture == venture and attempt.fate is :guaranteed | :won_on_the_die
   }
 }
+
+pub proof fn a_wild_success_stays_done(
+  day: Day,
+  weekday: Weekday,
+  morning: Morning,
+  venture: Venture,
+) {
+  require follows(day, weekday, morning) and venture.risk == :wild
+
+  claim morning.is_done(venture) == (has_won(day, venture) or day.morning.is_done(venture))
+
+  prove if has_won(day, venture) { morning.feats.has(Feat { venture, weekday }) }
+  prove every feat in day.morning.feats { morning.feats.has(feat) }
+}

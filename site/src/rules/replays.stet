@@ -28,16 +28,29 @@ pub spec fn after_moves(start: Chronicle, moves: [Move]) -> Chronicle {
   }
 
   latest = moves.last() else return start
-  after_move(after_moves(start, moves[..moves.size - 1]), latest)
+  before = after_moves(start, moves[..moves.size - 1])
+  after_move(before, latest) else before
 }
 
-fn after_move(take chronicle: Chronicle, move: Move) -> Chronicle {
-  _ = chronicle.make(move)
-  chronicle
+fn after_move(chronicle: Chronicle, move: Move) -> Chronicle? {
+  var next = chronicle
+  if next.make(move) { next } else { none }
 }
 
 pub spec fn is_same_time(one: Chronicle, other: Chronicle) -> Bool {
-  one.days.size == other.days.size and one.today().hour() == other.today().hour()
+  one.days.size == other.days.size
+    and one.days[one.days.size - 1].scenes.size == other.days[other.days.size - 1].scenes.size
+}
+
+pub proof fn a_choice_takes_no_time(occasion: Occasion, moves: [Move], earlier: [Move]) {
+  require moves.last() is some(:start(_) | :shake(_)) and earlier == moves[..moves.size - 1]
+
+  claim is_same_time(replay(occasion, earlier), replay(occasion, moves))
+
+  spec start = Chronicle(occasion)
+  prove is_same_time(after_moves(start, moves[..moves.size - 1]), after_moves(start, moves))
+  prove is_same_time(after_moves(start, earlier), after_moves(start, moves))
+  prove is_same_time(replay(occasion, moves), after_moves(start, moves))
 }
 
 // Returns how many of the moves had been made when the latest day dawned.
@@ -46,7 +59,11 @@ pub fn moves_before_today(occasion: Occasion, moves: [Move]) -> Int {
   claim is_morning_of(replay(occasion, moves[..result]), replay(occasion, moves))
 
   var chronicle = Chronicle(occasion), count = 0
+  spec start = chronicle
   for index, move in moves {
+    invariant chronicle == after_moves(start, moves[..index])
+    invariant 0 <= count <= index and is_morning_of(after_moves(start, moves[..count]), chronicle)
+
     is_made = chronicle.make(move)
     if is_made and move == :sleep { count = index + 1 }
   }
