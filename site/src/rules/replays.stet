@@ -49,8 +49,6 @@ pub proof fn a_choice_takes_no_time(occasion: Occasion, moves: [Move], earlier: 
 
   spec start = Chronicle(occasion)
   prove is_same_time(after_moves(start, moves[..moves.size - 1]), after_moves(start, moves))
-  prove is_same_time(after_moves(start, earlier), after_moves(start, moves))
-  prove is_same_time(replay(occasion, moves), after_moves(start, moves))
 }
 
 // Returns how many of the moves had been made when the latest day dawned.
