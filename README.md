@@ -9,13 +9,17 @@ The town of Little Happenstance has one lucky streak, and you play whoever holds
 
 It's HTML and SVG, written in Stet, and needs Node 22.15 or later to run or test. Stet's pages are experimental, and this one has been tried only in Chromium.
 
+## Open question
+
+May single days' saves gain a field? Damage that turns one day's number into another's can still cost that other day its moves (see Saves). A weekend's entry repeats its number, which rules that out. Days could do the same, but the ticket says that they stay as they are.
+
 ## How to play
 
 A day is fourteen hours. In each, you may shake one hand, and start a venture both before and after that. Then you stay or walk somewhere. To keep a venture safe, its owner has to hold the luck through its last hour. People you've left go on to whatever their successes have given them the nerve for, and a friend shares in each outcome, unless it's a flop and they hold the luck. "How to play" has the numbers, and each person's card says where they are now, with icons that open a list of their ventures. A hand's note says what the luck could do there, and a screen reader reads it with the hand.
 
 Each day has a number, as in `?day=7`, which fixes its dice and everyone's errands. So you can live a day again, or send it to a friend. Progress is saved in the browser. An address with no day or weekend opens the one that last had a move, or else day 1, and then names it. So does an address whose number is no good, and the page says so.
 
-Not every day has to be winnable. A one-off search under these rules sent all eight to bed happy on each of days 1 to 2,000, and the tests repeat that for days 1 to 8. Later days are unchecked.
+Not every day has to be winnable. A one-off search under these rules sent all eight to bed happy on each of days 1 to 2,000, and the tests repeat that for days 1 to 8. Later days, and weekends, are unchecked.
 
 ## A long weekend
 
@@ -32,12 +36,16 @@ The score is happy bedtimes out of 24, and Sunday night's total joy breaks ties.
 
 Undo never crosses a night. Starting over offers this morning or Friday morning, and either keeps the weekend's best finished score.
 
+## Charts
+
+A venture's name is on a plate above its bar, in a row that has no marks. It slides along the bar to avoid the lines of handshakes and shares, and any line that it can't avoid passes behind it. On a narrow screen a chart scrolls sideways in its frame, so that its words are never under 10 pixels.
+
 ## Saves
 
 - A weekend is saved apart from single days and from other weekends. What's said here of a day holds for a weekend too, and one that can't be read starts afresh on Friday.
 - A day that can't be read starts afresh, and every other day keeps its moves and its best score, even if the save is no longer JSON. If nothing can be read, the whole game starts afresh.
-- A notice says which days couldn't be read, or that nothing could, and stays until it's dismissed. The next save keeps the whole damaged text in the browser as `diary.unread`, in place of any earlier one. If there's no room for that, the game goes on unsaved.
-- A day whose number is damaged can't be named. If its number has turned into another saved day's, the page keeps the one whose moves that day allows. If both would do, it has to guess, and keeps the one with more moves, or else the better score.
+- A notice says which days couldn't be read, or that nothing could, and stays until it's dismissed. The next save keeps the whole damaged text in the browser as `diary.unread` or `weekends.unread`, in place of any earlier one. If there's no room for that, that text is left alone, and its days or weekends go on unsaved.
+- A single day whose number is damaged can't be named. If its number has turned into another saved day's, the page keeps the one whose moves that day allows. If both would do, it has to guess, and keeps the one with more moves, or else the better score. A weekend is saved with its number twice, so if one is damaged, it's named and never taken for another.
 - A browser that's killed can lose the last minute of play.
 
 ## Choices that the brief left open
@@ -49,6 +57,9 @@ Undo never crosses a night. Starting over offers this morning or Friday morning,
 - A venture can be tried once a day, keeps its owner in place, and can't be started if it would end after 10 pm.
 - Undo takes back this hour's ventures and handshake, and never an hour.
 - Starting over always asks first, since even a finished day has its chart to lose.
+- Going on to the next morning is a move, so it's saved, and only starting over from Friday brings the evening back.
+- An epilogue gives the joy that someone woke with unless that was 0.
+- A finished weekend links on to weekend N+3, the first that shares none of its dice.
 - If a tab has missed another's moves, the next choice in it only brings it up to date.
 - A venture's card says to wait, or to have a success first, only if that could still leave time to finish it today.
 - "Last chance" marks the place where you have to be in an hour to save someone's venture, even one that they're only now starting. It isn't shown on a place that you can't walk to.
@@ -56,21 +67,23 @@ Undo never crosses a night. Starting over offers this morning or Friday morning,
 
 ## The rules, and what's proved
 
-These are proved for every day and every order of moves, in `site/src/rules/`.
+These are proved for every day and weekend, and every order of moves, in `site/src/rules/`.
 
-- **Exactly one person holds the luck.** Each hour names one holder, so the type allows nothing else. It starts with whoever the day drew, and only a handshake passes it.
+- **Exactly one person holds the luck.** Each hour names one holder, so the type allows nothing else. It starts with whoever the day or the Friday drew, and only a handshake passes it. A night never does.
 - **It passes only between people in the same place.** Until the day is over, the holder can shake hands with anyone who's there, once an hour. A handshake moves nobody.
 - **A venture is guaranteed if, and only if, its owner is lucky when it resolves.** Otherwise it succeeds just when its die meets the odds. It resolves exactly when its hours are up, by the end of the day.
 - **Nobody's joy falls in an hour through which they hold the luck.** A friend is sheltered just when the venture flops and they're lucky as it resolves. The rules here for outcomes, nerve and movement hold with or without shelter.
-- **Former holders choose by their remembered successes.** Of their untried ventures that there's time for, they pick the longest odds that they have the nerve for, head there, and start it. With no success, they pick nothing above modest. Anyone with nothing to try runs their errands.
+- **Former holders choose by their remembered successes.** Of their ventures that are untried today, aren't done for the weekend and that there's time for, they pick the longest odds that they have the nerve for, head there, and start it. That counts the nerve that they woke with. With none, and no success since, they pick nothing above modest. Anyone with nothing to try runs their errands.
+- **A morning follows from the night before** by the four rules under "A long weekend", with the dice and errands of the next day's number. The player can go on just when a Friday or a Saturday is over, and no move changes an earlier day.
+- **No wild venture succeeds twice in a weekend.**
 - No move changes the day's dice or errands, who was lucky, where anyone was, when a venture started, how it turned out or who was sheltered.
 - A venture is tried at most once a day. People do one at a time, and stay with it until it resolves. Nobody has one unless the luck has reached them.
-- The holder can start a venture just when it's theirs and untried, they're free and at its place, and they have the time and the nerve. Until the day is over they can always stay, and can walk anywhere when they're free.
-- A venture's owner and its friend gain or lose just its stakes, except that a sheltered friend loses nothing. Nobody else gains or loses by it. No success lowers anyone's joy, and no flop raises it. The score adds these up, and counts those above zero as happy.
+- The holder can start a venture just when it's theirs, untried today and not done for the weekend, they're free and at its place, and they have the time and the nerve. Until the day is over they can always stay, and can walk anywhere when they're free.
+- A venture's owner and its friend gain or lose just its stakes, except that a sheltered friend loses nothing. Nobody else gains or loses by it. No success lowers anyone's joy, and no flop raises it. The score adds these to the joy that people woke with, and counts those above zero as happy. A weekend's adds up its happy bedtimes, and takes the last day's joy.
 - A move that the rules allow starts the venture, shakes the hand or goes to the place that it names.
-- A move is added to the save just when the rules allow it, and a save is replayed in order, leaving out any move that they refuse. Undo takes back the last venture or handshake, and never an hour. Starting over keeps the best finished score. None of these touches another day's moves or score.
+- A move is added to the save just when the rules allow it, and a save is replayed in order, leaving out any move that they refuse. Undo takes back the last venture or handshake, and never an hour or a night. Starting over keeps the best finished score, and from this morning it takes back all of today and nothing earlier. None of these touches the moves or the score of another day, or in a weekend, of another weekend. That days and weekends are kept apart from each other is only tested.
 
-One claim is about the page, in `site/src/app.stet`: it never starts a day over until it has asked a question and been told yes. That doesn't cover the question's words, or which day it's about.
+One claim is about the page, in `site/src/app.stet`: it never starts a day over until it has asked a question and been told yes, and a weekend goes back only to the morning that its question returned. That doesn't cover the question's words or buttons, or which day it's about.
 
 ### Where the proofs stop
 
@@ -82,15 +95,16 @@ One claim is about the page, in `site/src/app.stet`: it never starts a day over 
 
 - The risks' numbers, that everyone has one venture of each risk, and that more happy people beats more joy.
 - That the dice are fair, that a sample day still draws the dice and errands that it was published with, and that each of days 1 to 8 can end with everyone happy.
-- The advice. At every turn of days that are played at random, the ventures' cards, the last chances, the labels on hands and what's said of those left behind are compared with what happens when real moves are tried. Any venture that's due within two hours, and that staying an hour would put beyond saving, has a warning.
-- All that the page shows: the map, the advice, the news, the chart and the epilogues are read back and compared with answers worked out by hand.
+- The advice. At every turn of weekends that are played at random, the ventures' cards, the last chances, the labels on hands and what's said of those left behind are compared with what happens when real moves are tried. Any venture that's due within two hours, and that staying an hour would put beyond saving, has a warning.
+- All that the page shows: the map, the advice, the news, the charts and the epilogues are read back and compared with answers worked out by hand.
+- That no mark covers a name on a chart, and that its words can be read at a width of 390 pixels.
 - That nothing on the chart covers a friend's share or the umbrella that marks a shelter, and that no tooltip says something that only a mouse can find out.
 - That a screen reader is given every line on a choice, and that each card names the right place. No real screen reader has been tried.
-- That damage to one saved day costs no other its moves or its best score. That's tried with random damage, and with a save that's cut short at every point.
-- Saving in the browser, two tabs on one day or on two, a tab that has slept, reloading and Back, old and damaged saves, a phone's width, and clicking at random.
+- That damage to one saved day or weekend costs no other its moves or its best score. That's tried with random damage, and with a save of days that's cut short at every point.
+- Addresses, saving in the browser, two tabs on one day or weekend or on two, a tab that has slept, reloading and Back, old and damaged saves, a phone's width, and clicking at random.
 
 ## The code
 
-`site/src/rules/` has the rules, with no vars or views. `game.stet` has the state, `save.stet` keeps it in the browser, `views/` draws it, `stories.stet` and `advice.stet` have the words, and `weave.stet` lays out the chart. A save is just a day's number and its moves, so a change to the rules or to `almanac.stet` changes how saved days replay. `rules/salvage.stet` reads what it can of a damaged one.
+`site/src/rules/` has the rules, with no vars or views. There, `chronicle.stet` strings days together and `night.stet` says what carries over. `game.stet` has the state, `address.stet` says which day or weekend it is, `save.stet` keeps it in the browser, `views/` draws it, `stories.stet` and `advice.stet` have the words, `weave.stet` lays out a day's chart, and `fortunes.stet` the weekend's. A save is just a number and its moves, so a change to the rules or to `almanac.stet` changes how saved days replay. `rules/salvage.stet` reads what it can of a damaged one.
 
-It uses Stet's look, icons, dialog, popover, tooltips, toasts and zoomable. It leaves out data_table, since the townspeople are eight fixed cards with nothing to sort, and tabs and shortcuts, since every choice is a button on one screen. The page is always light, because the map has its own day and night.
+It uses Stet's look, icons, dialog, popover, tabs, tooltips, toasts and zoomable. It leaves out data_table, since the townspeople are eight fixed cards with nothing to sort, and shortcuts, since every choice is a button on one screen. The page is always light, because the map has its own day and night.

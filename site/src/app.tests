@@ -5,7 +5,7 @@ import ./playing {
 }
 import ./rules/diary { Entry }
 import ./rules/occasion { DayNumber }
-import ./rules/helpers { day_after, random_moves, souffle_friday }
+import ./rules/helpers { day_after, random_moves, souffle_friday, through_idle_sunday }
 import ./rules/town { Person }
 import ./rules/day { Day }
 
@@ -138,4 +138,11 @@ test "clicking at random breaks nothing" {
   set_time_limit(120s)
   tab = open_tab("/?day={each(1..=4)}")
   tab.run_random_steps(120)
+}
+
+test "clicking at random breaks nothing on a Friday night, or at the end of a weekend" {
+  set_time_limit(120s)
+  tab = open_weekend(1, each(souffle_friday(), through_idle_sunday()))
+  look_back(tab)
+  tab.run_random_steps(60)
 }

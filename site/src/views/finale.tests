@@ -1,7 +1,8 @@
 import test_tabs { BrowserTab, css }
 import ../playing { go_on_to, look_back, open_weekend, stay, time_shown }
-import ../rules/helpers { hours_at, republic_friday, through_idle_sunday }
+import ../rules/helpers { hours_at, random_weekend_moves, republic_friday, through_idle_sunday }
 import ../rules/moves { Move }
+import ../rules/town { Place }
 
 with test_tabs
 
@@ -68,4 +69,12 @@ test "a weekend that's lived again shows the best before it, once it's over" {
   look_back(tab)
   expect tab.texts(css(".summary"))[0].starts_with("0 of 24 bedtimes")
   expect tab.texts(css(".best")) == ["Your best before this was 7 happy, with joy +6."]
+}
+
+test "a weekend that was saved with moves that the rules refuse still reaches its verdict" {
+  // The holder can always go to one of the five places, so these are sure to finish a day.
+  day = List.filled_by(14 * 5, index => Move.go(Place.all[index % 5])) + [Move.sleep]
+  tab = open_weekend(1, random_weekend_moves(each(2..=5)) + day + day + day)
+  look_back(tab)
+  expect tab.count(css(".fortune")) == 8
 }
