@@ -11,7 +11,7 @@ It's HTML and SVG, written in Stet, and needs Node 22.15 or later to run or test
 
 ## Open question
 
-May single days' saves gain a field? Damage that turns one day's number into another's can still cost that other day its moves (see Saves). A weekend's entry repeats its number, which rules that out. Days could do the same, but the ticket says that they stay as they are.
+May the luck be left at bedtime with someone who's elsewhere? The ticket for that offer names the glummest person in town, but SPEC.md says that the luck passes only between people in the same place. SPEC.md's rule is kept, so the offer names the glummest of those who are with the holder. On Friday of weekend 1, shake hands with Barnaby and stay fourteen hours: Prudence is on −2 at the Inn, he's at the Bakery, and there's no offer.
 
 ## How to play
 
@@ -24,6 +24,12 @@ Not every day has to be winnable. A one-off search under these rules sent all ei
 ## A long weekend
 
 A weekend is Friday, Saturday and Sunday as one story. `?weekend=N` takes its dice and errands from days N, N+1 and N+2, and day 1 follows 999,999. Friday plays just like day N. Day N links to weekend N, which links back. If an address has both, the weekend wins, even if its number is no good. Not every weekend has to be winnable.
+
+At bedtime on Friday and Saturday, you may leave the luck with the glummest person who's in the same place as the holder. That's the one with the lowest joy, so long as it's below zero and below the holder's, and a tie goes to whoever's card comes first. If there's nobody like that, there's no offer. Sunday and single days have none.
+
+- You can take it once a night, or ignore it. That person takes the luck to bed, and the giver is a former holder like any other.
+- It counts as a handshake at 10 pm, and adds nothing to anyone's hours of luck. It changes no joy, nerve, outcome, shelter or count of happy people.
+- It's saved like any move. Undo, on the bedtime screen, takes it back until you go on to the morning. Once it's been taken, the day's chart has a button that leads back to that screen.
 
 After each day's chart, you go on to the next morning:
 
@@ -45,7 +51,7 @@ A venture's name is on a plate above its bar, in a row that has no marks. It sli
 - A weekend is saved apart from single days and from other weekends. What's said here of a day holds for a weekend too, and one that can't be read starts afresh on Friday.
 - A day that can't be read starts afresh, and every other day keeps its moves and its best score, even if the save is no longer JSON. If nothing can be read, the whole game starts afresh.
 - A notice says which days couldn't be read, or that nothing could, and stays until it's dismissed. The next save keeps the whole damaged text in the browser as `diary.unread` or `weekends.unread`, in place of any earlier one. If there's no room for that, that text is left alone, and its days or weekends go on unsaved.
-- A single day whose number is damaged can't be named. If its number has turned into another saved day's, the page keeps the one whose moves that day allows. If both would do, it has to guess, and keeps the one with more moves, or else the better score. A weekend is saved with its number twice, so if one is damaged, it's named and never taken for another.
+- A single day whose number is damaged can't be named. If its number has turned into another saved day's, the page keeps the one whose moves that day allows. If both would do, it has to guess, and keeps the one with more moves, or else the better score. So that damage can cost the other day its moves. This limit stays, since single days' saves keep their format. A weekend is saved with its number twice, so if one is damaged, it's named and never taken for another.
 - A browser that's killed can lose the last minute of play.
 
 ## Choices that the brief left open
