@@ -202,6 +202,7 @@ fn button_for(move: Move) -> Text {
     :shake(person) => hand_of(person.title)
     :go(place) => css(".destination.{place.name}")
     :sleep => css("button.onward")
+    :leave_luck(person) => "Leave the luck with {person.title}"
   }
 }
 

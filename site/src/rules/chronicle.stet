@@ -2,11 +2,13 @@
 import ./almanac { almanac_for }
 import ./clock { Weekday }
 import ./day { Day, first_day, keeps_the_past }
+import ./kindness { glummest_here }
 import ./morning { first_morning }
 import ./moves { Move, is_allowed, play }
 import ./night { a_wild_success_stays_done, follows, has_won, morning_after }
 import ./occasion { Occasion, days_after }
 import ./tally { Score, score_of }
+import ./town { Person }
 import ./ventures { Venture }
 
 pub type Chronicle { pub readonly occasion: Occasion, pub readonly days: List<Day> }
@@ -85,8 +87,18 @@ pub fn Chronicle.is_over(self) -> Bool {
   @today().is_over() and @days.size == @occasion.mode.days
 }
 
+// Returns the one person that the luck may now be left with, if there is one.
+pub fn Chronicle.offer(self) -> Person? {
+  if not @today().is_over() or @is_over() or @today().now().has_handshake() { return none }
+  glummest_here(@today())
+}
+
 pub spec fn Chronicle.allows(self, move: Move) -> Bool {
-  if move == :sleep { @today().is_over() and not @is_over() } else { is_allowed(@today(), move) }
+  match move {
+    :sleep => @today().is_over() and not @is_over()
+    :leave_luck(person) => @offer() == person
+    else => is_allowed(@today(), move)
+  }
 }
 
 // Returns false, and changes nothing, if the rules don't allow the move.
@@ -95,12 +107,20 @@ pub fn Chronicle.make(edit self, move: Move) -> Bool {
   claim result or identical(self, old self)
   claim if result and move == :sleep {
     @days.size == old @days.size + 1 and @today().is_at_dawn()
+  } else if result and move is :leave_luck(person) {
+    @days.size == old @days.size and @today().holder() == person
   } else {
     // Any other move does to today just what it would do to a single day.
     @days.size == old @days.size and @today() == played(old @today(), move)
   }
 
   today = @days.size - 1
+  if move is :leave_luck(person) {
+    if @offer() != person { return false }
+    @days[today].leave_luck_with(person)
+    return true
+  }
+
   if move != :sleep { return play(edit @days[today], move) }
   if not @today().is_over() or @is_over() { return false }
   morning = morning_after(@today(), Weekday.all[today])

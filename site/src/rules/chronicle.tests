@@ -1,6 +1,6 @@
 import ./helpers {
-  hours_at, random_day, random_moves, random_weekend_moves, republic_friday, souffle_friday,
-  through_boat_saturday, weekend_for,
+  hours_at, inn_friday, late_souffle_friday, random_day, random_moves, random_weekend_moves,
+  republic_friday, souffle_friday, through_boat_saturday, weekend_for,
 }
 import ./occasion { single_day }
 import ./tally { joy_of }
@@ -92,7 +92,7 @@ test "joy, nerve, the luck and who dares what match a plain model all weekend" (
     expect chronicle.make(move)
     day = chronicle.today()
     match move {
-      :shake(person) => holders.push(person)
+      :shake(person) | :leave_luck(person) => holders.push(person)
       :start(venture) => expect not done.has(venture)
       :sleep => {
         joy = joy.map(it => if it < 0 { -(-it).floor_div(2) } else { it.floor_div(2) })
@@ -121,5 +121,72 @@ test "joy, nerve, the luck and who dares what match a plain model all weekend" (
 
     expect joys(chronicle) == joy and nerves(chronicle) == nerve and day.holder() == holders.last()
     expect Person.all.all(it => day.has_held(it) == holders.has(it))
+  }
+}
+
+test "the luck can be left with the glummest person and nobody else, and they wake with it" {
+  var chronicle = weekend_1_after(inn_friday())
+  expect joys(chronicle) == [-1, 1, 0, -2, 0, 0, 0, 0] and chronicle.offer() == :prudence
+  expect not chronicle.make(:leave_luck(:odile)) and not chronicle.make(:shake(:prudence))
+  make_all(edit chronicle, [:leave_luck(:prudence), :sleep])
+  expect chronicle.today().holder() == :prudence and chronicle.today().here() == :green
+  expect joys(chronicle) == [0, 0, 0, -1, 0, 0, 0, 0] and chronicle.today().has_held(:barnaby)
+}
+
+test "a venture that flopped at 10 pm isn't saved by leaving the luck with its owner" {
+  var chronicle = weekend_1_after(late_souffle_friday() + [:leave_luck(:odile)])
+  expect chronicle.today().attempts.map(it => it.fate) == [:flopped]
+  expect joys(chronicle) == [-3, 0, 0, -2, 0, 0, 0, 0]
+  expect chronicle.make(:sleep) and chronicle.today().holder() == :odile
+  expect joys(chronicle)[0] == -1 and nerves(chronicle)[0] == 0
+}
+
+test "a tie goes to the first card, and there's no second offer" {
+  var chronicle = weekend_for(3)
+  make_all(
+    edit chronicle,
+    [Move.shake(:odile), Move.go(:inn), Move.shake(:gus)] + hours_at(:inn, 13),
+  )
+  expect joys(chronicle) == [-2, 1, -1, -2, 0, 0, 0, 0] and chronicle.offer() == :odile
+  expect chronicle.make(:leave_luck(:odile)) and chronicle.offer() is none
+  expect not chronicle.make(:leave_luck(:prudence)) and not chronicle.make(:leave_luck(:odile))
+  expect chronicle.make(:sleep) and chronicle.today().holder() == :odile
+  expect chronicle.today().here() == :bakery and joys(chronicle)[0] == -1
+}
+
+test "the luck can't be left with someone who's elsewhere, however glum they are" {
+  var chronicle = weekend_1_after([Move.shake(:barnaby)] + hours_at(:bakery, 14))
+  expect joys(chronicle)[3] == -2 and chronicle.today().place_of(:prudence) == :inn
+  expect chronicle.offer() is none and not chronicle.make(:leave_luck(:prudence))
+
+  // Odile's soufflé keeps her at the Bakery, so she's the glummest of those who are there.
+  chronicle = weekend_1_after(hours_at(:inn, 8) + [:shake(:gus)] + hours_at(:bakery, 6))
+  expect joys(chronicle) == [-1, 1, 0, -2, 0, 0, 0, 0] and chronicle.offer() == :odile
+}
+
+test "the offer matches a plain model at every turn, and taking it moves only the luck" (
+  seed: u16,
+) {
+  var chronicle = weekend_for(seed)
+  for move in random_weekend_moves(seed) {
+    before = copy chronicle
+    expect chronicle.make(move)
+    (day, joy) = (chronicle.today(), joys(chronicle))
+    is_taken = move is :leave_luck(_)
+    if is_taken {
+      expect joy == joys(before) and nerves(chronicle) == nerves(before)
+      expect day.attempts == before.today().attempts and chronicle.score() == before.score()
+    }
+
+    var glummest: Person? = none, lowest = 0
+    for index, person in Person.all {
+      is_glummer = joy[index] < lowest and joy[index] < joy[Int(day.holder())]
+      if is_glummer and day.place_of(person) == day.here() {
+        (glummest, lowest) = (person, joy[index])
+      }
+    }
+
+    is_open = day.hour() == 14 and chronicle.weekday() != :sunday and not is_taken
+    expect chronicle.offer() == if is_open { glummest } else { none }
   }
 }

@@ -317,6 +317,16 @@ pub fn Day.shake(edit self, other: Person) -> Bool {
   true
 }
 
+// The day's last handshake, after 10 pm has struck. A weekend says when it's offered, and to whom.
+pub fn Day.leave_luck_with(edit self, other: Person) {
+  proved require @is_over() and not @now().has_handshake() and @place_of(other) == @here()
+
+  claim @attempts == old @attempts and @scenes.size == old @scenes.size
+  claim @now() == Scene { ..old @now(), holder: other }
+
+  @scenes[last_hour].holder = other
+}
+
 // A venture keeps its owner where it is until it resolves.
 pub fn Day.can_go(self, destination: Place) -> Bool {
   // The player is never stuck: they can always stay, and can walk anywhere when they're free.

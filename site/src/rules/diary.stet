@@ -53,7 +53,9 @@ pub fn Diary.record(edit self, occasion: Occasion, move: Move) -> Bool {
 }
 
 // Once the clock has struck, the dice have been seen, so only this hour's moves can be taken back.
-pub fn Entry.can_undo(self) -> Bool { @moves.last() is some(:start(_) | :shake(_)) }
+pub fn Entry.can_undo(self) -> Bool {
+  @moves.last() is some(:start(_) | :shake(_) | :leave_luck(_))
+}
 
 pub fn Diary.undo(edit self, occasion: Occasion) {
   spec number = occasion.number

@@ -1,4 +1,4 @@
-import ./helpers { souffle_friday, through_boat_saturday, through_idle_sunday }
+import ./helpers { inn_friday, souffle_friday, through_boat_saturday, through_idle_sunday }
 import ./occasion { single_day, weekend }
 
 fn wait_in_the_bakery(edit diary: Diary, hours: Int) {
@@ -59,4 +59,22 @@ test "a night that the rules refuse isn't taken for this morning" {
   diary.entries[1] = Entry { moves: souffle_friday() + [:sleep, :go(:inn), :sleep, :go(:inn)] }
   diary.start_over(weekend(1), :this_morning)
   expect diary.entry(1).moves == souffle_friday() + [:sleep]
+}
+
+test "leaving the luck can be undone until the morning, and then outlasts starting that day over" {
+  var diary = weekend_1_diary(inn_friday() + [:leave_luck(:prudence)])
+  for _ in 0..2 { diary.undo(weekend(1)) }
+  expect diary.entry(1).moves == inn_friday()
+
+  night = inn_friday() + [:leave_luck(:prudence), :sleep]
+  diary = weekend_1_diary(night + [:go(:green)])
+  diary.start_over(weekend(1), :this_morning)
+  diary.undo(weekend(1))
+  expect diary.entry(1).moves == night
+}
+
+test "a single day has no luck to leave" {
+  var diary = Diary {}
+  for move in inn_friday() { expect diary.record(single_day(1), move) }
+  expect not diary.record(single_day(1), :leave_luck(:prudence))
 }

@@ -44,11 +44,16 @@ pub fn random_day(seed: Int) -> Day { day_after(seed, random_moves(seed)) }
 // Seed 0 stands for the weekend that runs past the last day.
 pub fn weekend_for(seed: Int) -> Chronicle { Chronicle(weekend(DayNumber.of(seed) else 999_999)) }
 
-// Returns the moves of a whole weekend that's played at random.
+// Returns the moves of a whole weekend that's played at random. It takes about half of the offers
+// to leave the luck.
 pub fn random_weekend_moves(seed: Int) -> List<Move> {
   var chronicle = weekend_for(seed), rng = random.stream(seed, 1), moves = List<Move>()
   while not chronicle.is_over() {
-    move = rng.choice(allowed_moves(chronicle.today())) else Move.sleep
+    move = match chronicle.offer() {
+      some(person) if rng.below(2) == 0 => Move.leave_luck(person)
+      else => rng.choice(allowed_moves(chronicle.today())) else Move.sleep
+    }
+
     expect chronicle.make(move)
     moves.push(move)
   }
@@ -66,7 +71,7 @@ pub fn random_weekend(seed: Int) -> List<Day> {
 pub fn random_turns(seed: Int) -> List<Day> {
   var chronicle = weekend_for(seed), turns = List<Day>()
   for move in random_weekend_moves(seed) {
-    if move != :sleep { turns.push(chronicle.today()) }
+    if not chronicle.today().is_over() { turns.push(chronicle.today()) }
     expect chronicle.make(move)
   }
 
@@ -92,6 +97,14 @@ pub fn republic_friday() -> List<Move> {
     + hours_at(:bakery, 2)
     + [:shake(:kit)]
     + hours_at(:bakery, 12)
+}
+
+// On this Friday of weekend 1, Barnaby ends at the Inn with Prudence on −2 and Odile on −1.
+pub fn inn_friday() -> List<Move> { [Move.shake(:barnaby)] + hours_at(:inn, 14) }
+
+// On this one, the soufflé flops at 10 pm, with Barnaby beside Odile and Prudence at the Inn.
+pub fn late_souffle_friday() -> List<Move> {
+  hours_at(:bakery, 11) + [:start(:souffle), :shake(:barnaby)] + hours_at(:bakery, 3)
 }
 
 // Returns the moves of a whole day that's played at random.

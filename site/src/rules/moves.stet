@@ -6,8 +6,9 @@ import ./tally { joy_of, the_lucky_lose_nothing }
 import ./town { Person, Place }
 import ./ventures { Venture }
 
-// `sleep` goes on to a weekend's next morning, so it's never a move within a day.
-pub type Move = start(Venture) | shake(Person) | go(Place) | sleep
+// `leave_luck` is made at a weekend's bedtime, and `sleep` goes on to its next morning, so neither
+// is ever a move within a day.
+pub type Move = start(Venture) | shake(Person) | go(Place) | sleep | leave_luck(Person)
 pub Move is Json
 
 pub spec fn is_allowed(day: Day, move: Move) -> Bool {
@@ -15,7 +16,7 @@ pub spec fn is_allowed(day: Day, move: Move) -> Bool {
     :start(venture) => day.obstacle_to(venture) is none
     :shake(person) => day.can_shake(person)
     :go(place) => day.can_go(place)
-    :sleep => false
+    :sleep | :leave_luck(_) => false
   }
 }
 
@@ -45,7 +46,7 @@ pub fn play(edit day: Day, move: Move) -> Bool {
       :shake(_) => day.attempts == old day.attempts
       :go(place) => day.here() == place
         and every attempt in day.attempts[old day.attempts.size..] { attempt.is_own_idea }
-      :sleep => false
+      :sleep | :leave_luck(_) => false
     }
   }
 
@@ -53,6 +54,6 @@ pub fn play(edit day: Day, move: Move) -> Bool {
     :start(venture) => day.start(venture)
     :shake(person) => day.shake(person)
     :go(place) => day.go(place)
-    :sleep => false
+    :sleep | :leave_luck(_) => false
   }
 }

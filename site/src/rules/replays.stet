@@ -23,7 +23,7 @@ pub spec fn after_moves(start: Chronicle, moves: [Move]) -> Chronicle {
   claim result.occasion == start.occasion
 
   // Leaving out a last move that's a venture or a handshake leaves the clock as it is.
-  claim if moves.last() is some(:start(_) | :shake(_)) {
+  claim if moves.last() is some(:start(_) | :shake(_) | :leave_luck(_)) {
     is_same_time(result, after_moves(start, moves[..moves.size - 1]))
   }
 
@@ -43,7 +43,8 @@ pub spec fn is_same_time(one: Chronicle, other: Chronicle) -> Bool {
 }
 
 pub proof fn a_choice_takes_no_time(occasion: Occasion, moves: [Move], earlier: [Move]) {
-  require moves.last() is some(:start(_) | :shake(_)) and earlier == moves[..moves.size - 1]
+  require moves.last() is some(:start(_) | :shake(_) | :leave_luck(_))
+    and earlier == moves[..moves.size - 1]
 
   claim is_same_time(replay(occasion, earlier), replay(occasion, moves))
 
