@@ -113,13 +113,13 @@ view Stage(chronicle: Chronicle) {
   if chronicle.weekday() == :sunday and @day.is_over() and @is_looking_back {
     <Finale chronicle={chronicle}/>
   } else if @day.is_over() and @is_looking_back {
-    <Evening chronicle={chronicle}/>
+    <Evening chronicle={chronicle} on.return_to_bedtime={@is_looking_back = false}/>
   } else {
     <div class="daytime">
       <div class="stage"><TownMap day={@day}/><News day={@day} weekday={chronicle.weekday()}/></div>
       <div class="controls">
         if @day.is_over() {
-          <Bedtime day={@day} on.look_back={@is_looking_back = true}/>
+          <Bedtime day={@day} offer={chronicle.offer()} on.look_back={@is_looking_back = true}/>
         } else {
           <Choices day={@day}/>
         }

@@ -37,6 +37,8 @@ pub action go(destination: Place) {
   if make(:go(destination)) { await sleep(walking_time) }
 }
 
+pub fn leave_luck_with(person: Person) { _ = make(:leave_luck(person)) }
+
 pub fn sleep_until_morning() { _ = make(:sleep) }
 
 pub fn undo() {

@@ -105,9 +105,11 @@ pub fn go_on_to(tab: BrowserTab, weekday: Str) {
   tab.click("On to {weekday}")
 }
 
-// The smallest words on a chart are 12 of its 1306 across. A line's box is taller than its letters.
+// The smallest words on a chart are 12 of its own units. A line's box is taller than its letters.
 pub fn expect_a_readable_chart(tab: BrowserTab) {
-  expect tab.bounding_box(css(".weave")).width * 12.0 / 1306.0 >= 10.0
+  view_box = tab.attribute(css(".weave"), "viewBox") else panic("a chart has a viewBox")
+  units = view_box.words().list()[2].to_float() else panic("its width is a number")
+  expect tab.bounding_box(css(".weave")).width * 12.0 / units >= 10.0
   expect tab.bounding_boxes(css(".weave text")).all(words => words.height >= 11.0)
   expect not tab.overflows_horizontally(css("html"))
 }

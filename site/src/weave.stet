@@ -80,6 +80,13 @@ pub fn x_at(hour: Int) -> Int { left_margin + hour * hour_width }
 // A handshake comes just after the clock strikes, and so after any venture that resolves then.
 pub fn handshake_x(hour: Int) -> Int { x_at(hour) + level_after }
 
+// A handshake at bedtime comes after the last hour's line, so the chart grows this much to hold it.
+pub fn Weave.overhang(self) -> Int {
+  if @scenes.get(last_hour) is some(bedtime) and bedtime.has_handshake() { level_after } else { 0 }
+}
+
+pub fn Weave.width(self) -> Int { chart_width + @overhang() }
+
 pub fn Weave.bottom(self) -> Int { axis_height + @bands.sum(band => band.height) }
 
 pub fn Weave.y_of(self, person: Person, hour: Int) -> Int {
@@ -101,7 +108,8 @@ pub fn Weave.luck(self) -> Text {
     path.add(" H{handshake_x(hour)} V{@y_of(scene.holder, hour)} {@curve(scene.holder, hour)}")
   }
 
-  path + " H{x_at(@scenes.size - 1)}"
+  if @overhang() == 0 { return path + " H{x_at(@scenes.size - 1)}" }
+  path + " H{handshake_x(last_hour)} V{@y_of(@scenes[last_hour].holder, last_hour)}"
 }
 
 fn Weave.curve(self, person: Person, hour: Int) -> Text {

@@ -107,6 +107,15 @@ pub fn late_souffle_friday() -> List<Move> {
   hours_at(:bakery, 11) + [:start(:souffle), :shake(:barnaby)] + hours_at(:bakery, 3)
 }
 
+// Odile has the luck all weekend, apart from Saturday, at whose end Barnaby leaves it with her.
+pub fn kind_saturday_weekend() -> List<Move> {
+  hours_at(:bakery, 14)
+    + [:sleep, :shake(:barnaby)]
+    + hours_at(:inn, 14)
+    + [:leave_luck(:odile), :sleep]
+    + hours_at(:playhouse, 14)
+}
+
 // Returns the moves of a whole day that's played at random.
 pub fn random_moves(day_number: Int) -> List<Move> {
   var day = first_day(almanac_for(day_number))

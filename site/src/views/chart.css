@@ -2,7 +2,7 @@
 .followers { --portrait: 1.4rem; display: flex; flex-wrap: wrap; justify-content: center; align-items: center; gap: 0.35rem; font-size: 0.85rem }
 .followers [aria-pressed=true] { background: var(--gold); color: var(--ink) }
 
-/* The smallest words are 12 of the drawing's 1306 across, so at this width they're over 10 pixels. */
+/* The smallest words are 12 of at most 1323 across, so at this width they're over 10 pixels. */
 .scroller { overflow-x: auto }
 .scroller > :global(.zoomable) { min-width: 1120px }
 

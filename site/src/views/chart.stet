@@ -7,7 +7,7 @@ import ../rules/day { Day, Scene }
 import ../rules/tally { joy_from, joy_of }
 import ../rules/town { Person }
 import ../stories { ending_of, story_of }
-import ../weave { Plate, Weave, chart_width, handshake_x, plate_height, x_at }
+import ../weave { Plate, Weave, handshake_x, plate_height, x_at }
 import ./figures { Clover, Head, Portrait }
 
 const room_for_zoom_buttons = 50
@@ -30,7 +30,11 @@ pub view Chart(day: Day) {
         </button>
       }
     </div>
-    <Frame height={@layout.bottom()} label="Eight lives as threads, which are told in words below">
+    <Frame
+      width={@layout.width()}
+      height={@layout.bottom()}
+      label="Eight lives as threads, which are told in words below"
+    >
       <Grid layout={@layout}/>
       <g class="lives"><Lives day={day} layout={@layout} followed={@followed}/></g>
     </Frame>
@@ -38,13 +42,13 @@ pub view Chart(day: Day) {
   </section>
 }
 
-// Holds a drawing that's `chart_width` wide. It scrolls sideways sooner than shrink the words.
-pub view Frame(height: Int, label: Str, children: view()) {
+// Holds a drawing, and scrolls sideways sooner than shrink the words.
+pub view Frame(width: Int, height: Int, label: Str, children: view()) {
   <div class="scroller" role="group" aria-label="The chart’s frame" tabindex="0">
     <Zoomable label="Chart" most={5.0}>
       <svg
         class="weave"
-        viewBox="0 0 {chart_width} {height + room_for_zoom_buttons}"
+        viewBox="0 0 {width} {height + room_for_zoom_buttons}"
         role="img"
         aria-label={label}
       >
@@ -59,7 +63,7 @@ view Grid(layout: Weave) {
     <rect
       class="band {band.place.name}"
       y={band.top + 2}
-      width={chart_width}
+      width={layout.width()}
       height={band.height - 4}
       rx="10"
     />
@@ -130,11 +134,19 @@ view Life(day: Day, layout: Weave, person: Person) {
     stroke={person.color}
     d={layout.thread(person, @touched, day.hour())}
   />
+  if layout.overhang() > 0 {
+    <path
+      class="thread"
+      class.untouched={not day.has_held(person)}
+      stroke={person.color}
+      d="M{x_at(last_hour)} {layout.y_of(person, last_hour)}h{layout.overhang()}"
+    />
+  }
   <g transform="translate({x_at(0) - 14} {layout.y_of(person, 0)})">
     <g transform="translate(0 2) scale(0.6)"><Head person={person} joy={@memory.joy}/></g>
     <text class="who" x="-15" y="5" text-anchor="end">{person.title}</text>
   </g>
-  <g transform="translate({x_at(day.hour()) + 24} {layout.y_of(person, day.hour())})">
+  <g transform="translate({x_at(day.hour()) + layout.overhang() + 24} {layout.y_of(person, day.hour())})">
     <g transform="translate(0 2) scale(0.6)"><Head person={person} joy={joy_of(day, person)}/></g>
     <text class="who" x="15" y="5">{person.title}</text>
   </g>

@@ -1,9 +1,10 @@
 import test_tabs { BoundingBox, BrowserTab, css, open_tab, wait }
 import ../playing {
-  expect_a_readable_chart, leave_souffle_for, look_back, open_saved, play_busy_day, stay,
+  expect_a_readable_chart, leave_souffle_for, look_back, open_saved, open_weekend, play_busy_day,
+  stay,
 }
 import ../rules/diary
-import ../rules/helpers { random_day, random_moves }
+import ../rules/helpers { inn_friday, late_souffle_friday, random_day, random_moves }
 import ../rules/occasion { DayNumber }
 
 with test_tabs
@@ -214,4 +215,33 @@ test "on a phone, the words can be read, and a finger scrolls the chart and not 
   wait(1s)
   expect tab.bounding_box(css(".weave")).x < chart.x - 200.0
   expect tab.bounding_box(css("h1")).x == title.x
+}
+
+test "luck that's left at bedtime is a handshake at 10 pm, where both threads and the luck end" {
+  tab = open_weekend(1, inn_friday() + [:leave_luck(:prudence)])
+  look_back(tab)
+  expect tab.count(css(".handshake")) == 2
+  last = `.handshake[data-tip="10 pm: Barnaby passes the luck to Prudence"]`
+
+  // 10 pm is at 132 + 14 × 76, and a handshake is 17 further. They're two lanes apart at the Inn.
+  expect attribute(tab, last, "transform") == "translate(1213 0)"
+  expect attribute(tab, "{last} path", "d") == "M-2 547V627h4V547z"
+  expect attribute(tab, ".luck.halo", "d").ends_with(" 547 H1213 V627")
+  expect tab.count(css(`.barnaby [d="M1196 547h17"], .prudence [d="M1196 627h17"]`)) == 2
+  expect tab.count(css(`.thread[d$=h17]:not(.untouched)`)) == 3
+}
+
+test "a handshake at 10 pm covers no face, name or seal, and its chart can be read on a phone" {
+  set_time_limit(120s)
+  moves =
+    each(inn_friday() + [:leave_luck(:prudence)], late_souffle_friday() + [:leave_luck(:odile)])
+  tab = open_weekend(1, moves)
+  look_back(tab)
+  tab.resize(390, 800)
+  expect_a_readable_chart(tab)
+  last = ".handshake[data-tip^='10 pm']"
+  expect tab.count(css(last)) == 1
+  expect not is_any_name_under(tab, last, css(".weave .head, .who, .caption, .span .seal"))
+  chart = tab.bounding_box(css(".weave"))
+  expect boxes(tab, ".who").all(name => name.x + name.width < chart.x + chart.width)
 }

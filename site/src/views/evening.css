@@ -1,7 +1,9 @@
 .bedtime { --portrait: 6rem; display: grid; justify-items: center; gap: 0.8rem; padding: 3rem 1.5rem; background: linear-gradient(#151a45, #383b7d); color: var(--paper); border-radius: 14px; text-align: center }
 .bedtime :global(.portrait) { padding: 0.7rem; background: var(--gold); border-radius: 50%; box-shadow: 0 0 2rem #ffd54a99; overflow: visible }
-.bedtime h2 { font-size: 1.5rem }
-.bedtime button { background: var(--gold); color: var(--ink) }
+.bedtime h2 { font-size: 1.5rem; outline: none }
+.bedtime .primary { background: var(--gold); color: var(--ink) }
+.kindness { display: grid; place-items: center; min-height: 2.75rem }
+.back { justify-self: start }
 
 :global(.evening) { display: grid; grid-template-columns: minmax(0, 1fr); gap: 0.8rem }
 .verdict { display: flex; flex-wrap: wrap; justify-content: space-between; align-items: center; gap: 0.7rem 1.5rem; padding: 0.8rem 1.2rem; background: linear-gradient(110deg, #151a45, #383b7d); color: var(--paper); border-radius: 14px }
@@ -9,8 +11,8 @@
 .summary, .best { font-size: 0.88rem }
 .summary :global(b) { display: block }
 .tomorrow { display: flex; flex-wrap: wrap; gap: 0.5rem }
-.tomorrow button { background: #ffffff26; color: var(--paper) }
-.tomorrow button:hover { background: #ffffff40 }
+.tomorrow button, .bedtime button:not(.primary) { background: #ffffff26; color: var(--paper) }
+.tomorrow button:hover, .bedtime button:not(.primary):hover { background: #ffffff40 }
 .onward { background: var(--gold); color: var(--ink); font-weight: 700 }
 
 :global(.epilogues) { display: grid; grid-template-columns: repeat(auto-fit, minmax(16.5rem, 1fr)); gap: 0.7rem }

@@ -1,6 +1,8 @@
 import test_tabs { BrowserTab, css }
 import ../playing { go_on_to, look_back, open_weekend, stay, time_shown }
-import ../rules/helpers { hours_at, random_weekend_moves, republic_friday, through_idle_sunday }
+import ../rules/helpers {
+  hours_at, kind_saturday_weekend, random_weekend_moves, republic_friday, through_idle_sunday,
+}
 import ../rules/moves { Move }
 import ../rules/town { Place }
 
@@ -77,4 +79,24 @@ test "a weekend that was saved with moves that the rules refuse still reaches it
   tab = open_weekend(1, random_weekend_moves(each(2..=5)) + day + day + day)
   look_back(tab)
   expect tab.count(css(".fortune")) == 8
+}
+
+test "luck that's left on Saturday night is a handshake in the verdict, and no hour of luck" {
+  tab = open_weekend(1, kind_saturday_weekend())
+  expect tab.texts(css(".joy")).join(" ").replace("joy ", "") == "0 −1 −2 0 +1 0 0 0"
+  expect tab.texts(css(".bedtime button")) == ["See how the lives crossed"]
+  look_back(tab)
+  expect tab.texts(css(".summary"))[0].starts_with(
+    "1 of 24 bedtimes were happy (0, 0 and 1), and the town’s joy on Sunday night is −2. "
+      + "It took 2 handshakes and"
+  )
+  expect tab.texts(css(".travels p")) == [
+    "Friday. Odile woke with it, and kept it all day.",
+    "Saturday. Odile woke with it. It passed to Barnaby at 8 am and to Odile at 10 pm. Odile took it to bed.",
+    "Sunday. Odile woke with it, and kept it all day.",
+  ]
+  expect tab.texts(css(".epilogue small"))[..2] == ["lucky for 28 hours", "lucky for 14 hours"]
+  tab.click(css("[role=tab]", text: "Saturday"))
+  expect tab.has_text(css(".headline"), "It took 2 handshakes")
+    and tab.count(css(".handshake")) == 2
 }

@@ -26,3 +26,8 @@ strong { flex: 1; font-size: 0.88rem }
 @media (max-width: 46rem), (62rem < width < 72rem) {
   .roster { grid-template-columns: repeat(2, minmax(0, 1fr)) }
 }
+
+/* On the narrowest phones, a long name and its joy don't fit on one line. */
+@media (max-width: 22rem) {
+  header, footer { flex-wrap: wrap }
+}

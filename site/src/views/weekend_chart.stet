@@ -18,6 +18,7 @@ pub view WeekendChart(days: [Day]) {
 
   <section class="chart" aria-label="The chart of the weekend">
     <Frame
+      width={chart_width}
       height={bottom}
       label="Everyone’s joy and luck over three days, which are told in words below"
     >

@@ -1,6 +1,9 @@
 import test_tabs { BrowserTab, css }
 import ../playing { expect_a_readable_chart, look_back, open_weekend }
-import ../rules/helpers { hours_at, random_weekend_moves, republic_friday, through_idle_sunday }
+import ../rules/helpers {
+  hours_at, inn_friday, kind_saturday_weekend, random_weekend_moves, republic_friday,
+  through_idle_sunday,
+}
 import ../rules/moves { Move }
 import ../rules/occasion { DayNumber }
 
@@ -52,4 +55,18 @@ test "on a phone, every chart of a weekend can be read, and nothing covers the w
     tab.click(css("[role=tab]", text: weekday.title))
     expect_a_readable_chart(tab)
   }
+}
+
+test "luck that's left at bedtime changes rows at 10 pm" {
+  tab = chart_of(1, kind_saturday_weekend())
+  expect stint_of(tab, :barnaby) == "520 120 308" and tab.count(css(".weave .stint.odile")) == 2
+  expect tab.count(css(".weave .pass")) == 2
+  expect tab.count(css(`.pass[d="M520 83V153"], .pass[d="M828 153V83"]`)) == 2
+}
+
+test "someone who's left the luck and passes it on at 8 am has it for just the night" {
+  idle_day = hours_at(:inn, 14)
+  saturday = [Move.leave_luck(:prudence), Move.sleep, Move.shake(:winnie)] + idle_day
+  tab = chart_of(1, inn_friday() + saturday + [:sleep] + idle_day)
+  expect stint_of(tab, :prudence) == "448 260 72"
 }
