@@ -66,6 +66,13 @@ view WeekendRules() {
     "Ventures can be tried afresh each day, but a wild one that has succeeded is done for the weekend."
   </p>
   <p>
+    <b>"One last kindness. "</b>
+    "At bedtime on Friday and Saturday, you may leave the luck with the glummest person who’s where you are, if their joy is below zero and below yours. "
+    "A tie goes to whoever’s card comes first. "
+    "It counts as a handshake at {time_of(last_hour)}, too late to change how the day went, but they wake with the luck. "
+    "You can do it once a night, and undo it on the bedtime screen until you go on to the morning."
+  </p>
+  <p>
     <b>"Every bedtime counts. "</b>
     "The score is happy bedtimes out of {Mode.weekend.bedtimes()}, and Sunday night’s total joy breaks ties. "
     "Undo never crosses a night, but you can start over from this morning or from Friday morning, and keep your best finished score."

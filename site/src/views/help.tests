@@ -26,3 +26,9 @@ test "the rules explain the weekend" with test_tabs {
     expect tab.has_text(css(".help"), rule)
   }
 }
+
+test "the rules explain leaving the luck" with test_tabs {
+  tab = open_tab("/")
+  tab.click("How to play")
+  expect tab.has_text(css(".help"), "leave the luck with the glummest person who’s where you are")
+}
