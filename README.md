@@ -61,7 +61,7 @@ A venture's name is on a plate above its bar, in a row that has no marks. It sli
 - People remember every success of their own, lucky or not, and forget their flops. A former holder with nothing to remember still tries their modest venture.
 - A friend who holds the luck when a venture resolves is sheltered, and loses nothing by its flop. That covers every flop of the hour, wherever they are, and a handshake after the clock strikes neither gives shelter nor takes it away. The venture still flops, its owner still pays, and a success is shared as usual. Saved days replay under this rule, but a stored best score is never worked out again.
 - A venture can be tried once a day, keeps its owner in place, and can't be started if it would end after 10 pm.
-- Undo takes back this hour's ventures and handshake, and never an hour.
+- Undo takes back this hour's ventures and handshake, and never an hour. The bedtime screen has it only while there's a last kindness to take back.
 - Starting over always asks first, since even a finished day has its chart to lose.
 - Going on to the next morning is a move, so it's saved, and only starting over from Friday brings the evening back.
 - An epilogue gives the joy that someone woke with unless that was 0.
@@ -75,19 +75,21 @@ A venture's name is on a plate above its bar, in a row that has no marks. It sli
 
 These are proved for every day and weekend, and every order of moves, in `site/src/rules/`.
 
-- **Exactly one person holds the luck.** Each hour names one holder, so the type allows nothing else. It starts with whoever the day or the Friday drew, and only a handshake passes it. A night never does.
-- **It passes only between people in the same place.** Until the day is over, the holder can shake hands with anyone who's there, once an hour. A handshake moves nobody.
+- **Exactly one person holds the luck.** Each hour names one holder, so the type allows nothing else. It starts with whoever the day or the Friday drew, and only a handshake passes it, which includes leaving it at bedtime. A night never does.
+- **It passes only between people in the same place.** Until the day is over, the holder can shake hands with anyone who's there, once an hour. A handshake moves nobody. That the two are in the same place holds at bedtime too.
 - **A venture is guaranteed if, and only if, its owner is lucky when it resolves.** Otherwise it succeeds just when its die meets the odds. It resolves exactly when its hours are up, by the end of the day.
 - **Nobody's joy falls in an hour through which they hold the luck.** A friend is sheltered just when the venture flops and they're lucky as it resolves. The rules here for outcomes, nerve and movement hold with or without shelter.
 - **Former holders choose by their remembered successes.** Of their ventures that are untried today, aren't done for the weekend and that there's time for, they pick the longest odds that they have the nerve for, head there, and start it. That counts the nerve that they woke with. With none, and no success since, they pick nothing above modest. Anyone with nothing to try runs their errands.
 - **A morning follows from the night before** by the four rules under "A long weekend", with the dice and errands of the next day's number. The player can go on just when a Friday or a Saturday is over, and no move changes an earlier day.
+- **The luck can be left just when, and with whom, "A long weekend" says,** and so once a night at most. It never goes to anyone who's better off than the giver, and never changes hands at 10 pm on a Sunday or a single day.
+- **Leaving the luck changes nobody's joy, nerve or place,** no outcome or shelter, no day's score, and nothing about who held it before 10 pm. Counting handshakes and hours of luck for the page is only tested.
 - **No wild venture succeeds twice in a weekend.**
 - No move changes the day's dice or errands, who was lucky, where anyone was, when a venture started, how it turned out or who was sheltered.
 - A venture is tried at most once a day. People do one at a time, and stay with it until it resolves. Nobody has one unless the luck has reached them.
 - The holder can start a venture just when it's theirs, untried today and not done for the weekend, they're free and at its place, and they have the time and the nerve. Until the day is over they can always stay, and can walk anywhere when they're free.
 - A venture's owner and its friend gain or lose just its stakes, except that a sheltered friend loses nothing. Nobody else gains or loses by it. No success lowers anyone's joy, and no flop raises it. The score adds these to the joy that people woke with, and counts those above zero as happy. A weekend's adds up its happy bedtimes, and takes the last day's joy.
 - A move that the rules allow starts the venture, shakes the hand or goes to the place that it names.
-- A move is added to the save just when the rules allow it, and a save is replayed in order, leaving out any move that they refuse. Undo takes back the last venture or handshake, and never an hour or a night. Starting over keeps the best finished score, and from this morning it takes back all of today and nothing earlier. None of these touches the moves or the score of another day, or in a weekend, of another weekend. That days and weekends are kept apart from each other is only tested.
+- A move is added to the save just when the rules allow it, and a save is replayed in order, leaving out any move that they refuse. Undo takes back the last venture or handshake, including one at bedtime, and never an hour or a night. Starting over keeps the best finished score, and from this morning it takes back all of today and nothing earlier. None of these touches the moves or the score of another day, or in a weekend, of another weekend. That days and weekends are kept apart from each other is only tested.
 
 One claim is about the page, in `site/src/app.stet`: it never starts a day over until it has asked a question and been told yes, and a weekend goes back only to the morning that its question returned. That doesn't cover the question's words or buttons, or which day it's about.
 
@@ -103,6 +105,7 @@ One claim is about the page, in `site/src/app.stet`: it never starts a day over 
 - That the dice are fair, that a sample day still draws the dice and errands that it was published with, and that each of days 1 to 8 can end with everyone happy.
 - The advice. At every turn of weekends that are played at random, the ventures' cards, the last chances, the labels on hands and what's said of those left behind are compared with what happens when real moves are tried. Any venture that's due within two hours, and that staying an hour would put beyond saving, has a warning.
 - All that the page shows: the map, the advice, the news, the charts and the epilogues are read back and compared with answers worked out by hand.
+- That the offer to leave the luck works by keyboard and on a phone, and that a weekend in which it's ignored plays as it did before there was one.
 - That no mark covers a name on a chart, and that its words can be read at a width of 390 pixels.
 - That nothing on the chart covers a friend's share or the umbrella that marks a shelter, and that no tooltip says something that only a mouse can find out.
 - That a screen reader is given every line on a choice, and that each card names the right place. No real screen reader has been tried.
@@ -111,6 +114,6 @@ One claim is about the page, in `site/src/app.stet`: it never starts a day over 
 
 ## The code
 
-`site/src/rules/` has the rules, with no vars or views. There, `chronicle.stet` strings days together and `night.stet` says what carries over. `game.stet` has the state, `address.stet` says which day or weekend it is, `save.stet` keeps it in the browser, `views/` draws it, `stories.stet` and `advice.stet` have the words, `weave.stet` lays out a day's chart, and `fortunes.stet` the weekend's. A save is just a number and its moves, so a change to the rules or to `almanac.stet` changes how saved days replay. `rules/salvage.stet` reads what it can of a damaged one.
+`site/src/rules/` has the rules, with no vars or views. There, `chronicle.stet` strings days together, `kindness.stet` picks who the luck can be left with, and `night.stet` says what carries over. `game.stet` has the state, `address.stet` says which day or weekend it is, `save.stet` keeps it in the browser, `views/` draws it, `stories.stet` and `advice.stet` have the words, `weave.stet` lays out a day's chart, and `fortunes.stet` the weekend's. A save is just a number and its moves, so a change to the rules or to `almanac.stet` changes how saved days replay. `rules/salvage.stet` reads what it can of a damaged one.
 
 It uses Stet's look, icons, dialog, popover, tabs, tooltips, toasts and zoomable. It leaves out data_table, since the townspeople are eight fixed cards with nothing to sort, and shortcuts, since every choice is a button on one screen. The page is always light, because the map has its own day and night.

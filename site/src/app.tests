@@ -5,7 +5,7 @@ import ./playing {
 }
 import ./rules/diary { Entry }
 import ./rules/occasion { DayNumber }
-import ./rules/helpers { day_after, random_moves, souffle_friday, through_idle_sunday }
+import ./rules/helpers { day_after, inn_friday, random_moves, souffle_friday, through_idle_sunday }
 import ./rules/town { Person }
 import ./rules/day { Day }
 
@@ -145,4 +145,10 @@ test "clicking at random breaks nothing on a Friday night, or at the end of a we
   tab = open_weekend(1, each(souffle_friday(), through_idle_sunday()))
   look_back(tab)
   tab.run_random_steps(60)
+}
+
+test "clicking at random breaks nothing once the luck has been left" {
+  set_time_limit(120s)
+  tab = open_weekend(1, inn_friday() + [:leave_luck(:prudence)])
+  tab.run_random_steps(40)
 }

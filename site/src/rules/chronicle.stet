@@ -1,13 +1,13 @@
 // An occasion as far as it has been played: one day, or up to three with a night between each.
 import ./almanac { almanac_for }
-import ./clock { Weekday }
+import ./clock { Weekday, last_hour }
 import ./day { Day, first_day, keeps_the_past }
 import ./kindness { glummest_here }
 import ./morning { first_morning }
 import ./moves { Move, is_allowed, play }
 import ./night { a_wild_success_stays_done, follows, has_won, morning_after }
 import ./occasion { Occasion, days_after }
-import ./tally { Score, score_of }
+import ./tally { Score, joy_of, score_of }
 import ./town { Person }
 import ./ventures { Venture }
 
@@ -23,6 +23,10 @@ pub type Chronicle { pub readonly occasion: Occasion, pub readonly days: List<Da
   claim every index in 1..@days.size {
     @days[index - 1].is_over()
       and follows(@days[index - 1], Weekday.all[index - 1], @days[index].morning)
+  }
+  // The luck changes hands at 10 pm only if there's a morning to come.
+  claim every index, day in @days {
+    if day.is_over() and day.now().has_handshake() { index + 1 < @occasion.mode.days }
   }
   // Playing on never changes an earlier day, and only adds to this one.
   claim every method {
@@ -89,6 +93,13 @@ pub fn Chronicle.is_over(self) -> Bool {
 
 // Returns the one person that the luck may now be left with, if there is one.
 pub fn Chronicle.offer(self) -> Person? {
+  // It's made at bedtime on Friday and Saturday, until the luck has changed hands.
+  spec is_open = @occasion.mode == :weekend
+    and @days.size <= 2
+    and @today().scenes.size == last_hour + 1
+    and @today().holder() == @today().scenes[last_hour - 1].holder
+  claim result == if is_open { glummest_here(@today()) } else { none }
+
   if not @today().is_over() or @is_over() or @today().now().has_handshake() { return none }
   glummest_here(@today())
 }
@@ -108,10 +119,18 @@ pub fn Chronicle.make(edit self, move: Move) -> Bool {
   claim if result and move == :sleep {
     @days.size == old @days.size + 1 and @today().is_at_dawn()
   } else if result and move is :leave_luck(person) {
-    @days.size == old @days.size and @today().holder() == person
+    @today().holder() == person and @offer() is none and is_same_story(old self, self)
   } else {
     // Any other move does to today just what it would do to a single day.
     @days.size == old @days.size and @today() == played(old @today(), move)
+  }
+
+  // Once the day is over, the luck is never taken from someone for the sake of anyone who's better
+  // off, and never sent across town.
+  spec was = old @today()
+  claim if was.is_over() and @today().holder() != was.holder() {
+    joy_of(was, @today().holder()) < joy_of(was, was.holder())
+      and was.place_of(@today().holder()) == was.here()
   }
 
   today = @days.size - 1
@@ -126,6 +145,21 @@ pub fn Chronicle.make(edit self, move: Move) -> Bool {
   morning = morning_after(@today(), Weekday.all[today])
   @days.push(Day(almanac_for(days_after(@occasion.number, today + 1)), morning))
   true
+}
+
+// Holds if the two differ in nothing but who takes the luck to bed today.
+spec fn is_same_story(before: Chronicle, after: Chronicle) -> Bool {
+  (was, now) = (before.today(), after.today())
+  after.days.size == before.days.size
+    and now.attempts == was.attempts
+    and now.scenes.size == was.scenes.size
+    and every hour in 0..last_hour { now.scenes[hour] == was.scenes[hour] }
+    and every person: Person {
+      joy_of(now, person) == joy_of(was, person)
+        and now.nerve(person) == was.nerve(person)
+        and now.place_of(person) == was.place_of(person)
+    }
+    and score_of(now) == score_of(was)
 }
 
 fn played(take day: Day, move: Move) -> Day {
