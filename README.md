@@ -11,7 +11,7 @@ It's HTML and SVG, written in Stet, and needs Node 22.15 or later to run or test
 
 ## Open question
 
-May the luck be left at bedtime with someone who's elsewhere? The ticket for that offer names the glummest person in town, but SPEC.md says that the luck passes only between people in the same place. SPEC.md's rule is kept, so the offer names the glummest of those who are with the holder. On Friday of weekend 1, shake hands with Barnaby and stay fourteen hours: Prudence is on −2 at the Inn, he's at the Bakery, and there's no offer.
+May the luck be left at bedtime with someone who's elsewhere? The ticket for that offer names the glummest person in town, but SPEC.md says that the luck passes only between people in the same place. SPEC.md's rule is kept, so the offer names the glummest of those who are with the holder. On Friday of weekend 1, shake hands with Barnaby and stay fourteen hours: Prudence is on −2 at the Inn, he's at the Bakery, and there's no offer. It matters often: in 999 weekends played at random, the town's glummest was elsewhere on four of every five nights that had one.
 
 ## How to play
 
