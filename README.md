@@ -75,29 +75,46 @@ A venture's name is on a plate above its bar, in a row that has no marks. It sli
 
 These are proved for every day and weekend, and every order of moves, in `site/src/rules/`.
 
-- **Exactly one person holds the luck.** Each hour names one holder, so the type allows nothing else. It starts with whoever the day or the Friday drew, and only a handshake passes it, which includes leaving it at bedtime. A night never does.
-- **It passes only between people in the same place.** Until the day is over, the holder can shake hands with anyone who's there, once an hour. A handshake moves nobody. That the two are in the same place holds at bedtime too.
-- **A venture is guaranteed if, and only if, its owner is lucky when it resolves.** Otherwise it succeeds just when its die meets the odds. It resolves exactly when its hours are up, by the end of the day.
-- **Nobody's joy falls in an hour through which they hold the luck.** A friend is sheltered just when the venture flops and they're lucky as it resolves. The rules here for outcomes, nerve and movement hold with or without shelter.
-- **Former holders choose by their remembered successes.** Of their ventures that are untried today, aren't done for the weekend and that there's time for, they pick the longest odds that they have the nerve for, head there, and start it. That counts the nerve that they woke with. With none, and no success since, they pick nothing above modest. Anyone with nothing to try runs their errands.
-- **A morning follows from the night before** by the four rules under "A long weekend", with the dice and errands of the next day's number. The player can go on just when a Friday or a Saturday is over, and no move changes an earlier day.
-- **The luck can be left just when, and with whom, "A long weekend" says,** and so once a night at most. It never goes to anyone who's better off than the giver, and never changes hands at 10 pm on a Sunday or a single day.
-- **Leaving the luck changes nobody's joy, nerve or place,** no outcome or shelter, no day's score, and nothing about who held it before 10 pm. Counting handshakes and hours of luck for the page is only tested.
-- **No wild venture succeeds twice in a weekend.**
-- No move changes the day's dice or errands, who was lucky, where anyone was, when a venture started, how it turned out or who was sheltered.
-- A venture is tried at most once a day. People do one at a time, and stay with it until it resolves. Nobody has one unless the luck has reached them.
-- The holder can start a venture just when it's theirs, untried today and not done for the weekend, they're free and at its place, and they have the time and the nerve. Until the day is over they can always stay, and can walk anywhere when they're free.
-- A venture's owner and its friend gain or lose just its stakes, except that a sheltered friend loses nothing. Nobody else gains or loses by it. No success lowers anyone's joy, and no flop raises it. The score adds these to the joy that people woke with, and counts those above zero as happy. A weekend's adds up its happy bedtimes, and takes the last day's joy.
-- A move that the rules allow starts the venture, shakes the hand or goes to the place that it names.
-- A move is added to the save just when the rules allow it, and a save is replayed in order, leaving out any move that they refuse. Undo takes back the last venture or handshake, including one at bedtime, and never an hour or a night. Starting over keeps the best finished score, and from this morning it takes back all of today and nothing earlier. None of these touches the moves or the score of another day, or in a weekend, of another weekend. That days and weekends are kept apart from each other is only tested.
+The luck:
 
-One claim is about the page, in `site/src/app.stet`: it never starts a day over until it has asked a question and been told yes, and a weekend goes back only to the morning that its question returned. That doesn't cover the question's words or buttons, or which day it's about.
+- **Exactly one person holds the luck.** It starts with whoever the day or the Friday drew. Only a handshake passes it, and leaving it at bedtime counts as one.
+- **It passes only between people in the same place,** even at bedtime. Until the day is over, the holder can shake hands with anyone who's there, once an hour. A handshake moves nobody.
+- **Nobody's joy falls in an hour through which they hold the luck.** A venture's friend is sheltered just when it flops and they're lucky as it resolves.
+
+Ventures:
+
+- **A venture is guaranteed if, and only if, its owner is lucky when it resolves.** Otherwise it succeeds just when its die meets the odds. It resolves exactly when its hours are up, by the end of the day.
+- **Former holders choose by their remembered successes,** which includes the nerve that they woke with. Of the ventures that they can still try and finish today, they pick the riskiest that they have the nerve for, head there, and start it. With no nerve, they pick nothing above modest. Anyone with nothing to try runs their errands.
+- The holder can start a venture just when it's theirs, untried today and not done for the weekend, they're free and at its place, and they have the time and the nerve. Until the day is over they can always stay, and can walk anywhere when they're free.
+- A venture is tried at most once a day. People do one at a time, and stay with it until it resolves. Nobody starts one before the luck has reached them.
+- A venture's owner and its friend gain or lose just its stakes, except that a sheltered friend loses nothing. Nobody else gains or loses by it. No success lowers anyone's joy, and no flop raises it.
+- Someone's joy is what they woke with, plus those gains and losses. A day's score counts the people above zero as happy, and adds up everyone's joy.
+
+Weekends:
+
+- **A morning follows from the night before** by the four rules for mornings under "A long weekend", with the dice and errands of the next day's number. The player can go on just when a Friday or a Saturday is over.
+- **The luck can be left at bedtime just when, and with whom, "A long weekend" says.** So it's left once a night at most, only with someone who's glummer than the giver, and never on a Sunday or a single day.
+- **Leaving the luck changes nobody's joy, nerve or place,** no outcome or shelter, no day's score, and nothing about who held it before 10 pm.
+- **No wild venture succeeds twice in a weekend.**
+- A weekend's score adds up its happy bedtimes, and takes the last day's joy.
+
+Moves and saves:
+
+- A move that the rules allow starts the venture, shakes the hand or goes to the place that it names.
+- No move changes the dice, the errands or the past: an earlier day, who was lucky, where anyone was, when a venture started, how it turned out or who was sheltered.
+- A move is added to a day's or a weekend's saved moves just when the rules allow it. They're replayed in order, leaving out any that the rules refuse.
+- Undo takes back the last move if it was a venture or a handshake, including one at bedtime. It never takes back an hour or a night.
+- Starting over keeps the best finished score. From this morning, it takes back all of today and nothing earlier.
+- Moving, undoing or starting over in one day changes no other day's moves or best score. The same holds between weekends.
+
+One claim is about the page, in `site/src/app.stet`. "Start over" and "Live it again" erase a single day only after a question has been answered yes, and take a weekend back only to the morning that its question gave as the answer. It doesn't cover a question's words or buttons, which day it's about, or that the weekend's question is shown at all.
 
 ### Where the proofs stop
 
 - They take the tables of people, ventures and risks as given, along with whatever dice and errands a day's number draws, and which of two scores is the better.
-- Otherwise they end at the rules. They don't cover the buttons that call them, the browser's storage, reading a save's text, the advice, or anything that's drawn.
-- They're about calls that return. That the page never panics is only tested, and any index, sum or `require` that the compiler can't show to be safe is checked at run time.
+- They don't cover what the player sees: which screen is shown, its buttons, the advice, the charts, or the counts of handshakes and hours of luck. So a move that the rules allow may have no button.
+- They don't cover reading a save or writing it to the browser, or keeping days apart from weekends. If a save is damaged, a move in any day or weekend saves only what could be read of it, and so can cost another its progress, as "Saves" says.
+- They don't show that the page never crashes. That's only tested, and any index, sum or `require` that the compiler can't show to be safe is checked as it runs.
 
 ## What's only tested
 
