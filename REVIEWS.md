@@ -28,3 +28,30 @@ One small bug, and none in the rules. Everything here was seen in the built page
 - Double clicks and taps on hands, on "See how the lives crossed" and on "On to Saturday", repeated Enter at bedtime, and Back while the question on starting over was open.
 - Odd addresses, and saves that were empty, cut short, misnumbered, or put back while the page was open. Full storage, with and without damage, and then with room again.
 - A save of 3,000 weekends, sound and damaged. It opened in under a second, and a move took under a third of one.
+
+## 2027-01-08, at d65324c
+
+A second review of the same code, which looked where the first didn't. It found one bug, which is rare but loses play. Everything here was seen in the released site, served from a subfolder, in Chromium. The first review's bug and questions are still open.
+
+### Bug: after one failed save, a move in another tab stops this tab from saving
+
+1. In tab A, open `?day=1` and stay two hours.
+2. Fill the site's storage, as another page on the same host might. In the console: ``{let s=''; for (let n=1<<23; n; n>>=1) try {localStorage.pad=s+'x'.repeat(n); s+='x'.repeat(n)} catch {}}``
+3. Stay an hour. The page rightly says "Your changes couldn't be saved on this device." Dismiss that.
+4. Make room, with `localStorage.removeItem("pad")`.
+5. In tab B, open `?day=9` and stay an hour, which is saved.
+6. In tab A, stay until bedtime, open the chart, go on to day 2, and stay three hours. Then load `?day=1` afresh.
+
+**Right:** day 1 is finished, day 2 is at 11 am, and day 9 keeps its hour. There was room for every move in step 6, README.md says that progress is saved, and the tabs were on different days. Without step 5, tab A's next move saves everything.
+
+**Seen:** day 1 is back at 10 am, and day 2 was never saved. Tab A showed all fourteen moves of step 6, saved none of them, and gave no new notice. If the notice isn't dismissed, it stays up, and the same moves are lost. Weekends 1 and 9 do the same, and a finished Friday is lost.
+
+### What was tried, and held
+
+- 1,146 random steps through days and weekends, with Undo, starting over, Back, Forward and changes of mode. At 611 of them, the screen was compared with a fresh load of the same save, and nothing on it was stale.
+- 87 random weekends, half of them at a phone's width. The weekend chart's numbers and each step of its lines agreed with the cards' joy, hour by hour. Every epilogue added up, and no seal, share or umbrella lay on another.
+- Which person or sign a click on the map would reach. On a phone, in a crowd of seven, two of some 15,600 points on a figure reached the neighbor. In about 190 more games that sought out crowds, the middle of a face always reached its owner.
+- A whole day by keyboard, the chart's zoom, scrolling over the chart by wheel, forced colors, a dark system theme, widths from 280 to 2,560 pixels, and both dialogs on a small phone, upright and on its side.
+- Double clicks and taps on the dialogs' buttons, which never fell through to a move.
+- Storage blocked in the browser's settings, storage cleared from another tab, and a page that came back from the browser's Back cache after another tab had played on.
+- "Challenge a friend" from an address with other parameters, and going on from day 999,999.
