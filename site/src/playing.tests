@@ -35,6 +35,10 @@ pub fn time_shown(tab: BrowserTab) -> Text { tab.texts(css(".clock")).join("") }
 
 pub fn notices(tab: BrowserTab) -> Text { tab.texts(css("[aria-live] [data-kind]")).join(" ") }
 
+pub fn says_unsaved(tab: BrowserTab) -> Bool {
+  tab.has_text(css("body"), "Your changes couldn't be saved on this device.")
+}
+
 pub fn choose(tab: BrowserTab, title: Str) { tab.click(css("button strong", text: title)) }
 
 pub fn hand_of(name: Str) -> Text { css("[aria-label^='Shake hands with {name}:']") }

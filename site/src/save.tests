@@ -1,8 +1,10 @@
-// Weekends in the browser's storage. game.tests has the same promises for single days.
+// Weekends in the browser's storage, and play that had no room to be saved. game.tests has the
+// other promises for single days.
 import json
 import test_tabs { BrowserTab, css, open_blank_tab, open_tab }
 import ./playing {
-  choose, go_on_to, look_back, notices, open_save, open_weekend, save_of, shake, stay, time_shown,
+  choose, go_on_to, look_back, notices, open_save, open_weekend, save_of, says_unsaved, shake, stay,
+  time_shown,
 }
 import ./rules/helpers { damaged_save, souffle_friday, through_boat_saturday }
 
@@ -121,4 +123,50 @@ test "with no room for a copy, playing a day leaves damaged weekends as they are
   tab.visit("/")
   stay(tab, 1)
   expect time_at(tab, "") == "9 am of day 1" and stored(tab, "weekends") == damaged
+}
+
+// Plays two hours that are saved and a third that isn't, and then makes room.
+fn open_with_an_unsaved_hour(query: Str) -> BrowserTab {
+  tab = open_tab("/{query}")
+  stay(tab, 2)
+  tab.set_storage_full(true)
+  stay(tab, 1)
+  expect says_unsaved(tab)
+  tab.set_storage_full(false)
+  tab
+}
+
+test "a day that had no room is saved by the next move, beside what another tab has saved" {
+  tab = open_with_an_unsaved_hour("?day=1")
+  stay(open_tab("/?day=9"), 1)
+  stay(tab, 1)
+  expect not says_unsaved(tab)
+  stay(tab, 10)
+  go_on_to(tab, "day 2")
+  stay(tab, 3)
+  expect [1, 2, 9].map(it => time_at(tab, "?day={it}"))
+    == ["10 pm of day 1", "11 am of day 2", "9 am of day 9"]
+}
+
+test "a weekend that had no room is saved by the next move, beside what another tab has saved" {
+  tab = open_with_an_unsaved_hour("?weekend=1")
+  stay(open_tab("/?weekend=9"), 1)
+  stay(tab, 11)
+  go_on_to(tab, "Saturday")
+  expect not says_unsaved(tab)
+  expect [1, 9].map(it => time_at(tab, "?weekend={it}"))
+    == ["8 am on Saturday of weekend 1", "9 am on Friday of weekend 9"]
+}
+
+test "an unsaved hour gives way to the hours that another tab has saved in the same day" {
+  (query, name) = each(("?day=1", "of day 1"), ("?weekend=1", "on Friday of weekend 1"))
+  (first, second) = (open_with_an_unsaved_hour(query), open_tab("/{query}"))
+  expect time_shown(first) == "11 am {name}" and time_shown(second) == "10 am {name}"
+  stay(second, 3)
+  expect time_shown(first) == "1 pm {name}"
+  stay(first, 1)
+  expect not says_unsaved(first)
+  for tab in [first, second] {
+    expect time_shown(tab) == "2 pm {name}" and time_at(tab, query) == "2 pm {name}"
+  }
 }
