@@ -1,12 +1,15 @@
 // Weekends in the browser's storage, and play that had no room to be saved. game.tests has the
 // other promises for single days.
 import json
+import random
 import test_tabs { BrowserTab, css, open_blank_tab, open_tab }
 import ./playing {
   choose, go_on_to, look_back, notices, open_save, open_weekend, save_of, says_unsaved, shake, stay,
   time_shown,
 }
+import ./rules/clock { time_of }
 import ./rules/helpers { damaged_save, souffle_friday, through_boat_saturday }
+import ./rules/occasion { DayNumber }
 
 with test_tabs
 
@@ -168,5 +171,67 @@ test "an unsaved hour gives way to the hours that another tab has saved in the s
   expect not says_unsaved(first)
   for tab in [first, second] {
     expect time_shown(tab) == "2 pm {name}" and time_at(tab, query) == "2 pm {name}"
+  }
+}
+
+// The model of a tab. Its only move is to stay, so a count of hours says how a day stands.
+data Player { tab: BrowserTab, occasion: Occasion, unsaved: Map<Occasion, Int> = Map() }
+
+fn saved_hours(tab: BrowserTab, occasion: Occasion) -> Int {
+  text = tab.stored(:local, if occasion.mode == :day { "diary" } else { "weekends" }) else return 0
+  (json.try_decode<Diary>(text) else panic("the save is sound")).entry(occasion.number).moves.size
+}
+
+test "as room comes and goes, tabs save all that they show, unless another has moved on there" (
+  seed: u16,
+) {
+  set_time_limit(120s)
+  var rng = random.new(seed), saved = Map<Occasion, Int>(), has_room = true
+  var players = [1, 1, 9].map(number => Player {
+    tab: open_tab("/?day={number}"),
+    occasion: Occasion { mode: :day, number: DayNumber(number) },
+  })
+
+  for _ in 0..40 {
+    if rng.below(4) == 0 { has_room = not has_room }
+    index = rng.below(players.size)
+    tab = players[index].tab
+    tab.set_storage_full(not has_room)
+    if rng.below(3) == 0 {
+      is_day = players[index].occasion.mode == :day
+      tab.click(if is_day { "Play a weekend" } else { "Play single days" })
+      players[index].occasion.mode = if is_day { :weekend } else { :day }
+    }
+
+    occasion = players[index].occasion
+    hours = players[index].unsaved.get(occasion) else saved.get(occasion) else 0
+    if hours > 0 and rng.below(14 - hours) == 0 {
+      tab.click("Start over")
+      tab.click(if occasion.mode == :day { "Back to 8 am" } else { "Friday morning" })
+      players[index].unsaved[occasion] = 0
+    } else {
+      stay(tab, 1)
+      players[index].unsaved[occasion] = hours + 1
+    }
+
+    players[index].unsaved.retain((played, count) => count != (saved.get(played) else 0))
+    if has_room {
+      for played, count in copy players[index].unsaved {
+        saved[played] = count
+        for edit player in players { _ = player.unsaved.swap_remove(played) }
+      }
+    }
+
+    if has_room or not players[index].unsaved.is_empty() {
+      expect says_unsaved(tab) == not has_room
+    }
+
+    for player in players {
+      in_save = saved.get(player.occasion) else 0
+      expect player.tab.texts(css(".clock b"))
+        == [time_of(player.unsaved.get(player.occasion) else in_save)]
+    }
+
+    for played, count in saved { expect saved_hours(tab, played) == count }
   }
 }
