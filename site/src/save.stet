@@ -5,7 +5,7 @@ import storage
 import widgets/toasts
 import ./rules/diary { Diary, Entry }
 import ./rules/occasion { Mode, Occasion }
-import ./rules/salvage { Damage, read_save, read_sound_save }
+import ./rules/salvage { Damage, Reading, read_save, read_sound_save }
 
 const days_key = "diary"
 const weekends_key = "weekends"
@@ -39,18 +39,17 @@ pub fn note_a_move_in(mode: Mode) {
   if @latest_mode.value != mode { @latest_mode.set(mode) }
 }
 
-// Any change mends the other diary too, or its damage would be reported at every visit.
+// Any change saves all that there was no room for before. It mends the other diary too, or its
+// damage would be reported at every visit.
 pub fn change<R: Owned>(mode: Mode, make_change: pure fn(edit Diary) -> R) -> R {
-  match mode {
-    :day => {
-      @weekends.mend()
-      @days.change(make_change)
-    }
-    :weekend => {
-      @days.mend()
-      @weekends.change(make_change)
-    }
+  outcome = match mode {
+    :day => @days.change(make_change)
+    :weekend => @weekends.change(make_change)
   }
+
+  if mode == :day { @weekends.settle() } else { @days.settle() }
+  if @latest_mode.has_failed { @latest_mode.set(@latest_mode.value) }
+  outcome
 }
 
 fn report(mode: Mode, damage: Damage) {
@@ -60,53 +59,66 @@ fn report(mode: Mode, damage: Damage) {
 
 // The slot takes only a sound save, so it won't write over a damaged one without keeping a copy.
 helper kept_diary(slot: storage.slot<Diary>, save_key: Str, mode: Mode, on.damage: Damage) {
-  live other_tabs = storage.watch(save_key, on.outside_change: look_for_damage())
+  live other_tabs = storage.watch(save_key, on.outside_change: catch_up())
 
-  var damaged_text = unreadable_text()
+  // The save as this tab last saw it, and what could be read of that.
+  var text = Storage.get(:local, save_key)
+  var saved = reading_of(@text)
 
-  // What could be read of a damaged save stands in for the slot's value until the next change.
-  var salvaged = @damaged_text.map(text => read_save(mode, text))
+  // That, with any play that there has been no room to save.
+  pub var contents = @saved.diary
 
-  pub live contents: Diary = @salvaged?.diary else slot.value
-
-  fn unreadable_text() -> Text? {
-    if slot.is_unreadable { Storage.get(:local, save_key) } else { none }
+  fn reading_of(newest: Text?) -> Reading {
+    // Once a save has failed, the slot stops following what other tabs write.
+    is_followed = not slot.has_failed and not slot.is_unreadable
+    if is_followed { return Reading { diary: slot.value, damage: none } }
+    read_save(mode, newest else return Reading { diary: Diary {}, damage: none })
   }
 
   fn report_any_damage() {
-    if @salvaged?.damage is some(damage) { on.damage(damage) }
+    if @saved.damage is some(damage) { on.damage(damage) }
   }
 
   task report_on_opening { report_any_damage() }
 
-  fn look_for_damage() {
+  // A tab that has slept may not have heard of what it's about to write over, so this also comes
+  // before every save.
+  fn catch_up() {
+    newest = Storage.get(:local, save_key)
+    if newest == @text { return }
     slot.read_again()
-    text = unreadable_text()
-    if text == @damaged_text { return }
-    @salvaged = text.map(it => read_save(mode, it))
-    @damaged_text = text
+    reading = reading_of(newest)
+    @contents = @contents.caught_up(@saved.diary, reading.diary)
+    @saved = reading
+    @text = newest
     report_any_damage()
   }
 
-  pub fn change<R: Owned>(make_change: pure fn(edit Diary) -> R) -> R {
-    // A tab that has slept may not have heard of the damage that it's about to write over.
-    look_for_damage()
-    stand_in = @salvaged.take()
-    slot.change(it => {
-      if stand_in is some(reading) { it = reading.diary }
-      make_change(edit it)
-    })
+  fn has_unsaved_play() -> Bool { slot.has_failed or @contents != @saved.diary }
+
+  fn save() {
+    slot.set(@contents)
+    if slot.has_failed { return }
+    @text = Storage.get(:local, save_key)
+    @saved = Reading { diary: @contents, damage: none }
   }
 
-  pub fn mend() {
-    if @salvaged is none { return }
+  pub fn change<R: Owned>(make_change: pure fn(edit Diary) -> R) -> R {
+    catch_up()
+    outcome = make_change(edit @contents)
+    if has_unsaved_play() { save() } else { mend() }
+    outcome
+  }
 
-    // Another tab may have mended it already, and played on.
-    look_for_damage()
-    text = json.encode(@salvaged?.diary else return)
+  pub fn settle() {
+    if not slot.has_failed and @saved.damage is none { return }
+    change(_ => {})
+  }
 
-    // This goes around the slot, which sees no need to save a diary that has come out blank.
-    is_copied = Storage.set(:local, "{save_key}.unread", @damaged_text)
-    if is_copied and Storage.set(:local, save_key, text) { look_for_damage() }
+  // This goes around the slot, which sees no need to save a diary that has come out blank.
+  fn mend() {
+    if @saved.damage is none { return }
+    is_copied = Storage.set(:local, "{save_key}.unread", @text)
+    if is_copied and Storage.set(:local, save_key, json.encode(@contents)) { catch_up() }
   }
 }

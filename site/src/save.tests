@@ -4,11 +4,11 @@ import json
 import random
 import test_tabs { BrowserTab, css, open_blank_tab, open_tab }
 import ./playing {
-  choose, go_on_to, look_back, notices, open_save, open_weekend, save_of, says_unsaved, shake, stay,
-  time_shown,
+  choose, go_on_to, look_back, notices, open_save, open_saved, open_weekend, save_of, says_unsaved,
+  shake, stay, time_shown,
 }
 import ./rules/clock { time_of }
-import ./rules/helpers { damaged_save, souffle_friday, through_boat_saturday }
+import ./rules/helpers { damaged_save, hours_at, souffle_friday, through_boat_saturday }
 import ./rules/occasion { DayNumber }
 
 with test_tabs
@@ -174,6 +174,40 @@ test "an unsaved hour gives way to the hours that another tab has saved in the s
   }
 }
 
+test "a tab that slept with unsaved play catches up at its next choice, and saves its other days" {
+  tab = open_saved(1, Entry { moves: hours_at(:bakery, 13) })
+  tab.set_storage_full(true)
+  stay(tab, 1)
+  go_on_to(tab, "day 2")
+  stay(tab, 1)
+  tab.set_storage_full(false)
+  var newest = json.decode<Diary>(stored(tab, "diary"))
+  newest.entries[2] = Entry { moves: hours_at(:inn, 3) }
+  tab.store(:local, "diary", json.encode(newest), is_heard: false)
+  stay(tab, 1)
+  expect time_shown(tab) == "11 am of day 2" and not says_unsaved(tab)
+  expect [1, 2].map(it => time_at(tab, "?day={it}")) == ["10 pm of day 1", "11 am of day 2"]
+}
+
+test "unsaved play outlasts a save that's cleared or damaged meanwhile" {
+  tab = open_with_an_unsaved_hour("?day=1")
+  text: Text? = each(none, some("not a diary"))
+  tab.store(:local, "diary", text, is_heard: each(true, false))
+  stay(tab, 1)
+  expect not says_unsaved(tab) and tab.stored(:local, "diary.unread") == text
+  expect time_at(tab, "?day=1") == "noon of day 1"
+}
+
+test "Undo saves what had no room too, and a bare address then opens the weekend" {
+  tab = open_tab("/?weekend=1")
+  tab.set_storage_full(true)
+  stay(tab, 1)
+  choose(tab, "Bake an enormous soufflé")
+  tab.set_storage_full(false)
+  tab.click("Undo")
+  expect not says_unsaved(tab) and time_at(tab, "") == "9 am on Friday of weekend 1"
+}
+
 // The model of a tab. Its only move is to stay, so a count of hours says how a day stands.
 data Player { tab: BrowserTab, occasion: Occasion, unsaved: Map<Occasion, Int> = Map() }
 
@@ -182,11 +216,9 @@ fn saved_hours(tab: BrowserTab, occasion: Occasion) -> Int {
   (json.try_decode<Diary>(text) else panic("the save is sound")).entry(occasion.number).moves.size
 }
 
-test "as room comes and goes, tabs save all that they show, unless another has moved on there" (
-  seed: u16,
-) {
+test "as room comes and goes, tabs save all that they show, unless another has moved on there" {
   set_time_limit(120s)
-  var rng = random.new(seed), saved = Map<Occasion, Int>(), has_room = true
+  var rng = random.new(each(0..6)), saved = Map<Occasion, Int>(), has_room = true
   var players = [1, 1, 9].map(number => Player {
     tab: open_tab("/?day={number}"),
     occasion: Occasion { mode: :day, number: DayNumber(number) },

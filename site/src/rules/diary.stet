@@ -114,3 +114,54 @@ pub fn Diary.start_over(edit self, occasion: Occasion, from: Restart) {
     :first_morning => entry.moves.clear()
   }
 }
+
+// This diary may have play that there was no room to save. Meanwhile the save has gone from `was`
+// to `now`, and this returns `now` with that play added.
+pub fn Diary.caught_up(self, was: Diary, now: Diary) -> Diary {
+  // Wherever this tab has nothing to save, the save is taken as it is.
+  claim every number: Int {
+    if not @entries.has(number) or @entries.get(number) == was.entries.get(number) {
+      result.entries.get(number) == now.entries.get(number)
+    }
+  }
+
+  // Moves that another tab has saved are never lost.
+  claim every number, saved in now.entries {
+    if saved.moves != was.moves_in(number) { result.moves_in(number) == saved.moves }
+  }
+
+  // Unsaved moves are lost only to those, and not to a save that has been cleared.
+  claim every number, shown in @entries {
+    if shown.moves != was.moves_in(number)
+        and (not now.entries.has(number) or now.moves_in(number) == was.moves_in(number)) {
+      result.moves_in(number) == shown.moves
+    }
+  }
+
+  var merged = now
+  for number, shown in @entries {
+    if was.entries.get(number) == shown { continue }
+    merged.entries[number] = match now.entries.get(number) {
+      some(saved) => shown.joined_with(saved, was.moves_in(number))
+      none => shown
+    }
+  }
+
+  merged
+}
+
+fn Diary.moves_in(self, number: Int) -> List<Move> { @entries.get(number)?.moves else [] }
+
+// `shared` has the moves that both of them went on from.
+fn Entry.joined_with(self, saved: Entry, shared: [Move]) -> Entry {
+  // Whichever moves win, neither tab's best score is lost to a worse one.
+  claim if @best is some(own) { result.best is some(best) and best >= own }
+  claim if saved.best is some(other) { result.best is some(best) and best >= other }
+  claim result.best == @best or result.best == saved.best
+
+  Entry {
+    ..saved,
+    moves: if saved.moves == shared { @moves } else { saved.moves },
+    best: if @best is some(own) { max(own, saved.best else own) } else { saved.best },
+  }
+}

@@ -78,3 +78,13 @@ test "a single day has no luck to leave" {
   for move in inn_friday() { expect diary.record(single_day(1), move) }
   expect not diary.record(single_day(1), :leave_luck(:prudence))
 }
+
+test "a best score that had no room is kept, even where another tab's moves win" {
+  var shown = Diary {}, now = Diary {}
+  wait_in_the_bakery(edit shown, 14)
+  shown.start_over(single_day(1), :first_morning)
+  wait_in_the_bakery(edit shown, 2)
+  expect now.record(single_day(1), :go(:inn))
+  expect shown.caught_up(Diary {}, now).entry(1)
+    == Entry { moves: [:go(:inn)], best: Score { happy: 0, joy: 0 } }
+}
