@@ -3,7 +3,7 @@ import json
 import test_tabs { BrowserTab, css, open_blank_tab, wait }
 import ./rules/diary { Diary, Entry }
 import ./rules/moves { Move }
-import ./rules/occasion { DayNumber }
+import ./rules/occasion { DayNumber, Occasion }
 
 // Returns the text of a save that has just one day.
 pub fn save_of(number: DayNumber, entry: Entry) -> Text {
@@ -28,6 +28,17 @@ pub fn open_weekend(number: DayNumber, moves: [Move]) -> BrowserTab {
   tab = open_blank_tab()
   tab.store(:local, "weekends", save_of(number, Entry { moves: moves.list(), weekend: number }))
   tab.visit("/?weekend={number}")
+  tab
+}
+
+pub fn key_of(occasion: Occasion) -> Text {
+  if occasion.mode == :day { "diary" } else { "weekends" }
+}
+
+pub fn open_diary(occasion: Occasion, diary: Diary) -> BrowserTab {
+  tab = open_blank_tab()
+  tab.store(:local, key_of(occasion), json.encode(diary))
+  tab.visit("/?{occasion.mode.name}={occasion.number}")
   tab
 }
 

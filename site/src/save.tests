@@ -4,8 +4,8 @@ import json
 import random
 import test_tabs { BrowserTab, css, open_blank_tab, open_tab }
 import ./playing {
-  choose, go_on_to, look_back, notices, open_save, open_saved, open_weekend, save_of, says_unsaved,
-  shake, stay, time_shown,
+  choose, go_on_to, key_of, look_back, notices, open_save, open_saved, open_weekend, save_of,
+  says_unsaved, shake, stay, time_shown,
 }
 import ./rules/clock { time_of }
 import ./rules/helpers { damaged_save, hours_at, souffle_friday, through_boat_saturday }
@@ -212,7 +212,7 @@ test "Undo saves what had no room too, and a bare address then opens the weekend
 data Player { tab: BrowserTab, occasion: Occasion, unsaved: Map<Occasion, Int> = Map() }
 
 fn saved_hours(tab: BrowserTab, occasion: Occasion) -> Int {
-  text = tab.stored(:local, if occasion.mode == :day { "diary" } else { "weekends" }) else return 0
+  text = tab.stored(:local, key_of(occasion)) else return 0
   (json.try_decode<Diary>(text) else panic("the save is sound")).entry(occasion.number).moves.size
 }
 

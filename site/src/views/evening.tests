@@ -1,13 +1,14 @@
 import test_tabs { BrowserTab, css, open_tab }
 import ../playing {
-  go_on_to, leave_souffle_for, look_back, open_saved, open_weekend, play_busy_day, save_of, shake,
-  stay, time_shown, walk,
+  go_on_to, leave_souffle_for, look_back, open_diary, open_saved, open_weekend, play_busy_day,
+  save_of, shake, stay, time_shown, walk,
 }
-import ../rules/diary { Entry }
+import ../rules/diary { Diary, Entry }
 import ../rules/helpers {
   hours_at, inn_friday, late_souffle_friday, random_moves, souffle_friday, through_boat_saturday,
 }
 import ../rules/moves { Move }
+import ../rules/occasion { weekend }
 import ../rules/town { Place }
 
 with test_tabs
@@ -144,10 +145,34 @@ test "Undo takes the luck back, even after a look at the chart, and the offer ca
   expect bedtime_buttons(tab) == [look_back_button, offer]
   look_back(tab)
   expect tab.has_text(css(".summary"), "It took 1 handshake and")
-  expect not tab.is_visible("Back to bedtime")
   tab.click("On to Saturday")
   expect tab.is_visible("You are Barnaby, the postman") and tab.is_visible("Stay at the Playhouse")
   expect tab.texts(css(".gossip")) == ["Odile is off to the Bakery for the new bun."]
+}
+
+test "the offer can still be taken after a look at the chart" {
+  tab = open_weekend(1, inn_friday())
+  look_back(tab)
+  tab.click("Back to bedtime")
+  tab.click(offer)
+  go_on_to(tab, "Saturday")
+  expect tab.is_visible("You are Prudence, the mayor") and tab.is_visible("Stay at the Green")
+  expect tab.texts(css(".prudence .joy")) == ["joy −1"]
+}
+
+test "a link from another weekend's closing chart leads to the bedtime screen, and its offer" {
+  var diary = Diary {}
+  diary.entries[1] = Entry { moves: inn_friday(), weekend: 1 }
+  idle_day = hours_at(:inn, 14)
+  diary.entries[999_997] = Entry {
+    moves: idle_day + [:sleep] + idle_day + [:sleep] + idle_day,
+    weekend: 999_997,
+  }
+
+  tab = open_diary(weekend(999_997), diary)
+  look_back(tab)
+  tab.click("On to weekend 1")
+  expect bedtime_buttons(tab) == [look_back_button, offer]
 }
 
 test "a soufflé that flopped at 10 pm has still flopped once Odile has the luck" {
@@ -191,6 +216,8 @@ test "there's no offer if nobody is glum, the holder is the glummest, or the glu
   )
   tab = open_weekend(1, moves)
   expect joys_shown(tab) == joys and bedtime_buttons(tab) == [look_back_button]
+  look_back(tab)
+  expect not tab.is_visible("Back to bedtime")
 }
 
 test "a single day has no offer" {
