@@ -5,10 +5,12 @@ import ../playing {
 }
 import ../rules/diary { Diary, Entry }
 import ../rules/helpers {
-  hours_at, inn_friday, late_souffle_friday, random_moves, souffle_friday, through_boat_saturday,
+  hours_at, inn_friday, late_souffle_friday, random_moves, random_weekend_moves, souffle_friday,
+  through_boat_saturday,
 }
 import ../rules/moves { Move }
-import ../rules/occasion { weekend }
+import ../rules/occasion { DayNumber, Mode, weekend }
+import ../rules/replays { replay }
 import ../rules/town { Place }
 
 with test_tabs
@@ -173,6 +175,45 @@ test "a link from another weekend's closing chart leads to the bedtime screen, a
   look_back(tab)
   tab.click("On to weekend 1")
   expect bedtime_buttons(tab) == [look_back_button, offer]
+}
+
+// Returns each way that the occasion stands at 10 pm, as it's played at random to its end.
+fn random_bedtimes(occasion: Occasion) -> List<Entry> {
+  number = occasion.number
+  if occasion.mode == :day { return [Entry { moves: random_moves(number) }] }
+  moves = random_weekend_moves(number)
+  List
+    .filled_by(moves.size + 1, size => Entry { moves: moves[..size].list(), weekend: number })
+    .filter(entry => replay(occasion, entry.moves).today().is_over())
+}
+
+// It ends on the chart.
+fn expect_bedtime_and_a_way_back_to_any_choice(tab: BrowserTab) {
+  buttons = bedtime_buttons(tab)
+  expect buttons.first() == look_back_button
+  look_back(tab)
+  expect tab.is_visible("Back to bedtime") == (buttons.size > 1)
+  if buttons.size == 1 { return }
+  tab.click("Back to bedtime")
+  expect bedtime_buttons(tab) == buttons
+  look_back(tab)
+}
+
+test "every way to a day at 10 pm shows its bedtime, and its chart leads back to any choice there" {
+  set_time_limit(120s)
+  first = Occasion { mode: each(Mode.all), number: DayNumber(each(1..=4)) }
+  next = Occasion { ..first, number: days_after(first.number, first.mode.days) }
+  var diary = Diary {}
+  diary.entries[first.number] = random_bedtimes(first).last() else panic("it has an end")
+  diary.entries[next.number] = each(random_bedtimes(next))
+  tab = open_diary(first, diary)
+  expect_bedtime_and_a_way_back_to_any_choice(tab)
+  tab.click("On to {next.mode.name} {next.number}")
+  expect_bedtime_and_a_way_back_to_any_choice(tab)
+  tab.back()
+  expect_bedtime_and_a_way_back_to_any_choice(tab)
+  tab.forward()
+  expect_bedtime_and_a_way_back_to_any_choice(tab)
 }
 
 test "a soufflé that flopped at 10 pm has still flopped once Odile has the luck" {
