@@ -17,7 +17,7 @@ May the luck be left at bedtime with someone who's elsewhere? The ticket for tha
 
 A day is fourteen hours. In each, you may shake one hand, and start a venture both before and after that. Then you stay or walk somewhere. To keep a venture safe, its owner has to hold the luck through its last hour. People you've left go on to whatever their successes have given them the nerve for, and a friend shares in each outcome, unless it's a flop and they hold the luck. "How to play" has the numbers, and each person's card says where they are now, with icons that open a list of their ventures. A hand's note says what the luck could do there, and a screen reader reads it with the hand.
 
-Each day has a number, as in `?day=7`, which fixes its dice and everyone's errands. So you can live a day again, or send it to a friend. Progress is saved in the browser. An address with no day or weekend opens the one that last had a move, or else day 1, and then names it. So does an address whose number is no good, and the page says so.
+Each day has a number, as in `?day=7`, which fixes its dice and everyone's errands. So you can live a day again, or send it to a friend. Progress is saved in the browser. An address with no day or weekend opens the one that last had a move, or else day 1, and then names it. So does an address whose number is no good, and the page says so. A day or weekend that stands at 10 pm opens on its bedtime screen, whether by a load, a link, Back or Forward.
 
 Not every day has to be winnable. A one-off search under these rules sent all eight to bed happy on each of days 1 to 2,000, and the tests repeat that for days 1 to 8. Later days, and weekends, are unchecked.
 
@@ -29,7 +29,8 @@ At bedtime on Friday and Saturday, you may leave the luck with the glummest pers
 
 - You can take it once a night, or ignore it. That person takes the luck to bed, and the giver is a former holder like any other.
 - It counts as a handshake at 10 pm, and adds nothing to anyone's hours of luck. It changes no joy, nerve, outcome, shelter or count of happy people.
-- It's saved like any move. Undo, on the bedtime screen, takes it back until you go on to the morning. Once it's been taken, the day's chart has a button that leads back to that screen.
+- It's saved like any move. Undo, on the bedtime screen, takes it back until you go on to the morning.
+- The day's chart has "Back to bedtime" just when the luck can still be left, or taken back.
 
 After each day's chart, you go on to the next morning:
 

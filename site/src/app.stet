@@ -1,3 +1,4 @@
+import browser
 import site
 import widgets/dialog
 import widgets/toasts
@@ -43,7 +44,7 @@ view Page() {
   <main class="page light">
     <Masthead chronicle={game.chronicle}/>
     if address.occasion.mode == :weekend { <Bedtimes chronicle={game.chronicle}/> }
-    <Stage chronicle={game.chronicle} key={address.occasion.mode}/>
+    <Stage chronicle={game.chronicle} key={address.occasion}/>
     <dialog.ConfirmDialog/>
     <RestartDialog/>
     <toasts.ToastList/>
@@ -108,6 +109,11 @@ view Stage(chronicle: Chronicle) {
     run while not @day.is_over()
 
     @is_looking_back = false
+  }
+
+  // Back and Forward can also bring the whole page out of the browser's cache, just as it was left.
+  task arrive_from_the_cache {
+    window.on_pageshow(it => if it.persisted { @is_looking_back = false })
   }
 
   if chronicle.weekday() == :sunday and @day.is_over() and @is_looking_back {

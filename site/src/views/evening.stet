@@ -77,8 +77,8 @@ pub view Evening(chronicle: Chronicle, on.return_to_bedtime) {
     <Verdict chronicle={chronicle} title={verdict(score_of(@day).happy)}>
       <b>"{headline(@day)} "</b>{summary([@day])}
     </Verdict>
-    // Leaving the luck can be undone until the morning, and Undo is on the bedtime screen.
-    if @day.now().has_handshake() {
+    // Until the morning, the luck can be left or taken back, and both are on the bedtime screen.
+    if chronicle.offer() is not none or @day.now().has_handshake() {
       <button class="small back" on.click={on.return_to_bedtime()}>"Back to bedtime"</button>
     }
     <DayReview day={@day}/>
