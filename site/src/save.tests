@@ -1,8 +1,8 @@
-// Weekends in the browser's storage, and play that had no room to be saved. game.tests has the
-// other promises for single days.
+// Weekends in the browser's storage, moves that can't be replayed, and play that had no room to be
+// saved. game.tests has the other promises for single days.
 import json
 import random
-import test_tabs { BrowserTab, css, open_blank_tab, open_tab }
+import test_tabs { BrowserTab, css, open_blank_tab, open_tab, wait }
 import ./playing {
   choose, go_on_to, key_of, look_back, notices, open_save, open_saved, open_weekend, save_of,
   says_unsaved, shake, stay, time_shown,
@@ -126,6 +126,35 @@ test "with no room for a copy, playing a day leaves damaged weekends as they are
   tab.visit("/")
   stay(tab, 1)
   expect time_at(tab, "") == "9 am of day 1" and stored(tab, "weekends") == damaged
+}
+
+// Odile can't leave her soufflé, so the rules refuse the walk that this makes of her first hour.
+fn damage_the_first_hour(tab: BrowserTab, key: Str) -> Text {
+  (before, after) = stored(tab, key).cut_text(`{"go":"bakery"}`)
+  damaged = before + `{"go":"inn"}` + (after else panic("she stayed"))
+  tab.store(:local, key, damaged, is_heard: false)
+  tab.reload()
+  damaged
+}
+
+test "a weekend whose Saturday can't be replayed is named, until the next move keeps a copy" {
+  tab = open_weekend(1, souffle_friday() + [:sleep] + hours_at(:playhouse, 5))
+  damaged = damage_the_first_hour(tab, "weekends")
+  wait(1m)
+  expect time_shown(tab) == "10 pm on Friday of weekend 1"
+  expect notices(tab).contains("Weekend 1 was damaged, and some of its moves couldn’t be replayed.")
+  go_on_to(tab, "Saturday")
+  expect notices(tab).contains("Weekend 1")
+  tab.reload()
+  expect time_shown(tab) == "8 am on Saturday of weekend 1" and notices(tab) == ""
+  expect stored(tab, "weekends.unread") == damaged
+}
+
+test "a day with a move that can't be replayed is named" {
+  tab = open_saved(1, Entry { moves: souffle_friday()[..6].list() })
+  _ = damage_the_first_hour(tab, "diary")
+  expect time_shown(tab) == "noon of day 1"
+  expect notices(tab).contains("Day 1 was damaged, and some of its moves couldn’t be replayed.")
 }
 
 // Plays two hours that are saved and a third that isn't, and then makes room.
