@@ -7,9 +7,13 @@ import ./playing {
   choose, go_on_to, key_of, look_back, notices, open_save, open_saved, open_weekend, save_of,
   says_unsaved, shake, stay, time_shown,
 }
+import ./rules/chronicle { Chronicle }
 import ./rules/clock { time_of }
-import ./rules/helpers { damaged_save, hours_at, souffle_friday, through_boat_saturday }
+import ./rules/helpers {
+  damaged_save, hours_at, random_moves, random_weekend_moves, souffle_friday, through_boat_saturday,
+}
 import ./rules/occasion { DayNumber }
+import ./rules/tally { Score }
 
 with test_tabs
 
@@ -155,6 +159,60 @@ test "a day with a move that can't be replayed is named" {
   _ = damage_the_first_hour(tab, "diary")
   expect time_shown(tab) == "noon of day 1"
   expect notices(tab).contains("Day 1 was damaged, and some of its moves couldn’t be replayed.")
+}
+
+type Opening = load | link | heard_while_open
+
+test "whatever a saved move turns into, the page says just when some are left out, and only once" {
+  set_time_limit(120s)
+  (mode, seed) = (each(Mode.all), each(1..=12))
+  occasion = Occasion { mode, number: DayNumber(seed) }
+  var rng = random.new(seed)
+  var moves = if mode == :day { random_moves(seed) } else { random_weekend_moves(seed) }
+  moves.truncate(rng.between(1, moves.size))
+  if seed % 4 != 0 {
+    moves[rng.below(moves.size)] = rng.choice(random_weekend_moves(6)) else :sleep
+  }
+
+  var chronicle = Chronicle(occasion), is_damaged = false
+  for move in moves {
+    if not chronicle.make(move) { is_damaged = true }
+  }
+
+  best = Score { happy: 24, joy: 99 }
+  text = save_of(occasion.number, Entry {
+    moves,
+    best,
+    weekend: if mode == :weekend { occasion.number } else { none },
+  })
+
+  opening = Opening.all[seed % 3]
+  other_mode = if mode == :day { "weekend" } else { "day" }
+  tab = open_tab("/?{if opening == :link { other_mode } else { mode.name }}={seed}")
+  tab.store(:local, key_of(occasion), text)
+  match opening {
+    :load => tab.reload()
+    :link => tab.click(if mode == :day { "Play single days" } else { "Play a weekend" })
+    :heard_while_open => {}
+  }
+
+  expect notices(tab).count("{mode.title} {seed} was damaged") == if is_damaged { 1 } else { 0 }
+  expect (notices(tab) != "") == is_damaged
+  if chronicle.today().is_over() or (rng.below(3) == 0 and tab.is_enabled("Start over")) {
+    tab.click("Start over")
+    tab.click(if mode == :day { "Back to 8 am" } else { "This morning" })
+  } else if tab.is_enabled("Undo") {
+    tab.click("Undo")
+  } else {
+    stay(tab, 1)
+  }
+
+  shown = tab.texts(css(".clock, .daytime"))
+  tab.reload()
+  expect tab.texts(css(".clock, .daytime")) == shown and notices(tab) == ""
+  expect tab.stored(:local, "{key_of(occasion)}.unread")
+    == if is_damaged { some(text) } else { none }
+  expect json.decode<Diary>(stored(tab, key_of(occasion))).entry(occasion.number).best == best
 }
 
 // Plays two hours that are saved and a third that isn't, and then makes room.
