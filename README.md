@@ -54,6 +54,7 @@ A venture's name is on a plate above its bar, in a row that has no marks. It sli
 - If another tab has meanwhile saved other moves in the same day, those win for that day alone, and this tab catches up with them. The better of their two best scores is kept.
 - A day that can't be read starts afresh, and every other day keeps its moves and its best score, even if the save is no longer JSON. If nothing can be read, the whole game starts afresh.
 - A notice says which days couldn't be read, or that nothing could, and stays until it's dismissed. The next save keeps the whole damaged text in the browser as `diary.unread` or `weekends.unread`, in place of any earlier one. If there's no room for that, that text is left alone, and its days or weekends go on unsaved.
+- A day with saved moves that the rules refuse opens without them, and keeps its best score. Whenever it's opened, a notice names it, and stays until it's dismissed. The next move there, or Undo or starting over, keeps the damaged text in the same way and drops those moves, so it isn't reported again.
 - A single day whose number is damaged can't be named. If its number has turned into another saved day's, the page keeps the one whose moves that day allows. If both would do, it has to guess, and keeps the one with more moves, or else the better score. So that damage can cost the other day its moves. This limit stays, since single days' saves keep their format. A weekend is saved with its number twice, so if one is damaged, it's named and never taken for another.
 - A browser that's killed can lose the last minute of play.
 

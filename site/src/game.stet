@@ -1,9 +1,11 @@
 // The game that's being played. Only the moves are kept, and the days are worked out from them.
 import widgets/dialog
+import widgets/toasts
 import ./address
-import ./rules/diary { Restart }
+import ./rules/diary { Entry, Restart }
 import ./rules/moves { Move }
-import ./rules/replays { replay }
+import ./rules/occasion { Occasion }
+import ./rules/replays { replay, without_refused }
 import ./rules/town { Person, Place }
 import ./rules/ventures { Venture }
 import ./save
@@ -11,17 +13,40 @@ import ./views/restart { ask_which_morning }
 
 const walking_time = 500ms
 
-pub live entry = save.entry(address.occasion)
+live saved_entry = save.entry(address.occasion)
+
+pub live entry = Entry {
+  ..@saved_entry,
+  moves: without_refused(address.occasion, @saved_entry.moves),
+}
+
 pub live chronicle = replay(address.occasion, @entry.moves)
+
+// It would be slow to replay the whole diary, so each entry is checked only when it's opened.
+task look_for_refused_moves {
+  restart on address.occasion, @saved_entry
+
+  if @saved_entry.has_refused_moves(address.occasion) { report_refused_moves(address.occasion) }
+}
+
+// This waits until the notice is dismissed, so that Back and Forward don't pile up copies of it.
+action report_refused_moves(occasion: Occasion) {
+  skip if running for occasion
+
+  _ = await toasts.show_with_button(
+    "{occasion.mode.title} {occasion.number} was damaged, and some of its moves couldn’t be replayed.",
+    "OK",
+    kind: :error,
+    duration: 0s,
+  )
+}
 
 // A tab that has slept may have missed another's moves. So here and below, a choice counts only if
 // the save is still what the player saw. Otherwise it just brings the screen up to date.
 fn make(move: Move) -> Bool {
-  (occasion, seen) = (address.occasion, @entry)
-  is_made = save.change(
-    occasion.mode,
-    it => it.entry(occasion.number) == seen and it.record(occasion, move),
-  )
+  (occasion, seen) = (address.occasion, @saved_entry)
+  is_made =
+    save.change(occasion.mode, it => it.pick_up(occasion, seen) and it.record(occasion, move))
   if is_made { save.note_a_move_in(occasion.mode) }
   is_made
 }
@@ -42,23 +67,21 @@ pub fn leave_luck_with(person: Person) { _ = make(:leave_luck(person)) }
 pub fn sleep_until_morning() { _ = make(:sleep) }
 
 pub fn undo() {
-  (occasion, seen) = (address.occasion, @entry)
-  save.change(occasion.mode, it => if it.entry(occasion.number) == seen { it.undo(occasion) })
+  (occasion, seen) = (address.occasion, @saved_entry)
+  save.change(occasion.mode, it => if it.pick_up(occasion, seen) { it.undo(occasion) })
 }
 
 pub action start_over() {
   skip if running
 
-  (occasion, seen) = (address.occasion, @entry)
+  (occasion, seen) = (address.occasion, @saved_entry)
   answer: Restart? = match occasion.mode {
     :day => if await confirm_new_day() { :first_morning } else { none }
     :weekend => await ask_which_morning()
   }
 
   from = answer else return
-  save.change(occasion.mode, it => if it.entry(occasion.number) == seen {
-    it.start_over(occasion, from)
-  })
+  save.change(occasion.mode, it => if it.pick_up(occasion, seen) { it.start_over(occasion, from) })
 }
 
 fn confirm_new_day() -> Bool {

@@ -57,9 +57,19 @@ fn report(mode: Mode, damage: Damage) {
   toasts.show(damage.report(mode, is_only_save), kind: :error, duration: 0s)
 }
 
-// The slot takes only a sound save, so it won't write over a damaged one without keeping a copy.
+fn read_verbatim(text: Str) -> Text? { text }
+
+fn write_verbatim(text: Text) -> Text { text }
+
+// The slot won't write over a save that it can't read without keeping a copy.
 helper kept_diary(slot: storage.slot<Diary>, save_key: Str, mode: Mode, on.damage: Damage) {
   live other_tabs = storage.watch(save_key, on.outside_change: catch_up())
+  live copy_key = "{save_key}.unread"
+
+  // The slot can read moves that the rules refuse, so their copy is made here. This is a slot too,
+  // so that the player is told if there's no room for it.
+  live damaged_copy =
+    storage.slot<Text>(@copy_key, "", from_text: read_verbatim, to_text: write_verbatim)
 
   // The save as this tab last saw it, and what could be read of that.
   var text = Storage.get(:local, save_key)
@@ -94,9 +104,17 @@ helper kept_diary(slot: storage.slot<Diary>, save_key: Str, mode: Mode, on.damag
     report_any_damage()
   }
 
-  fn has_unsaved_play() -> Bool { slot.has_failed or @contents != @saved.diary }
+  live has_failed = slot.has_failed or @damaged_copy.has_failed
 
   fn save() {
+    if @text is some(damaged) and @contents.replaces_refused_moves(@saved.diary, mode) {
+      @damaged_copy.set(damaged)
+      if @damaged_copy.has_failed { return }
+    } else if @damaged_copy.has_failed {
+      // Another tab has dealt with the damage, and only a save that works ends the notice.
+      @damaged_copy.set(Storage.get(:local, @copy_key) else "")
+    }
+
     slot.set(@contents)
     if slot.has_failed { return }
     @text = Storage.get(:local, save_key)
@@ -106,19 +124,20 @@ helper kept_diary(slot: storage.slot<Diary>, save_key: Str, mode: Mode, on.damag
   pub fn change<R: Owned>(make_change: pure fn(edit Diary) -> R) -> R {
     catch_up()
     outcome = make_change(edit @contents)
-    if has_unsaved_play() { save() } else { mend() }
+    if @has_failed or @contents != @saved.diary { save() } else { mend() }
     outcome
   }
 
   pub fn settle() {
-    if not slot.has_failed and @saved.damage is none { return }
-    change(_ => {})
+    if @has_failed or @saved.damage is not none {
+      change(_ => {})
+    }
   }
 
   // This goes around the slot, which sees no need to save a diary that has come out blank.
   fn mend() {
     if @saved.damage is none { return }
-    is_copied = Storage.set(:local, "{save_key}.unread", @text)
+    is_copied = Storage.set(:local, @copy_key, @text)
     if is_copied and Storage.set(:local, save_key, json.encode(@contents)) { catch_up() }
   }
 }

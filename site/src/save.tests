@@ -10,7 +10,8 @@ import ./playing {
 import ./rules/chronicle { Chronicle }
 import ./rules/clock { time_of }
 import ./rules/helpers {
-  damaged_save, hours_at, random_moves, random_weekend_moves, souffle_friday, through_boat_saturday,
+  damaged_save, hours_at, inn_friday, random_moves, random_weekend_moves, souffle_friday,
+  through_boat_saturday,
 }
 import ./rules/occasion { DayNumber }
 import ./rules/tally { Score }
@@ -159,6 +160,61 @@ test "a day with a move that can't be replayed is named" {
   _ = damage_the_first_hour(tab, "diary")
   expect time_shown(tab) == "noon of day 1"
   expect notices(tab).contains("Day 1 was damaged, and some of its moves couldn’t be replayed.")
+}
+
+const refused_walk: Text =
+  `{"latest":1,"entries":[[1,{"moves":[{"start":"souffle"},{"go":"inn"}]}]]}`
+
+test "refused moves outlast a move elsewhere, and each opening has one notice until they're mended" {
+  tab = open_blank_tab()
+  tab.store(:local, "diary", refused_walk)
+  tab.visit("/?day=2")
+  stay(tab, 1)
+  expect notices(tab) == "" and tab.stored(:local, "diary.unread") is none
+  tab.visit("/?day=1")
+  for is_dismissed in [false, true] {
+    if is_dismissed { tab.click("Dismiss") }
+    expect (notices(tab) == "") == is_dismissed
+    tab.click("Play a weekend")
+    tab.back()
+    expect notices(tab).count("Day 1 was damaged") == 1
+  }
+}
+
+test "a refused move doesn't keep the last kindness from being taken back" {
+  tab = open_weekend(1, inn_friday() + [:leave_luck(:prudence), :go(:inn)])
+  tab.click("Undo")
+  expect tab.is_visible("Leave the luck with Prudence")
+}
+
+test "with no room for a copy, refused moves are left as they are until there is" {
+  set_time_limit(120s)
+  tab = open_blank_tab()
+
+  // There's room for the moves, in Chromium's 5 × 2^20 characters, but not for the text twice.
+  tab.resize(1280, 1400)
+  tab.store(:local, "diary", refused_walk)
+  tab.store(:local, "filler", "x".repeat(5 * 1024 * 1024 - refused_walk.size - 70))
+  tab.visit("/")
+  stay(tab, 1)
+  expect says_unsaved(tab) and stored(tab, "diary") == refused_walk
+  tab.store(:local, "filler", none)
+  tab.click("Play a weekend")
+  stay(tab, 1)
+  expect not says_unsaved(tab) and stored(tab, "diary.unread") == refused_walk
+  expect time_at(tab, "?day=1") == "9 am of day 1" and notices(tab) == ""
+}
+
+test "the notice of no room goes, though another tab has made the copy" {
+  tab = open_save(refused_walk)
+  tab.set_storage_full(true)
+  stay(tab, 1)
+  expect says_unsaved(tab)
+  tab.set_storage_full(false)
+  stay(open_tab("/"), 2)
+  stay(tab, 1)
+  expect not says_unsaved(tab) and stored(tab, "diary.unread") == refused_walk
+  expect time_at(tab, "") == "11 am of day 1"
 }
 
 type Opening = load | link | heard_while_open

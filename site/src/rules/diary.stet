@@ -2,8 +2,11 @@
 // beat. Single days have one diary, and weekends have another.
 import json { Json }
 import ./moves { Move }
-import ./occasion { DayNumber, Occasion }
-import ./replays { a_choice_takes_no_time, is_morning_of, is_same_time, moves_before_today, replay }
+import ./occasion { DayNumber, Mode, Occasion }
+import ./replays {
+  a_choice_takes_no_time, is_morning_of, is_same_time, is_sound, moves_before_today, replay,
+  without_refused,
+}
 import ./tally { Score }
 
 // `best` is the best of the earlier tries that were played to the end. A weekend's entry repeats
@@ -34,6 +37,38 @@ spec fn keeps_the_others(was: Diary, now: Diary, number: DayNumber) -> Bool {
   }
 }
 
+// The page only saves moves that the rules allow, so one that they refuse is damage.
+pub fn Entry.has_refused_moves(self, occasion: Occasion) -> Bool {
+  claim result == not is_sound(occasion, @moves)
+
+  without_refused(occasion, @moves) != @moves
+}
+
+// Readies an entry for a choice, by dropping any moves that the rules refuse. Returns false, and
+// changes nothing, if it's no longer the entry that the player has `seen`.
+pub fn Diary.pick_up(edit self, occasion: Occasion, seen: Entry) -> Bool {
+  spec number = occasion.number
+  spec was = old @entry(number)
+  claim result == (was == seen)
+  claim if result { is_sound(occasion, @entry(number).moves) } else { identical(self, old self) }
+  claim replay(occasion, @entry(number).moves) == replay(occasion, was.moves)
+  claim if is_sound(occasion, was.moves) { @entry(number) == was }
+  claim @entry(number).best == was.best and keeps_the_others(old self, self, number)
+
+  if @entry(occasion.number) != seen { return false }
+  moves = without_refused(occasion, seen.moves)
+  if moves != seen.moves { @entries[occasion.number] = Entry { ..seen, moves } }
+  true
+}
+
+// Holds if saving this diary would change an entry of `saved` that has moves which are refused.
+pub fn Diary.replaces_refused_moves(self, saved: Diary, mode: Mode) -> Bool {
+  saved.entries.any((key, entry) => {
+    number = DayNumber.of(key) else return false
+    @entries.get(number) != entry and entry.has_refused_moves(Occasion { mode, number })
+  })
+}
+
 // Returns false, and changes nothing, if the rules don't allow the move.
 pub fn Diary.record(edit self, occasion: Occasion, move: Move) -> Bool {
   spec number = occasion.number
@@ -41,6 +76,7 @@ pub fn Diary.record(edit self, occasion: Occasion, move: Move) -> Bool {
   claim result == replay(occasion, was.moves).allows(move)
   claim if result { @entry(number).moves == was.moves + [move] } else { identical(self, old self) }
   claim @entry(number).best == was.best and keeps_the_others(old self, self, number)
+  claim if is_sound(occasion, was.moves) { is_sound(occasion, @entry(number).moves) }
 
   // The one to resume is the one that last had a move.
   claim if result { @latest == number }
@@ -66,6 +102,7 @@ pub fn Diary.undo(edit self, occasion: Occasion) {
   }
 
   claim @entry(number).best == was.best and keeps_the_others(old self, self, number)
+  claim if is_sound(occasion, was.moves) { is_sound(occasion, @entry(number).moves) }
 
   // It never turns back the clock, or crosses a night.
   claim is_same_time(replay(occasion, @entry(number).moves), replay(occasion, was.moves)) by {
@@ -86,6 +123,7 @@ pub fn Diary.start_over(edit self, occasion: Occasion, from: Restart) {
   spec was = old @entry(number)
   spec played = replay(occasion, was.moves)
   claim keeps_the_others(old self, self, number)
+  claim if is_sound(occasion, was.moves) { is_sound(occasion, @entry(number).moves) }
   claim match from {
     :this_morning => is_morning_of(replay(occasion, @entry(number).moves), played)
     :first_morning => @entry(number).moves.is_empty()

@@ -37,6 +37,34 @@ fn after_move(chronicle: Chronicle, move: Move) -> Chronicle? {
   if next.make(move) { next } else { none }
 }
 
+// Holds if the rules allow every move in its turn.
+pub spec fn is_sound(occasion: Occasion, moves: [Move]) -> Bool {
+  opaque
+
+  every index, move in moves {
+    after_moves(Chronicle(occasion), moves[..index]).allows(move)
+  }
+}
+
+// Returns the moves that a replay makes.
+pub fn without_refused(occasion: Occasion, moves: [Move]) -> List<Move> {
+  claim replay(occasion, result) == replay(occasion, moves)
+  claim is_sound(occasion, result)
+  claim (result == moves) == is_sound(occasion, moves)
+
+  var chronicle = Chronicle(occasion), made = List<Move>()
+  spec start = chronicle
+  for index, move in moves {
+    invariant chronicle == after_moves(start, moves[..index])
+    invariant chronicle == after_moves(start, made) and is_sound(occasion, made)
+    invariant if is_sound(occasion, moves[..index]) { made == moves[..index] }
+
+    if chronicle.make(move) { made.push(move) }
+  }
+
+  made
+}
+
 pub spec fn is_same_time(one: Chronicle, other: Chronicle) -> Bool {
   one.days.size == other.days.size
     and one.days[one.days.size - 1].scenes.size == other.days[other.days.size - 1].scenes.size
