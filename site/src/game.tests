@@ -87,6 +87,25 @@ test "a day that can't be read starts afresh, and the other keeps its moves and 
   expect tab.texts(css(".best")) == ["Your best before this was 8 happy, with joy +30."]
 }
 
+test "a day whose best score can't be read keeps its moves, and isn't called safe" {
+  tab = open_tab("/?day=2")
+  stay(tab, 14)
+  look_back(tab)
+  tab.click("Live it again")
+  tab.click("Back to 8 am")
+  stay(tab, 2)
+  tab.visit("/?day=1")
+  stay(tab, 5)
+  sound = tab.stored(:local, "diary") else panic("nothing was saved")
+  tab.store(:local, "diary", sound.replace(`"best"`, `"bxst"`), is_heard: false)
+  tab.visit("/?day=2")
+  expect tab.texts(css(".clock")) == ["10 am of day 2"]
+  expect tab.texts(damage_notice())
+    == ["Your save was damaged. Day 2 could be read only in part, so its best score may be lost. ×"]
+  tab.visit("/?day=1")
+  expect tab.texts(css(".clock")) == ["1 pm of day 1"]
+}
+
 test "if nothing can be read, the page starts afresh, says so and keeps the text" {
   text = each("not a diary", "", "[]", `{"latest":1,"entr`)
   tab = open_save(text)
