@@ -79,6 +79,38 @@ test "a misspelled field is reported, and costs nothing else" {
   expect reading.diary.entry(1) == good_entry and reading.diary.entry(2).moves == [:go(:inn)]
 }
 
+test "wherever an entry is damaged, it's read as it was, or named with what it may have lost" {
+  mode = each(Mode.all)
+  var diary = Diary {}
+  for number in [135, 482, 906] {
+    diary.entries[number] = Entry {
+      moves: [:start(:souffle), :go(:bakery)],
+      best: Score { happy: 8, joy: 30 },
+      weekend: if mode == :weekend { DayNumber.of(number) } else { none },
+    }
+  }
+
+  // None of these is a digit or nothing, which could leave a sound save that no reader could doubt.
+  scrap = each("x", "é", ",", ":", "[", "]", `{`, `}`, `"`, `}]`, `]}]`)
+  (whole, was) = (json.encode(diary), diary.entry(482))
+  victim = json.encode((482, was))
+  for at in `[482,`.size..victim.size {
+    for end in [at, at + 1] {
+      text = whole.replace(victim, "{victim[..at]}{scrap}{victim[end..]}")
+      reading = read_save(mode, text)
+      report = reading.damage?.report(mode, true) else ""
+      expect not report.contains("135") and not report.contains("906")
+      match reading.diary.entries.get(482) {
+        none => expect report.contains("{mode.title} 482 couldn’t be read, so it starts afresh.")
+        some(now) => if now != was {
+          expect report.contains("{mode.title} 482") and report.contains("best score may be lost")
+          expect not report.contains("safe")
+        }
+      }
+    }
+  }
+}
+
 test "every lost day is named in order, even in a save that has been laid out for editing" {
   text = json.pretty(save_with([`[30,7]`, good_day, `[4,7]`, `[5,7]`]))
   expect read_save(:day, text).diary.latest == 2
