@@ -8,7 +8,12 @@ import ./occasion { DayNumber, Mode, Occasion }
 import ./tally { Score }
 
 // `has_unnumbered_day` marks the loss of a day that can't be named, since its number was damaged.
-pub data Damage { lost_days: List<DayNumber>, has_unnumbered_day: Bool, is_total: Bool }
+pub data Damage {
+  lost_days: List<DayNumber>,
+  partly_read_days: List<DayNumber> = [],
+  has_unnumbered_day: Bool,
+  is_total: Bool,
+}
 
 pub data Reading { diary: Diary, damage: Damage? }
 
@@ -34,6 +39,7 @@ fn read_exactly<T: Json + Owned>(text: Str) -> T? {
 
 fn salvage(mode: Mode, text: Str) -> (Diary, Damage) {
   var diary = Diary {}, numbers = Set<DayNumber>(), open_brackets = List<Int>()
+  var is_whole = Map<DayNumber, Bool>()
   if latest_in(text) is some(number) { diary.latest = number }
   for rest in text.split_text(`"weekend":`).list()[1..] {
     if leading_number(rest, `}`) is some(number) { numbers.add(number) }
@@ -46,19 +52,29 @@ fn salvage(mode: Mode, text: Str) -> (Diary, Damage) {
     } else if byte == ']' {
       start = open_brackets.pop() else continue
       if day_opened_at(text, start) is none { continue }
-      (number, entry) = read_day(text[start..at + 1]) else continue
+      own_text = text[start..at + 1]
+      exact = read_exactly<(DayNumber, Entry)>(own_text)
+      (number, entry) = exact else read_in_part(own_text) else continue
       if is_misfiled(mode, number, entry) { continue }
 
       // If one day's number has turned into another's, only what they hold can tell them apart.
       occasion = Occasion { mode, number }
       is_taken =
         diary.entries.get(number) is some(first) and fit(occasion, first) >= fit(occasion, entry)
-      if not is_taken { diary.entries[number] = entry }
+      if is_taken { continue }
+      diary.entries[number] = if mode == :weekend {
+        Entry { ..entry, weekend: number }
+      } else {
+        entry
+      }
+
+      is_whole[number] = exact is not none and not begins_with_leftovers(text[at + 1..])
     }
   }
 
   damage = Damage {
     lost_days: numbers.keys().filter(it => not diary.entries.has(it)).sorted(),
+    partly_read_days: is_whole.keys().filter(it => not is_whole[it]).sorted(),
     has_unnumbered_day: text.count(`"moves"`) > numbers.size,
     is_total: diary.entries.is_empty(),
   }
@@ -66,10 +82,26 @@ fn salvage(mode: Mode, text: Str) -> (Diary, Damage) {
   (diary, damage)
 }
 
-// An unknown field is no reason to give up on a day, so long as its moves are there.
-fn read_day(text: Str) -> (DayNumber, Entry)? {
-  if text.contains(`"moves"`) { return json.try_decode<(DayNumber, Entry)>(text) }
-  read_exactly<(DayNumber, Entry)>(text)
+// An unknown or garbled field is no reason to give up on a day, so long as its moves are there.
+// They come first, so this tries the whole text, and then leaves off more and more of its end.
+fn read_in_part(text: Str) -> (DayNumber, Entry)? {
+  for part in [text.text(), closed_before(text, `,"weekend"`), closed_before(text, `,"best"`)] {
+    if not part.contains(`"moves"`) { continue }
+    if json.try_decode<(DayNumber, Entry)>(part) is some(day) { return day }
+  }
+
+  none
+}
+
+fn closed_before(text: Str, field: Str) -> Text { text.cut_text(field).0 + `}]` }
+
+// Stray brackets can close a day too soon, and leave the rest of it lying before the next one.
+fn begins_with_leftovers(rest: Str) -> Bool {
+  between = rest.cut('[').0
+
+  // The next day may have lost its own bracket.
+  is_next_day = between.starts_with(",") and between.contains(`"moves"`)
+  between.has('"') and not is_next_day
 }
 
 fn latest_in(text: Str) -> DayNumber? { leading_number(try text.cut_text(`"latest":`).1, ",") }
@@ -102,7 +134,9 @@ fn fit(occasion: Occasion, entry: Entry) -> (Int, List<Score>) {
 
 // `is_only_save` says that the other mode has nothing saved, so that this was the whole game.
 pub fn Damage.report(self, mode: Mode, is_only_save: Bool) -> Text {
-  var report: Text = if not @is_total {
+  var report: Text = if not @partly_read_days.is_empty() {
+    "Your save was damaged."
+  } else if not @is_total {
     "Your save was damaged, but the {mode.name}s that could be read are safe."
   } else if is_only_save {
     "Your save couldn’t be read, so the game starts afresh."
@@ -110,13 +144,14 @@ pub fn Damage.report(self, mode: Mode, is_only_save: Bool) -> Text {
     "Your saved {mode.name}s couldn’t be read, but the rest of the game is safe."
   }
 
-  if @lost_days.last() is some(last) {
-    others = @lost_days[..@lost_days.size - 1].map(it => "{it}").join(", ")
-    report += if others.is_empty() {
-      " {mode.title} {last} couldn’t be read, so it starts afresh."
-    } else {
-      " {mode.title}s {others} and {last} couldn’t be read, so they start afresh."
-    }
+  if names_of(mode, @partly_read_days) is some(names) {
+    scores = if @partly_read_days.size == 1 { "its best score" } else { "their best scores" }
+    report += " {names} could be read only in part, so {scores} may be lost."
+  }
+
+  if names_of(mode, @lost_days) is some(names) {
+    they_start = if @lost_days.size == 1 { "it starts" } else { "they start" }
+    report += " {names} couldn’t be read, so {they_start} afresh."
   }
 
   if @has_unnumbered_day {
@@ -124,4 +159,10 @@ pub fn Damage.report(self, mode: Mode, is_only_save: Bool) -> Text {
   }
 
   report
+}
+
+fn names_of(mode: Mode, numbers: [DayNumber]) -> Text? {
+  last = try numbers.last()
+  others = numbers[..numbers.size - 1].map(it => "{it}").join(", ")
+  if others.is_empty() { "{mode.title} {last}" } else { "{mode.title}s {others} and {last}" }
 }

@@ -22,7 +22,6 @@ test "a damaged day is named, and neither it nor its neighbor is taken for the o
   bad_day: Text = each(
     `[2,{"moves":[{"go":"moon"}]}]`,
     `[2,{"moves":[{"go":"inn}]}]`,
-    `[2,{"moves":[{"go":"inn"}],"best":{"happy":"all"}}]`,
     `[2,{"moves":[1,{"go":"inn"}]}]`,
     `[2,{"moves":[5,6]}]`,
     `[2,{"moves":]]]}]`,
@@ -37,6 +36,24 @@ test "a damaged day is named, and neither it nor its neighbor is taken for the o
   expect reading.diary.latest == 2
   expect reading.diary.entries.keys() == [1] and reading.diary.entry(1) == good_entry
   expect reading.damage == Damage { lost_days: [2], has_unnumbered_day: false, is_total: false }
+}
+
+test "a day whose score is garbled keeps its moves, and is named" {
+  best: Text = each(`{"happy":"all"}`, `{"hxppy":8,"joy":30}`, `{"happy":8,"joy":3x}`, "")
+  bad_day = `[2,{"moves":[{"go":"inn"}],"best":` + best + `}]`
+  text = save_with(if each(true, false) { [good_day, bad_day] } else { [bad_day, good_day] })
+  diary = read_save(:day, text).diary
+  expect diary.entry(1) == good_entry and diary.entry(2) == Entry { moves: [:go(:inn)] }
+  expect report_on(text)
+    == "Your save was damaged. Day 2 could be read only in part, so its best score may be lost."
+}
+
+test "days that were read in part are named apart from one that was lost" {
+  in_part = [5, 3].map(it => good_day.replace("[1,", "[{it},").replace("best", "bxst"))
+  expect report_on(save_with(in_part + [good_day, `[4,7]`]))
+    == "Your save was damaged. "
+      + "Days 3 and 5 could be read only in part, so their best scores may be lost. "
+      + "Day 4 couldn’t be read, so it starts afresh."
 }
 
 test "a day whose number is damaged is reported, and doesn't replace the day that has that number" {
@@ -101,7 +118,7 @@ test "wherever an entry is damaged, it's read as it was, or named with what it m
       report = reading.damage?.report(mode, true) else ""
       expect not report.contains("135") and not report.contains("906")
       match reading.diary.entries.get(482) {
-        none => expect report.contains("{mode.title} 482 couldn’t be read, so it starts afresh.")
+        none => expect report.contains(" 482 couldn’t be read, so") and report.contains("afresh")
         some(now) => if now != was {
           expect report.contains("{mode.title} 482") and report.contains("best score may be lost")
           expect not report.contains("safe")
@@ -153,6 +170,16 @@ test "a weekend whose number is damaged is still named, and never takes another'
   expect reading.damage?.report(:weekend, true)
     == "Your save was damaged, but the weekends that could be read are safe. "
       + "Weekend 1 couldn’t be read, so it starts afresh."
+}
+
+test "a weekend that's read in part keeps all that can be read, and has its number twice again" {
+  var diary = two_weekends()
+  diary.entries[1].best = Score { happy: 8, joy: 30 }
+  (sound, garbled, is_best_kept) =
+    each((`"joy":30`, `"joy":3x`, false), (`"weekend":1`, `"weekend":x`, true))
+  reading = read_save(:weekend, json.encode(diary).replace(sound, garbled))
+  if not is_best_kept { diary.entries[1].best = none }
+  expect reading.diary == diary and reading.damage?.partly_read_days == [1]
 }
 
 test "a weekend that was never played doesn't gain the moves of one whose number is damaged" {
