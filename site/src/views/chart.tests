@@ -231,6 +231,17 @@ test "luck that's left at bedtime is a handshake at 10 pm, where both threads an
   expect tab.count(css(`.thread[d$=h17]:not(.untouched)`)) == 3
 }
 
+test "when the luck is left at bedtime, each faint thread is one faint stroke to its end" {
+  tab = open_weekend(1, inn_friday() + [:leave_luck(:prudence)])
+  look_back(tab)
+  for name in ["gus", "kit", "idris", "winnie", "marisol"] {
+    expect tab.count(css(".{name} .thread")) == 1
+    expect attribute(tab, ".{name} .untouched", "d").ends_with(" H1213")
+  }
+
+  expect tab.count(css(".handshake[data-tip^='10 pm']")) == 1
+}
+
 test "a handshake at 10 pm covers no face, name or seal, and its chart can be read on a phone" {
   set_time_limit(120s)
   moves =
