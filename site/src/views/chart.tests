@@ -4,7 +4,9 @@ import ../playing {
   stay,
 }
 import ../rules/diary
-import ../rules/helpers { inn_friday, late_souffle_friday, random_day, random_moves }
+import ../rules/helpers {
+  inn_friday, late_souffle_friday, random_day, random_moves, random_weekend, random_weekend_moves,
+}
 import ../rules/occasion { DayNumber }
 
 with test_tabs
@@ -240,6 +242,36 @@ test "when the luck is left at bedtime, each faint thread is one faint stroke to
   }
 
   expect tab.count(css(".handshake[data-tip^='10 pm']")) == 1
+}
+
+// Returns where each of a life's strokes of this kind begins and ends. There may be one at most.
+fn stroke_ends(tab: BrowserTab, person: Person, kind: Str) -> List<(Int?, Int?)> {
+  selector = ".life.{person.name} .thread{kind}"
+  if tab.count(css(selector)) == 0 { return [] }
+  expect tab.count(css(selector)) == 1
+  path = attribute(tab, selector, "d")
+  [(path[1..].cut(' ').0.to_int(), path.cut_last('H').1?.to_int())]
+}
+
+// A stroke of no length shows as a dot, and so does the joint between two faint ones.
+test "on any day, a life is one faint stroke until the luck reaches it, and then one bold one" {
+  set_time_limit(120s)
+  seed = each(1, 6, 11)
+  tab = open_weekend(DayNumber(seed), random_weekend_moves(seed))
+  look_back(tab)
+  for index, day in random_weekend(seed) {
+    tab.click(css("[role=tab]", text: ["Friday", "Saturday", "Sunday"][index]))
+    end = if day.now().has_handshake() { 1213 } else { 1196 }
+    for person in Person.all {
+      had_it = day.morning.memory_of(person).has_held or day.morning.holder == person
+      hour = if had_it { some(0) } else { day.scenes.find_where(it => it.holder == person) }
+      turn = hour.map(it => 132 + 76 * it) else end
+      expect stroke_ends(tab, person, ".untouched")
+        == if turn > 132 { [(some(132), some(turn))] } else { [] }
+      expect stroke_ends(tab, person, ":not(.untouched)")
+        == if turn < end { [(some(turn), some(end))] } else { [] }
+    }
+  }
 }
 
 test "a handshake at 10 pm covers no face, name or seal, and its chart can be read on a phone" {
