@@ -45,7 +45,7 @@ Undo never crosses a night. Starting over offers this morning or Friday morning,
 
 ## Charts
 
-A venture's name is on a plate above its bar, in a row that has no marks. It slides along the bar to avoid the lines of handshakes and shares, and any line that it can't avoid passes behind it. On a narrow screen a chart scrolls sideways in its frame, so that its words are never under 10 pixels.
+Each life is a thread, which is faint until the luck first reaches it, and runs evenly to its end. A venture's name is on a plate above its bar, in a row that has no marks. It slides along the bar to avoid the lines of handshakes and shares, and any line that it can't avoid passes behind it. On a narrow screen a chart scrolls sideways in its frame, so that its words are never under 10 pixels.
 
 ## Saves
 

@@ -94,11 +94,12 @@ pub fn Weave.y_of(self, person: Person, hour: Int) -> Int {
   band.top + band_padding + @lanes[hour][Int(person)] * lane_height + plate_height + mark_reach
 }
 
-// Returns the SVG path of a person's thread, from one hour to a later one.
-pub fn Weave.thread(self, person: Person, from: Int, to: Int) -> Text {
+// Returns the SVG path of a person's thread, from one hour to a later one, or else to its end.
+pub fn Weave.thread(self, person: Person, from: Int, to: Int?) -> Text {
+  last = to else @scenes.size - 1
   var path = "M{x_at(from)} {@y_of(person, from)}"
-  for hour in from..to { path.add(" H{handshake_x(hour)} {@curve(person, hour)}") }
-  path + " H{x_at(to)}"
+  for hour in from..last { path.add(" H{handshake_x(hour)} {@curve(person, hour)}") }
+  path + " H{x_at(last) + if to is none { @overhang() } else { 0 }}"
 }
 
 // Returns the SVG path of the luck, which steps from thread to thread at each handshake.

@@ -121,26 +121,18 @@ view Lives(day: Day, layout: Weave, followed: Person?) {
 // A life is drawn faintly until the luck first reaches it, which may have been on an earlier day.
 view Life(day: Day, layout: Weave, person: Person) {
   live memory = day.morning.memory_of(person)
-  live touched = if @memory.has_held {
+  live touched: Int? = if @memory.has_held {
     0
   } else {
     day.scenes.find_where(it => it.lucky_on_the_hour == person or it.holder == person)
-      else day.hour()
   }
 
-  <path class="thread untouched" stroke={person.color} d={layout.thread(person, 0, @touched)}/>
-  <path
-    class="thread touched"
-    stroke={person.color}
-    d={layout.thread(person, @touched, day.hour())}
-  />
-  if layout.overhang() > 0 {
-    <path
-      class="thread"
-      class.untouched={not day.has_held(person)}
-      stroke={person.color}
-      d="M{x_at(last_hour)} {layout.y_of(person, last_hour)}h{layout.overhang()}"
-    />
+  // A stroke of no length would still show, as a dot.
+  if @touched != 0 {
+    <path class="thread untouched" stroke={person.color} d={layout.thread(person, 0, @touched)}/>
+  }
+  if @touched is some(hour) {
+    <path class="thread touched" stroke={person.color} d={layout.thread(person, hour, none)}/>
   }
   <g transform="translate({x_at(0) - 14} {layout.y_of(person, 0)})">
     <g transform="translate(0 2) scale(0.6)"><Head person={person} joy={@memory.joy}/></g>

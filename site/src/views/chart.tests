@@ -229,8 +229,9 @@ test "luck that's left at bedtime is a handshake at 10 pm, where both threads an
   expect attribute(tab, last, "transform") == "translate(1213 0)"
   expect attribute(tab, "{last} path", "d") == "M-2 547V627h4V547z"
   expect attribute(tab, ".luck.halo", "d").ends_with(" 547 H1213 V627")
-  expect tab.count(css(`.barnaby [d="M1196 547h17"], .prudence [d="M1196 627h17"]`)) == 2
-  expect tab.count(css(`.thread[d$=h17]:not(.untouched)`)) == 3
+  expect attribute(tab, ".barnaby .touched", "d").ends_with(" 547 H1213")
+  expect attribute(tab, ".prudence .touched", "d") == "M1196 627 H1213"
+  expect tab.count(css(`.thread[d$=H1213]:not(.untouched)`)) == 3
 }
 
 test "when the luck is left at bedtime, each faint thread is one faint stroke to its end" {
