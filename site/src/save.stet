@@ -77,6 +77,7 @@ helper kept_diary(slot: storage.slot<Diary>, save_key: Str, mode: Mode, on.damag
 
   // That, with any play that there has been no room to save.
   pub var contents = @saved.diary
+  live has_failed = slot.has_failed or @damaged_copy.has_failed
 
   fn reading_of(newest: Text?) -> Reading {
     // Once a save has failed, the slot stops following what other tabs write.
@@ -104,8 +105,6 @@ helper kept_diary(slot: storage.slot<Diary>, save_key: Str, mode: Mode, on.damag
     report_any_damage()
   }
 
-  live has_failed = slot.has_failed or @damaged_copy.has_failed
-
   fn save() {
     if @text is some(damaged) and @contents.replaces_refused_moves(@saved.diary, mode) {
       @damaged_copy.set(damaged)
@@ -128,6 +127,7 @@ helper kept_diary(slot: storage.slot<Diary>, save_key: Str, mode: Mode, on.damag
     outcome
   }
 
+  // Saves or mends this diary, if it needs that, with no change of its own.
   pub fn settle() {
     if @has_failed or @saved.damage is not none {
       change(_ => {})

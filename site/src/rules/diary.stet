@@ -176,6 +176,12 @@ pub fn Diary.caught_up(self, was: Diary, now: Diary) -> Diary {
     }
   }
 
+  // Whichever moves win, neither the save's best score nor an unsaved one is lost to a worse one.
+  claim every number, saved in now.entries { keeps_the_best(result, number, saved) }
+  claim every number, shown in @entries {
+    was.entries.get(number) == shown or keeps_the_best(result, number, shown)
+  }
+
   var merged = now
   for number, shown in @entries {
     if was.entries.get(number) == shown { continue }
@@ -188,13 +194,18 @@ pub fn Diary.caught_up(self, was: Diary, now: Diary) -> Diary {
   merged
 }
 
+spec fn keeps_the_best(diary: Diary, number: Int, entry: Entry) -> Bool {
+  if entry.best is some(earlier) {
+    diary.entries.get(number)?.best is some(best) and best >= earlier
+  } else {
+    true
+  }
+}
+
 fn Diary.moves_in(self, number: Int) -> List<Move> { @entries.get(number)?.moves else [] }
 
 // `shared` has the moves that both of them went on from.
 fn Entry.joined_with(self, saved: Entry, shared: [Move]) -> Entry {
-  // Whichever moves win, neither tab's best score is lost to a worse one.
-  claim if @best is some(own) { result.best is some(best) and best >= own }
-  claim if saved.best is some(other) { result.best is some(best) and best >= other }
   claim result.best == @best or result.best == saved.best
 
   Entry {
