@@ -9,10 +9,6 @@ The town of Little Happenstance has one lucky streak, and you play whoever holds
 
 It's HTML and SVG, written in Stet, and needs Node 22.15 or later to run or test. Stet's pages are experimental, and this one has been tried only in Chromium.
 
-## Open question
-
-May the luck be left at bedtime with someone who's elsewhere? The ticket for that offer names the glummest person in town, but SPEC.md says that the luck passes only between people in the same place. SPEC.md's rule is kept, so the offer names the glummest of those who are with the holder. On Friday of weekend 1, shake hands with Barnaby and stay fourteen hours: Prudence is on −2 at the Inn, he's at the Bakery, and there's no offer. It matters often: in 999 weekends played at random, the town's glummest was elsewhere on four of every five nights that had one.
-
 ## How to play
 
 A day is fourteen hours. In each, you may shake one hand, and start a venture both before and after that. Then you stay or walk somewhere. To keep a venture safe, its owner has to hold the luck through its last hour. People you've left go on to whatever their successes have given them the nerve for, and a friend shares in each outcome, unless it's a flop and they hold the luck. "How to play" has the numbers, and each person's card says where they are now, with icons that open a list of their ventures. A hand's note says what the luck could do there, and a screen reader reads it with the hand.
@@ -25,7 +21,7 @@ Not every day has to be winnable. A one-off search under these rules sent all ei
 
 A weekend is Friday, Saturday and Sunday as one story. `?weekend=N` takes its dice and errands from days N, N+1 and N+2, and day 1 follows 999,999. Friday plays just like day N. Day N links to weekend N, which links back. If an address has both, the weekend wins, even if its number is no good. Not every weekend has to be winnable.
 
-At bedtime on Friday and Saturday, you may leave the luck with the glummest person who's in the same place as the holder. That's the one with the lowest joy, so long as it's below zero and below the holder's, and a tie goes to whoever's card comes first. If there's nobody like that, there's no offer. Sunday and single days have none.
+At bedtime on Friday and Saturday, you may leave the luck with the glummest person who's in the same place as the holder. That's the one with the lowest joy, so long as it's below zero and below the holder's, and a tie goes to whoever's card comes first. If there's nobody like that, there's no offer, since the luck is never left with someone who's elsewhere. Sunday and single days have none.
 
 - You can take it once a night, or ignore it. That person takes the luck to bed, and the giver is a former holder like any other.
 - It counts as a handshake at 10 pm, and adds nothing to anyone's hours of luck. It changes no joy, nerve, outcome, shelter or count of happy people.
@@ -56,7 +52,9 @@ Each life is a thread, which is faint until the luck first reaches it, and runs 
 - A day whose moves can be read keeps them, and whatever else of it can be read. If that isn't all of it, the notice names it, says that its best score may be lost, and calls nothing safe.
 - A notice says which days couldn't be read, or that nothing could, and stays until it's dismissed. The next save keeps the whole damaged text in the browser as `diary.unread` or `weekends.unread`, in place of any earlier one. If there's no room for that, that text is left alone, and its days or weekends go on unsaved.
 - A day with saved moves that the rules refuse opens without them, and keeps its best score. Whenever it's opened, a notice names it, and stays until it's dismissed. The next move there, or Undo or starting over, keeps the damaged text in the same way and drops those moves, so it isn't reported again.
-- A single day whose number is damaged can't be named. If its number has turned into another saved day's, the page keeps the one whose moves that day allows. If both would do, it has to guess, and keeps the one with more moves, or else the better score. So that damage can cost the other day its moves. This limit stays, since single days' saves keep their format. A weekend is saved with its number twice, so if one is damaged, it's named and never taken for another.
+- A single day whose number is damaged can't be named. If its number has turned into another saved day's, the page keeps the one whose moves that day allows. If both would do, it has to guess, and keeps the one with more moves, or else the better score. So that damage can cost the other day its moves. If it has turned into the number of a day that isn't saved, that can't be noticed: its play moves to that day, and at most the moves that are refused there are reported. This limit stays, since single days' saves keep their format. A weekend is saved with its number twice, so if one is damaged, it's named and never taken for another.
+- Nor can other damage be noticed if it leaves a save that the page might have written, such as one with another score, or another move that's allowed.
+- A tab that's still on an older version of the page may take a newer save for a damaged one, and erase what it can't read.
 - A browser that's killed can lose the last minute of play.
 
 ## Choices that the brief left open
