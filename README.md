@@ -109,6 +109,8 @@ Moves and saves:
 - Undo takes back the last move if it was a venture or a handshake, including one at bedtime. It never takes back an hour or a night.
 - Starting over keeps the best finished score. From this morning, it takes back all of today and nothing earlier.
 - Moving, undoing or starting over in one day changes no other day's moves or best score. The same holds between weekends.
+- A day is found to have refused moves just when the rules refuse one in its turn. Dropping them changes neither how it replays nor its best score, and leaves none. Moving, undoing or starting over never gives one to a day that had none.
+- When a tab catches up with a newer save, moves that were saved meanwhile are kept, and so are the tab's unsaved moves in every other day. Neither the save's best score nor an unsaved one is lost to a worse one. That the tab catches up before it saves, and then saves, is only tested.
 
 One claim is about the page, in `site/src/app.stet`. "Start over" and "Live it again" erase a single day only after a question has been answered yes, and take a weekend back only to the morning that its question gave as the answer. It doesn't cover a question's words or buttons, which day it's about, or that the weekend's question is shown at all.
 
@@ -116,7 +118,7 @@ One claim is about the page, in `site/src/app.stet`. "Start over" and "Live it a
 
 - They take the tables of people, ventures and risks as given, along with whatever dice and errands a day's number draws, and which of two scores is the better.
 - They don't cover what the player sees: which screen is shown, its buttons, the advice, the charts, or the counts of handshakes and hours of luck. So a move that the rules allow may have no button.
-- They don't cover reading a save or writing it to the browser, or keeping days apart from weekends. If a save is damaged, a move in any day or weekend saves only what could be read of it, and so can cost another its progress, as "Saves" says.
+- They don't cover reading a save, writing it to the browser, the notices, or keeping days apart from weekends. If a save is damaged, a move in any day or weekend saves only what could be read of it, and so can cost another its progress, as "Saves" says.
 - They don't show that the page never crashes. That's only tested, and any index, sum or `require` that the compiler can't show to be safe is checked as it runs.
 
 ## What's only tested
@@ -125,15 +127,18 @@ One claim is about the page, in `site/src/app.stet`. "Start over" and "Live it a
 - That the dice are fair, that a sample day still draws the dice and errands that it was published with, and that each of days 1 to 8 can end with everyone happy.
 - The advice. At every turn of weekends that are played at random, the ventures' cards, the last chances, the labels on hands and what's said of those left behind are compared with what happens when real moves are tried. Any venture that's due within two hours, and that staying an hour would put beyond saving, has a warning.
 - All that the page shows: the map, the advice, the news, the charts and the epilogues are read back and compared with answers worked out by hand.
+- That a link, Back or Forward to a day at 10 pm shows its bedtime screen, and that its chart leads back just when there's a choice there. A page that comes out of the browser's Back cache has been tried only by hand.
 - That the offer to leave the luck works by keyboard and on a phone, and that a weekend in which it's ignored plays as it did before there was one.
-- That no mark covers a name on a chart, and that its words can be read at a width of 390 pixels.
+- That a thread has no stray dot or joint, that no mark covers a name on a chart, and that its words can be read at a width of 390 pixels.
 - That nothing on the chart covers a friend's share or the umbrella that marks a shelter, and that no tooltip says something that only a mouse can find out.
 - That a screen reader is given every line on a choice, and that each card names the right place. No real screen reader has been tried.
 - That damage to one saved day or weekend costs no other its moves or its best score. That's tried with random damage, and with a save of days that's cut short at every point.
+- That a damaged day is named with what it may have lost, which is tried with damage at every point of one, and that refused moves are reported until a copy is kept.
+- That a move which has room saves all of a tab's play. Three tabs are played at random as room comes and goes, and compared with a model.
 - Addresses, saving in the browser, two tabs on one day or weekend or on two, a tab that has slept, reloading and Back, old and damaged saves, a phone's width, and clicking at random.
 
 ## The code
 
-`site/src/rules/` has the rules, with no vars or views. There, `chronicle.stet` strings days together, `kindness.stet` picks who the luck can be left with, and `night.stet` says what carries over. `game.stet` has the state, `address.stet` says which day or weekend it is, `save.stet` keeps it in the browser, `views/` draws it, `stories.stet` and `advice.stet` have the words, `weave.stet` lays out a day's chart, and `fortunes.stet` the weekend's. A save is just a number and its moves, so a change to the rules or to `almanac.stet` changes how saved days replay. `rules/salvage.stet` reads what it can of a damaged one.
+`site/src/rules/` has the rules, with no vars or views. There, `chronicle.stet` strings days together, `kindness.stet` picks who the luck can be left with, and `night.stet` says what carries over. `game.stet` has the state, `address.stet` says which day or weekend it is, `save.stet` keeps it in the browser, `views/` draws it, `stories.stet` and `advice.stet` have the words, `weave.stet` lays out a day's chart, and `fortunes.stet` the weekend's. A save is just a number and its moves, so a change to the rules or to `almanac.stet` changes how saved days replay. `rules/salvage.stet` reads what it can of a damaged one, and `rules/diary.stet` joins a tab's unsaved play to a newer one.
 
 It uses Stet's look, icons, dialog, popover, tabs, tooltips, toasts and zoomable. It leaves out data_table, since the townspeople are eight fixed cards with nothing to sort, and shortcuts, since every choice is a button on one screen. The page is always light, because the map has its own day and night.
