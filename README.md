@@ -48,8 +48,8 @@ Each life is a thread, which is faint until the luck first reaches it, and runs 
 - A weekend is saved apart from single days and from other weekends. What's said here of a day holds for a weekend too, and one that can't be read starts afresh on Friday.
 - If there's no room to save, a notice says so, and the game goes on. The tab's next move that has room, in any day or weekend, saves all that it has yet to save, beside what other tabs have saved, and the notice goes. So does Undo or starting over. Until then, closing or reloading the tab loses that play.
 - If another tab has meanwhile saved other moves in the same day, those win for that day alone, and this tab catches up with them. The better of their two best scores is kept.
-- A day whose moves can't be read starts afresh, with no best score, and every other day keeps its moves and its best score, even if the save is no longer JSON. If nothing can be read, the whole game starts afresh.
-- A day whose moves can be read keeps them, and whatever else of it can be read. If that isn't all of it, the notice names it, says that its best score may be lost, and calls nothing safe.
+- A day can't be read if the text of its moves, or the punctuation around them or the day, is garbled. It starts afresh, with no best score, and every other day keeps its moves and its best score, even if the save is no longer JSON. If nothing can be read, the whole game starts afresh.
+- A day that can be read only in part keeps what can be read. The notice names it, says that its best score may be lost, and calls nothing safe.
 - A notice says which days couldn't be read, or that nothing could, and stays until it's dismissed. The next save keeps the whole damaged text in the browser as `diary.unread` or `weekends.unread`, in place of any earlier one. If there's no room for that, that text is left alone, and its days or weekends go on unsaved.
 - A day with saved moves that the rules refuse opens without them, and keeps its best score. Whenever it's opened, a notice names it, and stays until it's dismissed. The next move there, or Undo or starting over, keeps the damaged text in the same way and drops those moves, so it isn't reported again.
 - A single day whose number is damaged can't be named. If its number has turned into another saved day's, the page keeps the one whose moves that day allows. If both would do, it has to guess, and keeps the one with more moves, or else the better score. So that damage can cost the other day its moves. If it has turned into the number of a day that isn't saved, that can't be noticed: its play moves to that day, and at most the moves that are refused there are reported. This limit stays, since single days' saves keep their format. A weekend is saved with its number twice, so if one is damaged, it's named and never taken for another.

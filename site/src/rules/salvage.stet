@@ -85,15 +85,15 @@ fn salvage(mode: Mode, text: Str) -> (Diary, Damage) {
 // An unknown or garbled field is no reason to give up on a day, so long as its moves are there.
 // They come first, so this tries the whole text, and then leaves off more and more of its end.
 fn read_in_part(text: Str) -> (DayNumber, Entry)? {
-  for part in [text.text(), closed_before(text, `,"weekend"`), closed_before(text, `,"best"`)] {
+  without_number = text.cut_text(`,"weekend"`).0 + `}]`
+  moves_alone = text.cut_text(`],"`).0 + `]}]`
+  for part in [text.text(), without_number, moves_alone] {
     if not part.contains(`"moves"`) { continue }
     if json.try_decode<(DayNumber, Entry)>(part) is some(day) { return day }
   }
 
   none
 }
-
-fn closed_before(text: Str, field: Str) -> Text { text.cut_text(field).0 + `}]` }
 
 // Stray brackets can close a day too soon, and leave the rest of it lying before the next one.
 fn begins_with_leftovers(rest: Str) -> Bool {

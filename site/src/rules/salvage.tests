@@ -39,8 +39,14 @@ test "a damaged day is named, and neither it nor its neighbor is taken for the o
 }
 
 test "a day whose score is garbled keeps its moves, and is named" {
-  best: Text = each(`{"happy":"all"}`, `{"hxppy":8,"joy":30}`, `{"happy":8,"joy":3x}`, "")
-  bad_day = `[2,{"moves":[{"go":"inn"}],"best":` + best + `}]`
+  best: Text = each(
+    `"best":{"happy":"all"}`,
+    `"best":{"hxppy":8,"joy":30}`,
+    `"best":{"happy":8,"joy":3x}`,
+    `"best":`,
+    `"best:{"happy":8,"joy":30}`,
+  )
+  bad_day = `[2,{"moves":[{"go":"inn"}],` + best + `}]`
   text = save_with(if each(true, false) { [good_day, bad_day] } else { [bad_day, good_day] })
   diary = read_save(:day, text).diary
   expect diary.entry(1) == good_entry and diary.entry(2) == Entry { moves: [:go(:inn)] }
