@@ -47,6 +47,7 @@ Each life is a thread, which is faint until the luck first reaches it, and runs 
 
 - A weekend is saved apart from single days and from other weekends. What's said here of a day holds for a weekend too, and one that can't be read starts afresh on Friday.
 - If there's no room to save, a notice says so, and the game goes on. The tab's next move that has room, in any day or weekend, saves all that it has yet to save, beside what other tabs have saved, and the notice goes. So does Undo or starting over. Until then, closing or reloading the tab loses that play.
+- Once the notice of no room has been dismissed, further moves that have no room don't bring it back.
 - If another tab has meanwhile saved other moves in the same day, those win for that day alone, and this tab catches up with them. The better of their two best scores is kept.
 - A day can't be read if the text of its moves, or the punctuation around them or the day, is garbled. It starts afresh, with no best score, and every other day keeps its moves and its best score, even if the save is no longer JSON. If nothing can be read, the whole game starts afresh.
 - A day that can be read only in part keeps what can be read. The notice names it, says that its best score may be lost, and calls nothing safe.
