@@ -1,7 +1,7 @@
 import test_tabs { BrowserTab, css, open_tab }
 import ./playing {
-  choose, go_on_to, leave_souffle_for, look_back, open_saved, open_weekend, play_busy_day, shake,
-  stay, time_shown, walk,
+  choose, go_on_to, joys_shown, leave_souffle_for, look_back, open_saved, open_weekend,
+  play_busy_day, shake, stay, time_shown, walk,
 }
 import ./rules/diary { Entry }
 import ./rules/occasion { DayNumber }
@@ -106,7 +106,7 @@ test "on Sunday, both of the boat's cards say that it was done on Saturday" {
   go_on_to(tab, "Sunday")
   expect tab.texts(css(".bedtimes li"))
     == ["Friday 2 happy", "Saturday 3 happy", "Sunday today", "5 of 24 in all"]
-  expect tab.texts(css(".joy")).join(" ").replace("joy ", "") == "+5 0 0 0 0 0 0 +1"
+  expect joys_shown(tab) == "+5 0 0 0 0 0 0 +1"
   expect tab.texts(css(".odile .nerve")) == ["nerve 2"]
   walk(tab, "Harbor")
   done = "Done on Saturday, and once a weekend is enough"

@@ -1,6 +1,8 @@
 import json
 import test_tabs { css, open_blank_tab, open_tab }
-import ./playing { choose, hand_of, look_back, open_save, open_saved, save_of, shake, stay }
+import ./playing {
+  choose, hand_of, look_back, open_save, open_saved, save_of, shake, stay, time_shown,
+}
 import ./rules/clock { time_of }
 import ./rules/diary { Diary, Entry }
 import ./rules/helpers { damaged_save, day_after, random_moves }
@@ -22,12 +24,12 @@ test "a link to another day leaves this one's progress alone" {
   tab = open_tab("/")
   stay(tab, 2)
   tab.visit("/?day=3")
-  expect tab.is_visible("You are Kit, the usher") and tab.texts(css(".clock b")) == ["8 am"]
+  expect tab.is_visible("You are Kit, the usher") and time_shown(tab) == "8 am of day 3"
   stay(tab, 1)
   tab.visit("/")
-  expect tab.texts(css(".clock")) == ["9 am of day 3"]
+  expect time_shown(tab) == "9 am of day 3"
   tab.visit("/?day=1")
-  expect tab.texts(css(".clock")) == ["10 am of day 1"]
+  expect time_shown(tab) == "10 am of day 1"
 }
 
 test "a reload stays on its day, though another tab has played a different one" {
@@ -35,7 +37,7 @@ test "a reload stays on its day, though another tab has played a different one" 
   stay(first, 2)
   stay(second, 1)
   first.reload()
-  expect first.texts(css(".clock")) == ["10 am of day 1"]
+  expect time_shown(first) == "10 am of day 1"
 }
 
 type WayBack = reload | back | reload_and_back
@@ -45,7 +47,7 @@ test "however a page was opened and come back to, it shows the day that it did" 
   other = open_tab("/?day=4")
   stay(other, 1)
   tab = open_tab(each("/", "/?day=2", "/?day=soon", "/?from=mail"))
-  shown = tab.texts(css(".clock"))
+  shown = time_shown(tab)
   other.visit("/?day=5")
   stay(other, 1)
 
@@ -53,14 +55,14 @@ test "however a page was opened and come back to, it shows the day that it did" 
   if way != :reload { tab.visit("/?day=6") }
   if way != :back { tab.reload() }
   if way != :reload { tab.back() }
-  expect tab.texts(css(".clock")) == shown
+  expect time_shown(tab) == shown
 }
 
 test "a day that doesn't exist, or a damaged save, opens on day 1" {
   tab = open_blank_tab()
   tab.store(:local, "diary", "not a diary")
   tab.visit("/?day={each("0", "-4", "soon", "99999999999999999999")}")
-  expect tab.texts(css(".clock")) == ["8 am of day 1"]
+  expect time_shown(tab) == "8 am of day 1"
 }
 
 fn damage_notice() -> Text { css("[aria-live] [data-kind=error]") }
@@ -71,17 +73,17 @@ const walk_to_the_moon: Text = `{"latest":1,"entries":[`
 
 test "a day that can't be read starts afresh, and the other keeps its moves and its best" {
   tab = open_save(walk_to_the_moon)
-  expect tab.texts(css(".clock")) == ["9 am of day 1"] and tab.is_visible("Resolves at 11 am")
+  expect time_shown(tab) == "9 am of day 1" and tab.is_visible("Resolves at 11 am")
   expect tab.has_text(damage_notice(), "Day 2 couldn’t be read, so it starts afresh.")
   tab.visit("/?day=2")
-  expect tab.texts(css(".clock")) == ["8 am of day 2"]
+  expect time_shown(tab) == "8 am of day 2"
   stay(tab, 1)
   tab.reload()
-  expect tab.texts(css(".clock")) == ["9 am of day 2"] and tab.count(damage_notice()) == 0
+  expect time_shown(tab) == "9 am of day 2" and tab.count(damage_notice()) == 0
   expect tab.stored(:local, "diary.unread") == walk_to_the_moon
 
   tab.visit("/?day=1")
-  expect tab.texts(css(".clock")) == ["9 am of day 1"] and tab.is_visible("Resolves at 11 am")
+  expect time_shown(tab) == "9 am of day 1" and tab.is_visible("Resolves at 11 am")
   stay(tab, 13)
   look_back(tab)
   expect tab.texts(css(".best")) == ["Your best before this was 8 happy, with joy +30."]
@@ -99,17 +101,17 @@ test "a day whose best score can't be read keeps its moves, and isn't called saf
   sound = tab.stored(:local, "diary") else panic("nothing was saved")
   tab.store(:local, "diary", sound.replace(`"best"`, `"bxst"`), is_heard: false)
   tab.visit("/?day=2")
-  expect tab.texts(css(".clock")) == ["10 am of day 2"]
+  expect time_shown(tab) == "10 am of day 2"
   expect tab.texts(damage_notice())
     == ["Your save was damaged. Day 2 could be read only in part, so its best score may be lost. ×"]
   tab.visit("/?day=1")
-  expect tab.texts(css(".clock")) == ["1 pm of day 1"]
+  expect time_shown(tab) == "1 pm of day 1"
 }
 
 test "if nothing can be read, the page starts afresh, says so and keeps the text" {
   text = each("not a diary", "", "[]", `{"latest":1,"entr`)
   tab = open_save(text)
-  expect tab.texts(css(".clock")) == ["8 am of day 1"]
+  expect time_shown(tab) == "8 am of day 1"
   expect tab.has_text(damage_notice(), "Your save couldn’t be read, so the game starts afresh.")
   stay(tab, 1)
   expect tab.stored(:local, "diary.unread") == text
@@ -147,7 +149,7 @@ test "damage that comes while the page is open is reported once, and kept throug
   expect tab.count(damage_notice(), showing: "Day 2 couldn’t be read") == 1
   expect tab.stored(:local, "diary") != text and tab.stored(:local, "diary.unread") == text
   tab.visit("/?day=3")
-  expect tab.texts(css(".clock")) == ["9 am of day 3"]
+  expect time_shown(tab) == "9 am of day 3"
 }
 
 test "a tab that slept on a damaged save doesn't undo what was played meanwhile" {
@@ -157,7 +159,7 @@ test "a tab that slept on a damaged save doesn't undo what was played meanwhile"
   tab.store(:local, "diary", newest, is_heard: false)
   stay(tab, 1)
   tab.visit("/?day=2")
-  expect tab.texts(css(".clock")) == ["9 am of day 2"]
+  expect time_shown(tab) == "9 am of day 2"
 }
 
 test "with no room for a copy, a damaged save is left as it is, and the game goes on" {
@@ -170,7 +172,7 @@ test "with no room for a copy, a damaged save is left as it is, and the game goe
   tab.store(:local, "filler", "x".repeat(5 * 1024 * 1024 - walk_to_the_moon.size - 80))
   tab.visit("/")
   stay(tab, 2)
-  expect tab.texts(css(".clock")) == ["11 am of day 1"] and tab.count(damage_notice()) == 1
+  expect time_shown(tab) == "11 am of day 1" and tab.count(damage_notice()) == 1
   expect tab.stored(:local, "diary") == walk_to_the_moon
 }
 
@@ -179,8 +181,8 @@ test "two tabs that opened one damaged save keep each other's progress" {
   stay(second, 1)
   stay(first, 1)
   for tab in [first, second] { tab.reload() }
-  expect first.texts(css(".clock")) == ["10 am of day 1"]
-  expect second.texts(css(".clock")) == ["9 am of day 2"]
+  expect time_shown(first) == "10 am of day 1"
+  expect time_shown(second) == "9 am of day 2"
 }
 
 test "two tabs share one day, and so one lucky streak" {
@@ -202,9 +204,9 @@ test "two tabs on different days keep each other's progress" {
   choose(second, "Audition for Hamlet")
   shake(first, "Kit")
   second.click("Undo")
-  expect first.texts(css(".clock")) == ["9 am of day 1"]
+  expect time_shown(first) == "9 am of day 1"
   expect first.texts(css(".bubble text")) == ["11 am", "2 in 6"]
-  expect second.texts(css(".clock")) == ["10 am of day 3"] and second.count(css(".bubble")) == 0
+  expect time_shown(second) == "10 am of day 3" and second.count(css(".bubble")) == 0
 }
 
 test "a tab that slept through two hours catches up, and doesn't spend a third" {
@@ -212,7 +214,7 @@ test "a tab that slept through two hours catches up, and doesn't spend a third" 
   diary = `{"latest":1,"entries":[[1,{"moves":[{"go":"inn"},{"go":"inn"}]}]]}`
   tab.store(:local, "diary", diary, is_heard: false)
   choose(tab, "Stay at the Bakery")
-  expect tab.texts(css(".clock b")) == ["10 am"] and tab.is_visible("Stay at the Inn")
+  expect time_shown(tab) == "10 am of day 1" and tab.is_visible("Stay at the Inn")
 }
 
 fn button_for(move: Move) -> Text {
@@ -253,7 +255,7 @@ test "a press changes the save only if the screen was up to date" (
   is_changed = tab.stored(:local, "diary") != save_of(number, newest)
   expect is_changed == (shown == newest)
   if not is_changed {
-    expect tab.texts(css(".clock b")) == [time_of(day_after(number, newest.moves).hour())]
+    expect time_shown(tab) == "{time_of(day_after(number, newest.moves).hour())} of day {number}"
   }
 }
 
@@ -262,7 +264,7 @@ test "a save from the first version plays on, with the same dice" {
   moves = `[{"start":"wrestling"},{"shake":"barnaby"},{"go":"inn"}]`
   tab.store(:local, "diary", `{"latest":7,"entries":[[7,{"moves":` + moves + `}]]}`)
   tab.visit("/")
-  expect tab.texts(css(".clock")) == ["9 am of day 7"]
+  expect time_shown(tab) == "9 am of day 7"
   stay(tab, 2)
   expect tab.texts(css(".reckoning"))
     == ["Left to the die: rolled 1, needed 5. Marisol −3, Winnie −2"]
@@ -273,7 +275,7 @@ test "the game goes on when the browser won't save it" {
   tab.set_storage_full(true)
   shake(tab, "Barnaby")
   stay(tab, 2)
-  expect tab.is_visible("You are Barnaby, the postman") and tab.texts(css(".clock b")) == ["10 am"]
+  expect tab.is_visible("You are Barnaby, the postman") and time_shown(tab) == "10 am of day 1"
 }
 
 test "starting over in the middle of a day asks first" {
@@ -282,10 +284,10 @@ test "starting over in the middle of a day asks first" {
   stay(tab, 2)
   tab.click("Start over")
   tab.click("Keep playing")
-  expect tab.texts(css(".clock b")) == ["10 am"]
+  expect time_shown(tab) == "10 am of day 1"
   tab.click("Start over")
   tab.click("Back to 8 am")
-  expect tab.texts(css(".clock b")) == ["8 am"]
+  expect time_shown(tab) == "8 am of day 1"
 }
 
 test "starting over at bedtime asks first too, since the chart would be lost" {
@@ -293,7 +295,7 @@ test "starting over at bedtime asks first too, since the chart would be lost" {
   stay(tab, 14)
   tab.click("Start over")
   tab.press("escape")
-  expect tab.texts(css(".clock b")) == ["10 pm"]
+  expect time_shown(tab) == "10 pm of day 1"
 }
 
 test "a day can be lived again, sent to a friend, and followed by the next" {
@@ -311,6 +313,6 @@ test "a day can be lived again, sent to a friend, and followed by the next" {
   copied = tab.copied() else ""
   expect copied.contains("0 of 8") and copied.ends_with("/?day=1")
   tab.click("On to day 2")
-  expect tab.texts(css(".clock")) == ["8 am of day 2"]
+  expect time_shown(tab) == "8 am of day 2"
   expect tab.is_visible("You are Barnaby, the postman")
 }

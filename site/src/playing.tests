@@ -44,6 +44,9 @@ pub fn open_diary(occasion: Occasion, diary: Diary) -> BrowserTab {
 
 pub fn time_shown(tab: BrowserTab) -> Text { tab.texts(css(".clock")).join("") }
 
+// These go Odile, Barnaby, Kit, Prudence, Winnie, Gus, Marisol and Idris.
+pub fn joys_shown(tab: BrowserTab) -> Text { tab.texts(css(".joy")).join(" ").replace("joy ", "") }
+
 pub fn notices(tab: BrowserTab) -> Text { tab.texts(css("[aria-live] [data-kind]")).join(" ") }
 
 pub fn says_unsaved(tab: BrowserTab) -> Bool {

@@ -7,7 +7,7 @@ import ./day { Day, first_day }
 import ./diary { Diary, Entry }
 import ./moves { Move, play }
 import ./occasion { DayNumber, Mode, weekend }
-import ./tally { Score }
+import ./tally { Score, joy_of }
 import ./town { Person, Place }
 import ./ventures { Roll, Venture }
 
@@ -24,6 +24,9 @@ pub fn quiet_day(roll: Roll) -> Day {
 pub fn linger(edit day: Day, hours: Int) {
   for _ in 0..hours { expect day.go(day.here()) }
 }
+
+// These go Odile, Barnaby, Kit, Prudence, Winnie, Gus, Marisol and Idris.
+pub fn joys(day: Day) -> List<Int> { Person.all.map(person => joy_of(day, person)) }
 
 pub fn allowed_moves(day: Day) -> List<Move> {
   Venture.all.filter(it => day.obstacle_to(it) is none).map(it => Move.start(it))
@@ -79,6 +82,12 @@ pub fn random_turns(seed: Int) -> List<Day> {
 }
 
 pub fn hours_at(place: Place, hours: Int) -> List<Move> { List.filled(hours, Move.go(place)) }
+
+// A whole day in which the holder does nothing but sit at the Inn.
+pub fn idle_day() -> List<Move> { hours_at(:inn, 14) }
+
+// These follow a Friday with an idle Saturday and an idle Sunday.
+pub fn idle_to_the_end() -> List<Move> { [Move.sleep] + idle_day() + [:sleep] + idle_day() }
 
 // In these three days of weekend 1, Odile never lets go of the luck.
 pub fn souffle_friday() -> List<Move> { [Move.start(:souffle)] + hours_at(:bakery, 14) }

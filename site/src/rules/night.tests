@@ -1,5 +1,5 @@
 import ./clock { last_hour }
-import ./helpers { linger, quiet_day }
+import ./helpers { joys, linger, quiet_day }
 import ./plans { plan_of }
 
 // Idles until bedtime, and returns the next morning, which has the same dice and errands.
@@ -7,8 +7,6 @@ fn sleep_on(take day: Day, weekday: Weekday) -> Day {
   linger(edit day, last_hour - day.hour())
   Day(day.almanac, morning_after(day, weekday))
 }
-
-fn joys(day: Day) -> List<Int> { Person.all.map(person => joy_of(day, person)) }
 
 test "the luck stays with whoever took it to bed, and they wake where their errands put them" {
   var friday = quiet_day(1)

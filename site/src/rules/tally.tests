@@ -1,4 +1,4 @@
-import ./helpers { day_after, linger, quiet_day, random_moves }
+import ./helpers { day_after, joys, linger, quiet_day, random_moves }
 import ./moves { play }
 import ./town { Place }
 
@@ -8,13 +8,13 @@ test "a venture's owner and its friend share how it turns out" {
   linger(edit day, 2)
   expect score_of(day) == Score { happy: 0, joy: 0 }
   linger(edit day, 1)
-  expect Person.all.map(person => joy_of(day, person)) == [4, 0, 0, 2, 0, 0, 0, 0]
+  expect joys(day) == [4, 0, 0, 2, 0, 0, 0, 0]
 
   // Left to herself, Odile sinks the gingerbread boat and then burns the buns. Idris shares in the
   // first, but the luck shelters Barnaby from the second.
   expect day.shake(:barnaby)
   linger(edit day, 11)
-  expect Person.all.map(person => joy_of(day, person)) == [-3, 0, 0, 2, 0, 0, 0, -3]
+  expect joys(day) == [-3, 0, 0, 2, 0, 0, 0, -3]
   expect score_of(day) == Score { happy: 1, joy: -4 }
 }
 
@@ -26,8 +26,6 @@ fn souffle_left_for(holder: Person) -> Day {
   expect day.start(:souffle) and day.shake(holder)
   day
 }
-
-fn joys(day: Day) -> List<Int> { Person.all.map(person => joy_of(day, person)) }
 
 test "a friend who holds the luck loses nothing by a flop, wherever they are" {
   var day = souffle_left_for(:prudence)

@@ -1,5 +1,5 @@
 import test_tabs { css, open_tab }
-import ../playing { choose, leave_souffle_for, play_busy_morning, shake, stay, walk }
+import ../playing { choose, leave_souffle_for, play_busy_morning, shake, stay, time_shown, walk }
 
 with test_tabs
 
@@ -128,5 +128,5 @@ test "Undo takes back this hour's choices, and never the hour" {
 test "a double click spends one hour" {
   tab = open_tab("/")
   tab.double_click(css(".destination.inn"))
-  expect tab.texts(css(".clock b")) == ["9 am"]
+  expect time_shown(tab) == "9 am of day 1"
 }

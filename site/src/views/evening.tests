@@ -1,12 +1,12 @@
 import test_tabs { BrowserTab, css, open_tab }
 import ../playing {
-  go_on_to, leave_souffle_for, look_back, open_diary, open_saved, open_weekend, play_busy_day,
-  save_of, shake, stay, time_shown, walk,
+  go_on_to, joys_shown, leave_souffle_for, look_back, open_diary, open_saved, open_weekend,
+  play_busy_day, save_of, shake, stay, time_shown, walk,
 }
 import ../rules/diary { Diary, Entry }
 import ../rules/helpers {
-  hours_at, inn_friday, late_souffle_friday, random_moves, random_weekend_moves, souffle_friday,
-  through_boat_saturday,
+  hours_at, idle_day, idle_to_the_end, inn_friday, late_souffle_friday, random_moves,
+  random_weekend_moves, souffle_friday, through_boat_saturday,
 }
 import ../rules/moves { Move }
 import ../rules/occasion { DayNumber, Mode, weekend }
@@ -25,7 +25,7 @@ test "the evening adds up a busy day" {
     "6 of 8 went to bed happy, and the town’s joy is +39. "
       + "It took 11 handshakes and 13 ventures, with 8 left to the die.",
   ]
-  expect tab.texts(css(".joy")).join(" ").replace("joy ", "") == "+15 +15 −2 +3 +1 0 +6 +1"
+  expect joys_shown(tab) == "+15 +15 −2 +3 +1 0 +6 +1"
   expect tab.texts(css(".epilogue.kit b")) == ["noon, +2", "6 pm, −3", "7 pm, −1"]
   expect tab.texts(css(".epilogue small"))[..4]
     == ["lucky for 4 hours", "lucky for 3 hours", "lucky for 1 hour", "never had an hour of luck"]
@@ -83,16 +83,13 @@ test "an epilogue gives the joy that its person woke with, so that its numbers a
   look_back(tab)
   expect tab.texts(css(".waking")) == ["Odile woke with +2.", "Prudence woke with +1."]
   expect tab.texts(css(".epilogue b")) == ["1 pm, +8", "1 pm, +3"]
-  expect tab.texts(css(".joy")).join(" ").replace("joy ", "") == "+10 0 0 +1 0 0 0 +3"
+  expect joys_shown(tab) == "+10 0 0 +1 0 0 0 +3"
 }
 
 const offer: Text = "Leave the luck with Prudence"
 const look_back_button: Text = "See how the lives crossed"
 
 fn bedtime_buttons(tab: BrowserTab) -> List<Text> { tab.texts(css(".bedtime button")) }
-
-// These go Odile, Barnaby, Kit, Prudence, Winnie, Gus, Marisol and Idris.
-fn joys_shown(tab: BrowserTab) -> Text { tab.texts(css(".joy")).join(" ").replace("joy ", "") }
 
 fn expect_luck_in_bed_with(tab: BrowserTab, name: Str) {
   expect tab.is_visible("{name} takes the luck to bed")
@@ -165,12 +162,7 @@ test "the offer can still be taken after a look at the chart" {
 test "a link from another weekend's closing chart leads to the bedtime screen, and its offer" {
   var diary = Diary {}
   diary.entries[1] = Entry { moves: inn_friday(), weekend: 1 }
-  idle_day = hours_at(:inn, 14)
-  diary.entries[999_997] = Entry {
-    moves: idle_day + [:sleep] + idle_day + [:sleep] + idle_day,
-    weekend: 999_997,
-  }
-
+  diary.entries[999_997] = Entry { moves: idle_day() + idle_to_the_end(), weekend: 999_997 }
   tab = open_diary(weekend(999_997), diary)
   look_back(tab)
   tab.click("On to weekend 1")

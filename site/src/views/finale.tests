@@ -1,7 +1,8 @@
 import test_tabs { BrowserTab, css }
-import ../playing { go_on_to, look_back, open_weekend, stay, time_shown }
+import ../playing { go_on_to, joys_shown, look_back, open_weekend, stay, time_shown }
 import ../rules/helpers {
-  hours_at, kind_saturday_weekend, random_weekend_moves, republic_friday, through_idle_sunday,
+  idle_to_the_end, kind_saturday_weekend, random_weekend_moves, republic_friday,
+  through_idle_sunday,
 }
 import ../rules/moves { Move }
 import ../rules/town { Place }
@@ -42,8 +43,7 @@ test "each day's own chart can be opened from the verdict" {
 }
 
 test "the luck's travels and everyone's joy are told in words" {
-  idle_day = [Move.sleep] + hours_at(:inn, 14)
-  tab = open_weekend(1, republic_friday() + idle_day + idle_day)
+  tab = open_weekend(1, republic_friday() + idle_to_the_end())
   look_back(tab)
   expect tab.texts(css(".travels p")) == [
     "Friday. Odile woke with it. It passed to Prudence at 8 am and to Kit at 10 am. Kit took it to bed.",
@@ -83,7 +83,7 @@ test "a weekend that was saved with moves that the rules refuse still reaches it
 
 test "luck that's left on Saturday night is a handshake in the verdict, and no hour of luck" {
   tab = open_weekend(1, kind_saturday_weekend())
-  expect tab.texts(css(".joy")).join(" ").replace("joy ", "") == "0 −1 −2 0 +1 0 0 0"
+  expect joys_shown(tab) == "0 −1 −2 0 +1 0 0 0"
   expect tab.texts(css(".bedtime button")) == ["See how the lives crossed"]
   look_back(tab)
   expect tab.texts(css(".summary"))[0].starts_with(

@@ -1,5 +1,5 @@
 import test_tabs { css, open_tab, wait }
-import ../playing { choose, stay }
+import ../playing { choose, stay, time_shown }
 import ../rules/helpers { random_day }
 
 test "everyone stands at their own place, and nobody on top of anyone else" (seed: u8) {
@@ -27,7 +27,7 @@ test "clicking a sign walks there, unless a venture keeps you" with test_tabs {
   tab = open_tab("/")
   choose(tab, "Invent a new bun")
   tab.click(css(".sign", text: "Inn"))
-  expect tab.texts(css(".clock b")) == ["8 am"]
+  expect time_shown(tab) == "8 am of day 1"
   tab.click("Undo")
   tab.click(css(".sign", text: "Inn"))
   wait(1s)

@@ -1,8 +1,8 @@
 import test_tabs { BrowserTab, css }
 import ../playing { expect_a_readable_chart, look_back, open_weekend }
 import ../rules/helpers {
-  hours_at, inn_friday, kind_saturday_weekend, random_weekend_moves, republic_friday,
-  through_idle_sunday,
+  idle_day, idle_to_the_end, inn_friday, kind_saturday_weekend, random_weekend_moves,
+  republic_friday, through_idle_sunday,
 }
 import ../rules/moves { Move }
 import ../rules/occasion { DayNumber }
@@ -32,8 +32,7 @@ test "Odile is lucky throughout, and her joy climbs by day and halves by night" 
 }
 
 test "the luck changes rows at each handshake, and stays in one through the nights" {
-  idle_day = [Move.sleep] + hours_at(:inn, 14)
-  tab = chart_of(1, republic_friday() + idle_day + idle_day)
+  tab = chart_of(1, republic_friday() + idle_to_the_end())
   expect [Person.odile, Person.prudence, Person.kit].map(it => stint_of(tab, it))
     == ["104 50 36", "140 260 44", "184 190 1060"]
   expect tab.count(css(".weave .stint")) == 3 and tab.count(css(".weave .pass")) == 2
@@ -65,8 +64,7 @@ test "luck that's left at bedtime changes rows at 10 pm" {
 }
 
 test "someone who's left the luck and passes it on at 8 am has it for just the night" {
-  idle_day = hours_at(:inn, 14)
-  saturday = [Move.leave_luck(:prudence), Move.sleep, Move.shake(:winnie)] + idle_day
-  tab = chart_of(1, inn_friday() + saturday + [:sleep] + idle_day)
+  saturday = [Move.leave_luck(:prudence), Move.sleep, Move.shake(:winnie)] + idle_day()
+  tab = chart_of(1, inn_friday() + saturday + [:sleep] + idle_day())
   expect stint_of(tab, :prudence) == "448 260 72"
 }
