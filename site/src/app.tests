@@ -1,10 +1,9 @@
 import test_tabs { BrowserTab, css, open_tab }
 import ./playing {
-  choose, go_on_to, joys_shown, leave_souffle_for, look_back, open_saved, open_weekend,
-  play_busy_day, shake, stay, time_shown, walk,
+  choose, go_on_to, joys_shown, leave_souffle_for, look_back, open_after, play_busy_day, shake,
+  stay, time_shown, walk,
 }
-import ./rules/diary { Entry }
-import ./rules/occasion { DayNumber }
+import ./rules/occasion { DayNumber, single_day, weekend }
 import ./rules/helpers { day_after, inn_friday, random_moves, souffle_friday, through_idle_sunday }
 import ./rules/town { Person }
 import ./rules/day { Day }
@@ -52,7 +51,7 @@ test "a busy person's card says where they are" {
 fn open_turn(number: DayNumber, turns: Int) -> (Day, BrowserTab) {
   var moves = random_moves(number)
   moves.truncate(turns)
-  (day_after(number, moves), open_saved(number, Entry { moves }))
+  (day_after(number, moves), open_after(single_day(number), moves))
 }
 
 test "a screen reader hears every line that's written on a choice" {
@@ -99,7 +98,7 @@ test "Friday's chart leads to a Saturday that remembers it" {
 }
 
 test "on Sunday, both of the boat's cards say that it was done on Saturday" {
-  tab = open_weekend(1, souffle_friday() + [:sleep])
+  tab = open_after(weekend(1), souffle_friday() + [:sleep])
   walk(tab, "Harbor")
   choose(tab, "Launch a gingerbread boat")
   stay(tab, 13)
@@ -142,13 +141,13 @@ test "clicking at random breaks nothing" {
 
 test "clicking at random breaks nothing on a Friday night, or at the end of a weekend" {
   set_time_limit(120s)
-  tab = open_weekend(1, each(souffle_friday(), through_idle_sunday()))
+  tab = open_after(weekend(1), each(souffle_friday(), through_idle_sunday()))
   look_back(tab)
   tab.run_random_steps(60)
 }
 
 test "clicking at random breaks nothing once the luck has been left" {
   set_time_limit(120s)
-  tab = open_weekend(1, inn_friday() + [:leave_luck(:prudence)])
+  tab = open_after(weekend(1), inn_friday() + [:leave_luck(:prudence)])
   tab.run_random_steps(40)
 }

@@ -1,12 +1,12 @@
 import json
 import test_tabs { css, open_blank_tab, open_tab }
 import ./playing {
-  choose, hand_of, look_back, open_save, open_saved, save_of, shake, stay, time_shown,
+  choose, hand_of, look_back, open_after, open_save, save_of, shake, stay, time_shown,
 }
 import ./rules/clock { time_of }
-import ./rules/diary { Diary, Entry }
+import ./rules/diary { Diary }
 import ./rules/helpers { damaged_save, day_after, random_moves }
-import ./rules/occasion { DayNumber }
+import ./rules/occasion { DayNumber, single_day }
 
 with test_tabs
 
@@ -72,7 +72,7 @@ const walk_to_the_moon: Text = `{"latest":1,"entries":[`
   + `[2,{"moves":[{"go":"moon"}]}]]}`
 
 test "a day that can't be read starts afresh, and the other keeps its moves and its best" {
-  tab = open_save(walk_to_the_moon)
+  tab = open_save(:day, walk_to_the_moon)
   expect time_shown(tab) == "9 am of day 1" and tab.is_visible("Resolves at 11 am")
   expect tab.has_text(damage_notice(), "Day 2 couldn’t be read, so it starts afresh.")
   tab.visit("/?day=2")
@@ -110,7 +110,7 @@ test "a day whose best score can't be read keeps its moves, and isn't called saf
 
 test "if nothing can be read, the page starts afresh, says so and keeps the text" {
   text = each("not a diary", "", "[]", `{"latest":1,"entr`)
-  tab = open_save(text)
+  tab = open_save(:day, text)
   expect time_shown(tab) == "8 am of day 1"
   expect tab.has_text(damage_notice(), "Your save couldn’t be read, so the game starts afresh.")
   stay(tab, 1)
@@ -119,7 +119,7 @@ test "if nothing can be read, the page starts afresh, says so and keeps the text
 
 test "however one day is damaged, the others outlast the next save, and the player is told" {
   damaged = damaged_save(:day, each(0..24))
-  tab = open_save(damaged.text)
+  tab = open_save(:day, damaged.text)
   is_unreadable = json.try_decode<Diary>(damaged.text) is none
   shake(tab, "Barnaby")
   now = json.decode<Diary>(tab.stored(:local, "diary") else panic("nothing was saved"))
@@ -153,7 +153,7 @@ test "damage that comes while the page is open is reported once, and kept throug
 }
 
 test "a tab that slept on a damaged save doesn't undo what was played meanwhile" {
-  tab = open_save(walk_to_the_moon)
+  tab = open_save(:day, walk_to_the_moon)
   mended = walk_to_the_moon.replace("moon", "inn")
   newest = if each(true, false) { mended } else { mended.replace(`]]}`, `],[3,7]]}`) }
   tab.store(:local, "diary", newest, is_heard: false)
@@ -177,7 +177,7 @@ test "with no room for a copy, a damaged save is left as it is, and the game goe
 }
 
 test "two tabs that opened one damaged save keep each other's progress" {
-  (first, second) = (open_save(walk_to_the_moon), open_tab("/?day=2"))
+  (first, second) = (open_save(:day, walk_to_the_moon), open_tab("/?day=2"))
   stay(second, 1)
   stay(first, 1)
   for tab in [first, second] { tab.reload() }
@@ -238,10 +238,10 @@ test "a press changes the save only if the screen was up to date" (
   set_time_limit(120s)
   number = DayNumber(Int(seed) + 1)
   moves = random_moves(number)
-  shown = Entry { moves: moves[..Int(shown_turn) % moves.size].list() }
-  newest = Entry { moves: moves[..Int(saved_turn) % moves.size].list() }
-  tab = open_saved(number, shown)
-  tab.store(:local, "diary", save_of(number, newest), is_heard: false)
+  shown = moves[..Int(shown_turn) % moves.size]
+  newest = moves[..Int(saved_turn) % moves.size]
+  tab = open_after(single_day(number), shown)
+  tab.store(:local, "diary", save_of(single_day(number), newest), is_heard: false)
 
   match press {
     :undo if tab.is_enabled("Undo") => tab.click("Undo")
@@ -249,13 +249,13 @@ test "a press changes the save only if the screen was up to date" (
       tab.click("Start over")
       tab.click("Back to 8 am")
     }
-    else => tab.click(button_for(moves[shown.moves.size]))
+    else => tab.click(button_for(moves[shown.size]))
   }
 
-  is_changed = tab.stored(:local, "diary") != save_of(number, newest)
+  is_changed = tab.stored(:local, "diary") != save_of(single_day(number), newest)
   expect is_changed == (shown == newest)
   if not is_changed {
-    expect time_shown(tab) == "{time_of(day_after(number, newest.moves).hour())} of day {number}"
+    expect time_shown(tab) == "{time_of(day_after(number, newest).hour())} of day {number}"
   }
 }
 

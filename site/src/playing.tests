@@ -3,43 +3,38 @@ import json
 import test_tabs { BrowserTab, css, open_blank_tab, wait }
 import ./rules/diary { Diary, Entry }
 import ./rules/moves { Move }
-import ./rules/occasion { DayNumber, Occasion }
+import ./rules/occasion { Mode, Occasion }
+import ./rules/tally { Score }
 
-// Returns the text of a save that has just one day.
-pub fn save_of(number: DayNumber, entry: Entry) -> Text {
-  var diary = Diary { latest: number }
-  diary.entries[number] = entry
+pub fn key_of(mode: Mode) -> Text {
+  if mode == :day { "diary" } else { "weekends" }
+}
+
+pub fn address_of(occasion: Occasion) -> Text { "/?{occasion.mode.name}={occasion.number}" }
+
+// Returns the text of a save that has just this day or weekend.
+pub fn save_of(occasion: Occasion, moves: [Move], best: Score? = none) -> Text {
+  var diary = Diary { latest: occasion.number }
+  diary.entries[occasion.number] = Entry {
+    moves: moves.list(),
+    best,
+    weekend: if occasion.mode == :weekend { occasion.number } else { none },
+  }
+
   json.encode(diary)
 }
 
-pub fn open_saved(number: DayNumber, entry: Entry) -> BrowserTab {
-  open_save(save_of(number, entry))
-}
-
-pub fn open_save(text: Str) -> BrowserTab {
+// Opens the page with `text` as this mode's save.
+pub fn open_save(mode: Mode, text: Str, at: Str = "/") -> BrowserTab {
   tab = open_blank_tab()
-  tab.store(:local, "diary", text)
-  tab.visit("/")
+  tab.store(:local, key_of(mode), text)
+  tab.visit(at)
   tab
 }
 
-// Opens a weekend whose moves so far are already saved.
-pub fn open_weekend(number: DayNumber, moves: [Move]) -> BrowserTab {
-  tab = open_blank_tab()
-  tab.store(:local, "weekends", save_of(number, Entry { moves: moves.list(), weekend: number }))
-  tab.visit("/?weekend={number}")
-  tab
-}
-
-pub fn key_of(occasion: Occasion) -> Text {
-  if occasion.mode == :day { "diary" } else { "weekends" }
-}
-
-pub fn open_diary(occasion: Occasion, diary: Diary) -> BrowserTab {
-  tab = open_blank_tab()
-  tab.store(:local, key_of(occasion), json.encode(diary))
-  tab.visit("/?{occasion.mode.name}={occasion.number}")
-  tab
+// Opens a day or a weekend whose moves so far are already saved.
+pub fn open_after(occasion: Occasion, moves: [Move], best: Score? = none) -> BrowserTab {
+  open_save(occasion.mode, save_of(occasion, moves, best: best), at: address_of(occasion))
 }
 
 pub fn time_shown(tab: BrowserTab) -> Text { tab.texts(css(".clock")).join("") }

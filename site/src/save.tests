@@ -4,8 +4,8 @@ import json
 import random
 import test_tabs { BrowserTab, css, open_blank_tab, open_tab, wait }
 import ./playing {
-  choose, go_on_to, key_of, look_back, notices, open_save, open_saved, open_weekend, save_of,
-  says_unsaved, shake, stay, time_shown,
+  choose, go_on_to, key_of, look_back, notices, open_after, open_save, save_of, says_unsaved, shake,
+  stay, time_shown,
 }
 import ./rules/chronicle { Chronicle }
 import ./rules/clock { time_of }
@@ -13,7 +13,7 @@ import ./rules/helpers {
   damaged_save, hours_at, inn_friday, random_moves, random_weekend_moves, souffle_friday,
   through_boat_saturday,
 }
-import ./rules/occasion { DayNumber }
+import ./rules/occasion { DayNumber, single_day, weekend }
 import ./rules/tally { Score }
 
 with test_tabs
@@ -30,7 +30,7 @@ fn time_at(tab: BrowserTab, query: Str) -> Text {
 }
 
 test "an old save carries on beside weekends, and one that's damaged costs the others nothing" {
-  tab = open_save(old_save)
+  tab = open_save(:day, old_save)
   tab.visit("/?weekend=1")
   choose(tab, "Bake an enormous soufflé")
   stay(tab, 14)
@@ -55,7 +55,7 @@ test "losing one diary leaves the other, and a move in either ends the reports" 
     ("diary", "?weekend=1", "10 am on Friday of weekend 1"),
     ("weekends", "?day=2", "10 am of day 2"),
   )
-  tab = open_weekend(1, [:go(:inn)])
+  tab = open_after(weekend(1), [:go(:inn)])
   tab.store(:local, "diary", old_save)
   tab.store(:local, key, "not a diary")
   tab.visit("/{kept_query}")
@@ -88,23 +88,23 @@ test "tabs on a day, on its weekend and on another weekend keep each other's pro
 }
 
 test "two tabs on one weekend wake up together" {
-  (first, second) = (open_weekend(1, souffle_friday()), open_tab("/?weekend=1"))
+  (first, second) = (open_after(weekend(1), souffle_friday()), open_tab("/?weekend=1"))
   look_back(second)
   go_on_to(first, "Saturday")
   expect time_shown(second) == "8 am on Saturday of weekend 1" and second.count(css(".chart")) == 0
 }
 
 test "a tab that slept through Saturday catches up, and doesn't skip its chart" {
-  tab = open_weekend(1, souffle_friday())
+  tab = open_after(weekend(1), souffle_friday())
   look_back(tab)
-  newest = save_of(1, Entry { moves: through_boat_saturday(), weekend: 1 })
+  newest = save_of(weekend(1), through_boat_saturday())
   tab.store(:local, "weekends", newest, is_heard: false)
   tab.click("On to Saturday")
   expect time_shown(tab) == "10 pm on Saturday of weekend 1" and stored(tab, "weekends") == newest
 }
 
 test "a weekend goes on when the browser won't save it" {
-  tab = open_weekend(1, souffle_friday())
+  tab = open_after(weekend(1), souffle_friday())
   tab.set_storage_full(true)
   go_on_to(tab, "Saturday")
   stay(tab, 2)
@@ -112,7 +112,7 @@ test "a weekend goes on when the browser won't save it" {
 }
 
 test "a tab that slept on damaged days doesn't undo what was played in them meanwhile" {
-  tab = open_save(old_save.replace("playhouse", "moon"))
+  tab = open_save(:day, old_save.replace("playhouse", "moon"))
   tab.visit("/?weekend=1")
   tab.store(:local, "diary", old_save, is_heard: false)
   stay(tab, 1)
@@ -143,7 +143,7 @@ fn damage_the_first_hour(tab: BrowserTab, key: Str) -> Text {
 }
 
 test "a weekend whose Saturday can't be replayed is named, until the next move keeps a copy" {
-  tab = open_weekend(1, souffle_friday() + [:sleep] + hours_at(:playhouse, 5))
+  tab = open_after(weekend(1), souffle_friday() + [:sleep] + hours_at(:playhouse, 5))
   damaged = damage_the_first_hour(tab, "weekends")
   wait(1m)
   expect time_shown(tab) == "10 pm on Friday of weekend 1"
@@ -156,7 +156,7 @@ test "a weekend whose Saturday can't be replayed is named, until the next move k
 }
 
 test "a day with a move that can't be replayed is named" {
-  tab = open_saved(1, Entry { moves: souffle_friday()[..6].list() })
+  tab = open_after(single_day(1), souffle_friday()[..6])
   _ = damage_the_first_hour(tab, "diary")
   expect time_shown(tab) == "noon of day 1"
   expect notices(tab).contains("Day 1 was damaged, and some of its moves couldn’t be replayed.")
@@ -182,7 +182,7 @@ test "refused moves outlast a move elsewhere, and each opening has one notice un
 }
 
 test "a refused move doesn't keep the last kindness from being taken back" {
-  tab = open_weekend(1, inn_friday() + [:leave_luck(:prudence), :go(:inn)])
+  tab = open_after(weekend(1), inn_friday() + [:leave_luck(:prudence), :go(:inn)])
   tab.click("Undo")
   expect tab.is_visible("Leave the luck with Prudence")
 }
@@ -206,7 +206,7 @@ test "with no room for a copy, refused moves are left as they are until there is
 }
 
 test "the notice of no room goes, though another tab has made the copy" {
-  tab = open_save(refused_walk)
+  tab = open_save(:day, refused_walk)
   tab.set_storage_full(true)
   stay(tab, 1)
   expect says_unsaved(tab)
@@ -236,16 +236,11 @@ test "whatever a saved move turns into, the page says just when some are left ou
   }
 
   best = Score { happy: 24, joy: 99 }
-  text = save_of(occasion.number, Entry {
-    moves,
-    best,
-    weekend: if mode == :weekend { occasion.number } else { none },
-  })
-
+  text = save_of(occasion, moves, best: best)
   opening = Opening.all[seed % 3]
   other_mode = if mode == :day { "weekend" } else { "day" }
   tab = open_tab("/?{if opening == :link { other_mode } else { mode.name }}={seed}")
-  tab.store(:local, key_of(occasion), text)
+  tab.store(:local, key_of(occasion.mode), text)
   match opening {
     :load => tab.reload()
     :link => tab.click(if mode == :day { "Play single days" } else { "Play a weekend" })
@@ -266,9 +261,9 @@ test "whatever a saved move turns into, the page says just when some are left ou
   shown = tab.texts(css(".clock, .daytime"))
   tab.reload()
   expect tab.texts(css(".clock, .daytime")) == shown and notices(tab) == ""
-  expect tab.stored(:local, "{key_of(occasion)}.unread")
+  expect tab.stored(:local, "{key_of(occasion.mode)}.unread")
     == if is_damaged { some(text) } else { none }
-  expect json.decode<Diary>(stored(tab, key_of(occasion))).entry(occasion.number).best == best
+  expect json.decode<Diary>(stored(tab, key_of(occasion.mode))).entry(occasion.number).best == best
 }
 
 // Plays two hours that are saved and a third that isn't, and then makes room.
@@ -318,7 +313,7 @@ test "an unsaved hour gives way to the hours that another tab has saved in the s
 }
 
 test "a tab that slept with unsaved play catches up at its next choice, and saves its other days" {
-  tab = open_saved(1, Entry { moves: hours_at(:bakery, 13) })
+  tab = open_after(single_day(1), hours_at(:bakery, 13))
   tab.set_storage_full(true)
   stay(tab, 1)
   go_on_to(tab, "day 2")
@@ -355,7 +350,7 @@ test "Undo saves what had no room too, and a bare address then opens the weekend
 data Player { tab: BrowserTab, occasion: Occasion, unsaved: Map<Occasion, Int> = Map() }
 
 fn saved_hours(tab: BrowserTab, occasion: Occasion) -> Int {
-  text = tab.stored(:local, key_of(occasion)) else return 0
+  text = tab.stored(:local, key_of(occasion.mode)) else return 0
   (json.try_decode<Diary>(text) else panic("the save is sound")).entry(occasion.number).moves.size
 }
 

@@ -1,13 +1,11 @@
 import test_tabs { BoundingBox, BrowserTab, css, open_tab, wait }
 import ../playing {
-  expect_a_readable_chart, leave_souffle_for, look_back, open_saved, open_weekend, play_busy_day,
-  stay,
+  expect_a_readable_chart, leave_souffle_for, look_back, open_after, play_busy_day, stay,
 }
-import ../rules/diary
 import ../rules/helpers {
   inn_friday, late_souffle_friday, random_day, random_moves, random_weekend, random_weekend_moves,
 }
-import ../rules/occasion { DayNumber }
+import ../rules/occasion { DayNumber, single_day, weekend }
 
 with test_tabs
 
@@ -149,7 +147,7 @@ test "on any day, every share is in sight, red just if it's a loss, and on no se
   // In the last five, someone is sheltered during a venture, at the end of one, beside a gain, from
   // two flops at once, and beside a gain during a venture.
   number = DayNumber(each(1, 2, 3, 4, 5, 6, 7, 8, 16, 34, 419, 781, 1984))
-  tab = open_saved(number, diary.Entry { moves: random_moves(number) })
+  tab = open_after(single_day(number), random_moves(number))
   look_back(tab)
   day = random_day(number)
   shares = shares_of(day)
@@ -195,7 +193,7 @@ test "on the busy day, not even a line touches the boat's, the busking's or the 
 test "on any day, no mark touches a name, and each venture's name fits on its plate" {
   set_time_limit(120s)
   number = DayNumber(each(1, 2, 3, 419, 1984))
-  tab = open_saved(number, diary.Entry { moves: random_moves(number) })
+  tab = open_after(single_day(number), random_moves(number))
   look_back(tab)
   expect not is_any_name_under(tab, round_marks, css(".caption, .who, .place"))
   plates = boxes(tab, ".plate")
@@ -220,7 +218,7 @@ test "on a phone, the words can be read, and a finger scrolls the chart and not 
 }
 
 test "luck that's left at bedtime is a handshake at 10 pm, where both threads and the luck end" {
-  tab = open_weekend(1, inn_friday() + [:leave_luck(:prudence)])
+  tab = open_after(weekend(1), inn_friday() + [:leave_luck(:prudence)])
   look_back(tab)
   expect tab.count(css(".handshake")) == 2
   last = `.handshake[data-tip="10 pm: Barnaby passes the luck to Prudence"]`
@@ -235,7 +233,7 @@ test "luck that's left at bedtime is a handshake at 10 pm, where both threads an
 }
 
 test "when the luck is left at bedtime, each faint thread is one faint stroke to its end" {
-  tab = open_weekend(1, inn_friday() + [:leave_luck(:prudence)])
+  tab = open_after(weekend(1), inn_friday() + [:leave_luck(:prudence)])
   look_back(tab)
   for name in ["gus", "kit", "idris", "winnie", "marisol"] {
     expect tab.count(css(".{name} .thread")) == 1
@@ -258,7 +256,7 @@ fn stroke_ends(tab: BrowserTab, person: Person, kind: Str) -> List<(Int?, Int?)>
 test "on any day, a life is one faint stroke until the luck reaches it, and then one bold one" {
   set_time_limit(120s)
   seed = each(1, 6, 11)
-  tab = open_weekend(DayNumber(seed), random_weekend_moves(seed))
+  tab = open_after(weekend(DayNumber(seed)), random_weekend_moves(seed))
   look_back(tab)
   for index, day in random_weekend(seed) {
     tab.click(css("[role=tab]", text: ["Friday", "Saturday", "Sunday"][index]))
@@ -279,7 +277,7 @@ test "a handshake at 10 pm covers no face, name or seal, and its chart can be re
   set_time_limit(120s)
   moves =
     each(inn_friday() + [:leave_luck(:prudence)], late_souffle_friday() + [:leave_luck(:odile)])
-  tab = open_weekend(1, moves)
+  tab = open_after(weekend(1), moves)
   look_back(tab)
   tab.resize(390, 800)
   expect_a_readable_chart(tab)

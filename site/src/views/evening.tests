@@ -1,6 +1,7 @@
+import json
 import test_tabs { BrowserTab, css, open_tab }
 import ../playing {
-  go_on_to, joys_shown, leave_souffle_for, look_back, open_diary, open_saved, open_weekend,
+  address_of, go_on_to, joys_shown, leave_souffle_for, look_back, open_after, open_save,
   play_busy_day, save_of, shake, stay, time_shown, walk,
 }
 import ../rules/diary { Diary, Entry }
@@ -9,7 +10,7 @@ import ../rules/helpers {
   random_weekend_moves, souffle_friday, through_boat_saturday,
 }
 import ../rules/moves { Move }
-import ../rules/occasion { DayNumber, Mode, weekend }
+import ../rules/occasion { DayNumber, Mode, single_day, weekend }
 import ../rules/replays { replay }
 import ../rules/town { Place }
 
@@ -46,7 +47,7 @@ test "a friend's epilogue says that they were sheltered, and the owner's that th
 
 test "a day that was saved before there was shelter replays with it, and keeps its best score" {
   moves = [Move.start(:souffle), Move.shake(:prudence)] + List.filled(14, Move.go(:bakery))
-  tab = open_saved(1, Entry { moves, best: Score { happy: 1, joy: -2 } })
+  tab = open_after(single_day(1), moves, best: Score { happy: 1, joy: -2 })
   look_back(tab)
   expect tab.has_text(css(".summary"), "the town’s joy is 0.")
   expect tab.texts(css(".best")) == ["Your best before this was 1 happy, with joy −2."]
@@ -63,7 +64,7 @@ test "a day on which nothing was tried still has a chart" {
 
 test "a damaged best score doesn't keep the chart from showing" {
   best = Score { happy: 0, joy: Int.min_value() }
-  tab = open_saved(1, Entry { moves: random_moves(1), best })
+  tab = open_after(single_day(1), random_moves(1), best: best)
   look_back(tab)
   expect tab.count(css(".life")) == 8
 }
@@ -73,13 +74,15 @@ test "any save that can be read has a chart at 10 pm" (entry: Entry) {
 
   // The holder can always go to one of the five places, so these are sure to finish the day.
   walks = List.filled_by(14 * 5, index => Move.go(Place.all[index % 5]))
-  tab = open_saved(1, Entry { ..entry, moves: entry.moves + walks })
+  var diary = Diary {}
+  diary.entries[1] = Entry { ..entry, moves: entry.moves + walks }
+  tab = open_save(:day, json.encode(diary))
   look_back(tab)
   expect tab.count(css(".life")) == 8 and tab.is_visible(css(".best")) == (entry.best is not none)
 }
 
 test "an epilogue gives the joy that its person woke with, so that its numbers add up" {
-  tab = open_weekend(1, through_boat_saturday())
+  tab = open_after(weekend(1), through_boat_saturday())
   look_back(tab)
   expect tab.texts(css(".waking")) == ["Odile woke with +2.", "Prudence woke with +1."]
   expect tab.texts(css(".epilogue b")) == ["1 pm, +8", "1 pm, +3"]
@@ -132,7 +135,7 @@ test "Barnaby leaves the luck with Prudence, who takes it to bed and wakes with 
 }
 
 test "Undo takes the luck back, even after a look at the chart, and the offer can then be ignored" {
-  tab = open_weekend(1, inn_friday())
+  tab = open_after(weekend(1), inn_friday())
   tab.click(offer)
   if each(false, true) {
     look_back(tab)
@@ -150,7 +153,7 @@ test "Undo takes the luck back, even after a look at the chart, and the offer ca
 }
 
 test "the offer can still be taken after a look at the chart" {
-  tab = open_weekend(1, inn_friday())
+  tab = open_after(weekend(1), inn_friday())
   look_back(tab)
   tab.click("Back to bedtime")
   tab.click(offer)
@@ -163,7 +166,7 @@ test "a link from another weekend's closing chart leads to the bedtime screen, a
   var diary = Diary {}
   diary.entries[1] = Entry { moves: inn_friday(), weekend: 1 }
   diary.entries[999_997] = Entry { moves: idle_day() + idle_to_the_end(), weekend: 999_997 }
-  tab = open_diary(weekend(999_997), diary)
+  tab = open_save(:weekend, json.encode(diary), at: "/?weekend=999997")
   look_back(tab)
   tab.click("On to weekend 1")
   expect bedtime_buttons(tab) == [look_back_button, offer]
@@ -198,7 +201,7 @@ test "every way to a day at 10 pm shows its bedtime, and its chart leads back to
   var diary = Diary {}
   diary.entries[first.number] = random_bedtimes(first).last() else panic("it has an end")
   diary.entries[next.number] = each(random_bedtimes(next))
-  tab = open_diary(first, diary)
+  tab = open_save(first.mode, json.encode(diary), at: address_of(first))
   expect_bedtime_and_a_way_back_to_any_choice(tab)
   tab.click("On to {next.mode.name} {next.number}")
   expect_bedtime_and_a_way_back_to_any_choice(tab)
@@ -209,7 +212,7 @@ test "every way to a day at 10 pm shows its bedtime, and its chart leads back to
 }
 
 test "a soufflé that flopped at 10 pm has still flopped once Odile has the luck" {
-  tab = open_weekend(1, late_souffle_friday())
+  tab = open_after(weekend(1), late_souffle_friday())
   news = tab.texts(css(".news"))
   tab.click("Leave the luck with Odile")
   expect tab.texts(css(".news")) == news and tab.count(css(".outcome.flopped")) == 1
@@ -220,7 +223,7 @@ test "a soufflé that flopped at 10 pm has still flopped once Odile has the luck
 }
 
 test "a friend who's left the luck after a flop at 10 pm wasn't sheltered from it" {
-  tab = open_weekend(1, hours_at(:inn, 8) + [:shake(:gus)] + hours_at(:inn, 6))
+  tab = open_after(weekend(1), hours_at(:inn, 8) + [:shake(:gus)] + hours_at(:inn, 6))
   tab.click(offer)
   expect joys_shown(tab) == "−1 +1 0 −2 0 0 0 0"
   expect tab.has_text(css(".news"), "Odile −3, Prudence −2")
@@ -231,7 +234,10 @@ test "a friend who's left the luck after a flop at 10 pm wasn't sheltered from i
 }
 
 test "of two who are as glum as each other, the first card is named, and only once" {
-  tab = open_weekend(3, [Move.shake(:odile), Move.go(:inn), Move.shake(:gus)] + hours_at(:inn, 13))
+  tab = open_after(
+    weekend(3),
+    [Move.shake(:odile), Move.go(:inn), Move.shake(:gus)] + hours_at(:inn, 13),
+  )
   expect joys_shown(tab) == "−2 +1 −1 −2 0 0 0 0"
   tab.click("Leave the luck with Odile")
   expect bedtime_buttons(tab) == [look_back_button, "Undo"]
@@ -247,33 +253,33 @@ test "there's no offer if nobody is glum, the holder is the glummest, or the glu
     (as_barnaby + [:shake(:prudence)] + hours_at(:bakery, 2), "−1 +1 0 −2 0 0 0 0"),
     (as_barnaby + hours_at(:bakery, 2), "−1 +1 0 −2 0 0 0 0"),
   )
-  tab = open_weekend(1, moves)
+  tab = open_after(weekend(1), moves)
   expect joys_shown(tab) == joys and bedtime_buttons(tab) == [look_back_button]
   look_back(tab)
   expect not tab.is_visible("Back to bedtime")
 }
 
 test "a single day has no offer" {
-  tab = open_saved(1, Entry { moves: inn_friday() })
+  tab = open_after(single_day(1), inn_friday())
   expect joys_shown(tab) == "−1 +1 0 −2 0 0 0 0" and bedtime_buttons(tab) == [look_back_button]
 }
 
 test "neither a click on the map nor a handshake in an old save leaves the luck" {
-  tab = open_weekend(1, inn_friday() + [:shake(:prudence)])
+  tab = open_after(weekend(1), inn_friday() + [:shake(:prudence)])
   tab.click(css(".resident.prudence"))
   expect_luck_in_bed_with(tab, "Barnaby")
   expect bedtime_buttons(tab) == [look_back_button, offer]
 }
 
 test "two tabs share the offer, and one that slept into Saturday can't take it or undo it" {
-  (first, second) = (open_weekend(1, inn_friday()), open_tab("/?weekend=1"))
+  (first, second) = (open_after(weekend(1), inn_friday()), open_tab("/?weekend=1"))
   second.click(offer)
   expect_luck_in_bed_with(first, "Prudence")
   press = each(offer, "Undo")
   if press == offer { first.click("Undo") }
   second.close()
 
-  saturday = save_of(1, Entry { moves: inn_friday() + [:sleep, :shake(:kit)], weekend: 1 })
+  saturday = save_of(weekend(1), inn_friday() + [:sleep, :shake(:kit)])
   first.store(:local, "weekends", saturday, is_heard: false)
   first.click(press)
   expect first.stored(:local, "weekends") == saturday
@@ -281,7 +287,7 @@ test "two tabs share the offer, and one that slept into Saturday can't take it o
 }
 
 test "the offer can be taken and undone by keyboard" {
-  tab = open_weekend(1, inn_friday())
+  tab = open_after(weekend(1), inn_friday())
   expect tab.is_focused(look_back_button)
   for key in ["tab", "enter"] { tab.press(key) }
   expect tab.is_focused(css("h2", text: "Prudence takes the luck to bed"))
@@ -291,7 +297,7 @@ test "the offer can be taken and undone by keyboard" {
 
 test "the offer fits a phone, and a double click takes it just once" {
   set_time_limit(120s)
-  tab = open_weekend(1, inn_friday())
+  tab = open_after(weekend(1), inn_friday())
   tab.resize(320, 740)
   expect not tab.overflows_horizontally(css("html"))
   expect not tab.overflows_horizontally(css(".bedtime"))

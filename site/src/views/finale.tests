@@ -1,16 +1,17 @@
 import test_tabs { BrowserTab, css }
-import ../playing { go_on_to, joys_shown, look_back, open_weekend, stay, time_shown }
+import ../playing { go_on_to, joys_shown, look_back, open_after, stay, time_shown }
 import ../rules/helpers {
   idle_to_the_end, kind_saturday_weekend, random_weekend_moves, republic_friday,
   through_idle_sunday,
 }
 import ../rules/moves { Move }
+import ../rules/occasion { weekend }
 import ../rules/town { Place }
 
 with test_tabs
 
 fn odiles_weekend() -> BrowserTab {
-  tab = open_weekend(1, through_idle_sunday())
+  tab = open_after(weekend(1), through_idle_sunday())
   look_back(tab)
   tab
 }
@@ -43,7 +44,7 @@ test "each day's own chart can be opened from the verdict" {
 }
 
 test "the luck's travels and everyone's joy are told in words" {
-  tab = open_weekend(1, republic_friday() + idle_to_the_end())
+  tab = open_after(weekend(1), republic_friday() + idle_to_the_end())
   look_back(tab)
   expect tab.texts(css(".travels p")) == [
     "Friday. Odile woke with it. It passed to Prudence at 8 am and to Kit at 10 am. Kit took it to bed.",
@@ -76,13 +77,13 @@ test "a weekend that's lived again shows the best before it, once it's over" {
 test "a weekend that was saved with moves that the rules refuse still reaches its verdict" {
   // The holder can always go to one of the five places, so these are sure to finish a day.
   day = List.filled_by(14 * 5, index => Move.go(Place.all[index % 5])) + [Move.sleep]
-  tab = open_weekend(1, random_weekend_moves(each(2..=5)) + day + day + day)
+  tab = open_after(weekend(1), random_weekend_moves(each(2..=5)) + day + day + day)
   look_back(tab)
   expect tab.count(css(".fortune")) == 8
 }
 
 test "luck that's left on Saturday night is a handshake in the verdict, and no hour of luck" {
-  tab = open_weekend(1, kind_saturday_weekend())
+  tab = open_after(weekend(1), kind_saturday_weekend())
   expect joys_shown(tab) == "0 −1 −2 0 +1 0 0 0"
   expect tab.texts(css(".bedtime button")) == ["See how the lives crossed"]
   look_back(tab)

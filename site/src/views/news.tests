@@ -1,7 +1,8 @@
 import test_tabs { css, open_tab }
-import ../playing { choose, leave_souffle_for, open_weekend, shake, stay }
+import ../playing { choose, leave_souffle_for, open_after, shake, stay }
 import ../rules/helpers { hours_at, republic_friday, souffle_friday }
 import ../rules/moves { Move }
+import ../rules/occasion { weekend }
 
 with test_tabs
 
@@ -60,7 +61,7 @@ test "a former holder's own idea is traced to the success behind it" {
 }
 
 test "the morning's news says who has the luck, and who is setting out for what" {
-  tab = open_weekend(1, republic_friday() + [:sleep])
+  tab = open_after(weekend(1), republic_friday() + [:sleep])
   expect tab.texts(css(".lull b")) == ["It’s Saturday, and Kit woke up with the luck."]
   expect tab.texts(css(".gossip")) == [
     "Odile is off to the Bakery for the new bun. Prudence is off to the Harbor for the harbor swim.",
@@ -73,14 +74,14 @@ test "the morning's news says who has the luck, and who is setting out for what"
 }
 
 test "a morning with no former holders says that nobody is setting out" {
-  tab = open_weekend(1, souffle_friday() + [:sleep])
+  tab = open_after(weekend(1), souffle_friday() + [:sleep])
   expect tab.texts(css(".gossip")) == ["Nobody else is setting out for a venture."]
 }
 
 test "the morning's news follows a handshake at 8 am" {
   friday =
     [Move.start(:souffle)] + hours_at(:bakery, 3) + [:shake(:barnaby)] + hours_at(:bakery, 11)
-  tab = open_weekend(1, friday + [:sleep])
+  tab = open_after(weekend(1), friday + [:sleep])
   expect tab.texts(css(".gossip")) == ["Odile is off to the Bakery for the soufflé."]
   choose(tab, "Learn the tango in one go")
   shake(tab, "Odile")

@@ -1,14 +1,14 @@
 import test_tabs { css, open_tab }
-import ../playing { open_weekend, save_of, stay, time_shown }
-import ../rules/diary { Entry }
+import ../playing { open_after, save_of, stay, time_shown }
 import ../rules/helpers { souffle_friday, through_boat_saturday, through_idle_sunday }
+import ../rules/occasion { weekend }
 
 with test_tabs
 
 test "starting over from this morning brings back Sunday at 8 am, just as it was" {
-  tab = open_weekend(1, through_boat_saturday() + [:sleep])
+  tab = open_after(weekend(1), through_boat_saturday() + [:sleep])
   sunday_morning = tab.screen()
-  tab.store(:local, "weekends", save_of(1, Entry { moves: through_idle_sunday(), weekend: 1 }))
+  tab.store(:local, "weekends", save_of(weekend(1), through_idle_sunday()))
   expect time_shown(tab) == "10 pm on Sunday of weekend 1"
   tab.click("Start over")
   tab.click("This morning")
@@ -23,7 +23,7 @@ test "starting over from this morning brings back Sunday at 8 am, just as it was
 }
 
 test "a weekend is left alone if the player declines, even after an earlier yes" {
-  tab = open_weekend(1, through_boat_saturday())
+  tab = open_after(weekend(1), through_boat_saturday())
   tab.click("Start over")
   tab.click("This morning")
   stay(tab, 1)
@@ -46,7 +46,7 @@ test "Back takes the question away, and erases nothing" {
 }
 
 test "an answer doesn't erase what another tab played while the question was open" {
-  (tab, other) = (open_weekend(1, souffle_friday() + [:sleep]), open_tab("/?weekend=1"))
+  (tab, other) = (open_after(weekend(1), souffle_friday() + [:sleep]), open_tab("/?weekend=1"))
   tab.click("Start over")
   stay(other, 1)
   tab.click(each("This morning", "Friday morning"))

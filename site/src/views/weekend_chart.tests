@@ -1,16 +1,16 @@
 import test_tabs { BrowserTab, css }
-import ../playing { expect_a_readable_chart, look_back, open_weekend }
+import ../playing { expect_a_readable_chart, look_back, open_after }
 import ../rules/helpers {
   idle_day, idle_to_the_end, inn_friday, kind_saturday_weekend, random_weekend_moves,
   republic_friday, through_idle_sunday,
 }
 import ../rules/moves { Move }
-import ../rules/occasion { DayNumber }
+import ../rules/occasion { DayNumber, weekend }
 
 with test_tabs
 
 fn chart_of(number: DayNumber, moves: [Move]) -> BrowserTab {
-  tab = open_weekend(number, moves)
+  tab = open_after(weekend(number), moves)
   look_back(tab)
   tab
 }
