@@ -1,4 +1,4 @@
-import test_tabs { open_tab }
+import test_tabs { open_blank_tab, open_tab }
 import ./playing { notices, stay, time_shown }
 
 with test_tabs
@@ -54,4 +54,49 @@ test "a bare address opens whichever last had a move, and not one that was only 
   stay(days, 1)
   weekends.reload()
   expect open_tab("/").address() == "/?day=3"
+}
+
+test "a link to another day leaves this one's progress alone" {
+  tab = open_tab("/")
+  stay(tab, 2)
+  tab.visit("/?day=3")
+  expect tab.is_visible("You are Kit, the usher") and time_shown(tab) == "8 am of day 3"
+  stay(tab, 1)
+  tab.visit("/")
+  expect time_shown(tab) == "9 am of day 3"
+  tab.visit("/?day=1")
+  expect time_shown(tab) == "10 am of day 1"
+}
+
+test "a reload stays on its day, though another tab has played a different one" {
+  (first, second) = (open_tab("/"), open_tab("/?day=3"))
+  stay(first, 2)
+  stay(second, 1)
+  first.reload()
+  expect time_shown(first) == "10 am of day 1"
+}
+
+type WayBack = reload | back | reload_and_back
+
+test "however a page was opened and come back to, it shows the day that it did" {
+  set_time_limit(120s)
+  other = open_tab("/?day=4")
+  stay(other, 1)
+  tab = open_tab(each("/", "/?day=2", "/?day=soon", "/?from=mail"))
+  shown = time_shown(tab)
+  other.visit("/?day=5")
+  stay(other, 1)
+
+  way = each(WayBack.all)
+  if way != :reload { tab.visit("/?day=6") }
+  if way != :back { tab.reload() }
+  if way != :reload { tab.back() }
+  expect time_shown(tab) == shown
+}
+
+test "a day that doesn't exist, or a damaged save, opens on day 1" {
+  tab = open_blank_tab()
+  tab.store(:local, "diary", "not a diary")
+  tab.visit("/?day={each("0", "-4", "soon", "99999999999999999999")}")
+  expect time_shown(tab) == "8 am of day 1"
 }

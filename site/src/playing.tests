@@ -24,6 +24,18 @@ pub fn save_of(occasion: Occasion, moves: [Move], best: Score? = none) -> Text {
   json.encode(diary)
 }
 
+// Day 2 at 9 am, as the page saved it before there were weekends.
+pub const old_save: Text = `{"latest":2,"entries":[[2,{"moves":[{"go":"playhouse"}]}]]}`
+
+// Day 1 is sound, at 9 am, and day 2 can't be read.
+pub const walk_to_the_moon: Text = `{"latest":1,"entries":[`
+  + `[1,{"moves":[{"start":"souffle"},{"go":"bakery"}],"best":{"happy":8,"joy":30}}],`
+  + `[2,{"moves":[{"go":"moon"}]}]]}`
+
+// This can be read, but the rules refuse day 1's walk.
+pub const refused_walk: Text =
+  `{"latest":1,"entries":[[1,{"moves":[{"start":"souffle"},{"go":"inn"}]}]]}`
+
 // Opens the page with `text` as this mode's save.
 pub fn open_save(mode: Mode, text: Str, at: Str = "/") -> BrowserTab {
   tab = open_blank_tab()
@@ -42,7 +54,18 @@ pub fn time_shown(tab: BrowserTab) -> Text { tab.texts(css(".clock")).join("") }
 // These go Odile, Barnaby, Kit, Prudence, Winnie, Gus, Marisol and Idris.
 pub fn joys_shown(tab: BrowserTab) -> Text { tab.texts(css(".joy")).join(" ").replace("joy ", "") }
 
+pub fn stored(tab: BrowserTab, key: Str) -> Text {
+  tab.stored(:local, key) else panic("nothing was saved")
+}
+
+pub fn time_at(tab: BrowserTab, query: Str) -> Text {
+  tab.visit("/{query}")
+  time_shown(tab)
+}
+
 pub fn notices(tab: BrowserTab) -> Text { tab.texts(css("[aria-live] [data-kind]")).join(" ") }
+
+pub fn damage_notice() -> Text { css("[aria-live] [data-kind=error]") }
 
 pub fn says_unsaved(tab: BrowserTab) -> Bool {
   tab.has_text(css("body"), "Your changes couldn't be saved on this device.")
@@ -110,6 +133,9 @@ pub fn play_busy_day(tab: BrowserTab) {
   shake(tab, "Barnaby")
   stay(tab, 1)
 }
+
+// Each kind of button that changes a save.
+pub type Press = next_move | undo | start_over
 
 pub fn look_back(tab: BrowserTab) { tab.click("See how the lives crossed") }
 
