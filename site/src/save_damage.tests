@@ -1,16 +1,18 @@
 // Saves that can't be read, and saved moves that the rules refuse.
 import json
 import random
-import test_tabs { BrowserTab, css, open_blank_tab, open_tab, wait }
+import test_tabs { css, open_blank_tab, open_tab, wait }
 import ./playing {
-  Press, choose, damage_notice, go_on_to, key_of, look_back, notices, old_save, open_after,
-  open_save, refused_walk, save_of, shake, stay, stored, time_at, time_shown, walk_to_the_moon,
+  Press, address_of, choose, damage_notice, go_on_to, key_of, look_back, notices, old_save,
+  open_after, open_save, refused_walk, save_of, shake, stay, stored, time_at, time_shown,
+  walk_to_the_moon,
 }
 import ./rules/chronicle { Chronicle }
 import ./rules/diary { Diary }
 import ./rules/helpers {
   damaged_save, hours_at, inn_friday, random_moves, random_weekend_moves, souffle_friday,
 }
+import ./rules/moves { Move }
 import ./rules/occasion { DayNumber, Mode, Occasion, single_day, weekend }
 import ./rules/tally { Score }
 
@@ -43,7 +45,7 @@ test "a day whose best score can't be read keeps its moves, and isn't called saf
   stay(tab, 2)
   tab.visit("/?day=1")
   stay(tab, 5)
-  sound = tab.stored(:local, "diary") else panic("nothing was saved")
+  sound = stored(tab, "diary")
   tab.store(:local, "diary", sound.replace(`"best"`, `"bxst"`), is_heard: false)
   tab.visit("/?day=2")
   expect time_shown(tab) == "10 am of day 2"
@@ -77,26 +79,24 @@ test "losing one diary leaves the other, and a move in either ends the reports" 
   expect stored(tab, "{key}.unread") == "not a diary"
 }
 
-test "however one day is damaged, the others outlast the next save, and the player is told" {
-  damaged = damaged_save(:day, each(0..24))
-  tab = open_save(:day, damaged.text)
-  is_unreadable = json.try_decode<Diary>(damaged.text) is none
-  shake(tab, "Barnaby")
-  now = json.decode<Diary>(tab.stored(:local, "diary") else panic("nothing was saved"))
-  for number, was in damaged.undamaged { expect now.entries.get(number) == was }
-  expect tab.is_visible(damage_notice()) == is_unreadable
-  if is_unreadable { expect tab.stored(:local, "diary.unread") == damaged.text }
-}
+type Arrival = before_loading | heard | while_asleep
 
-test "however one weekend is damaged, even while the tab sleeps, the others outlast the next save" {
+test "however one entry is damaged, the others outlast the next save, and the player is told" {
   set_time_limit(120s)
-  damaged = damaged_save(:weekend, each(0..8))
-  tab = open_tab("/?weekend=1")
-  tab.store(:local, "weekends", damaged.text, is_heard: each(true, false))
+  (mode, seed) = (each(Mode.all), each(0..24))
+  arrival = if seed < 8 { each(Arrival.all) } else { Arrival.before_loading }
+  (damaged, key) = (damaged_save(mode, seed), key_of(mode))
+  tab = open_tab("/?{mode.name}=1")
+  tab.store(:local, key, damaged.text, is_heard: arrival == :heard)
+  if arrival == :before_loading { tab.reload() }
   shake(tab, "Barnaby")
-  now = json.decode<Diary>(stored(tab, "weekends"))
+
+  now = json.decode<Diary>(stored(tab, key))
   for number, was in damaged.undamaged { expect now.entries.get(number) == was }
   expect now.entry(1).moves == [:shake(:barnaby)]
+  is_unreadable = json.try_decode<Diary>(damaged.text) is none
+  expect tab.is_visible(damage_notice()) == is_unreadable
+  if is_unreadable { expect stored(tab, "{key}.unread") == damaged.text }
 }
 
 test "damage that comes while the page is open is reported once, and kept through any press" {
@@ -123,22 +123,15 @@ test "damage that comes while the page is open is reported once, and kept throug
   expect time_shown(tab) == "9 am of day 3"
 }
 
-test "a tab that slept on a damaged save doesn't undo what was played meanwhile" {
-  tab = open_save(:day, walk_to_the_moon)
+test "a tab that slept on damaged days doesn't undo what was played in them meanwhile" {
+  mode = each(Mode.all)
+  tab = open_save(:day, walk_to_the_moon, at: "/?{mode.name}=1")
   mended = walk_to_the_moon.replace("moon", "inn")
   newest = if each(true, false) { mended } else { mended.replace(`]]}`, `],[3,7]]}`) }
   tab.store(:local, "diary", newest, is_heard: false)
   stay(tab, 1)
-  tab.visit("/?day=2")
-  expect time_shown(tab) == "9 am of day 2"
-}
-
-test "a tab that slept on damaged days doesn't undo what was played in them meanwhile" {
-  tab = open_save(:day, old_save.replace("playhouse", "moon"))
-  tab.visit("/?weekend=1")
-  tab.store(:local, "diary", old_save, is_heard: false)
-  stay(tab, 1)
-  expect stored(tab, "diary") == old_save
+  if mode == :weekend { expect stored(tab, "diary") == mended }
+  expect time_at(tab, "?day=2") == "9 am of day 2"
 }
 
 test "two tabs that opened one damaged save keep each other's progress" {
@@ -150,33 +143,28 @@ test "two tabs that opened one damaged save keep each other's progress" {
   expect time_shown(second) == "9 am of day 2"
 }
 
-// Odile can't leave her soufflé, so the rules refuse the walk that this makes of her first hour.
-fn damage_the_first_hour(tab: BrowserTab, key: Str) -> Text {
-  (before, after) = stored(tab, key).cut_text(`{"go":"bakery"}`)
-  damaged = before + `{"go":"inn"}` + (after else panic("she stayed"))
-  tab.store(:local, key, damaged, is_heard: false)
-  tab.reload()
-  damaged
-}
+test "a move that can't be replayed is reported, until the next move keeps a copy" {
+  (occasion, moves, damaged_time, next_time) = each(
+    (single_day(1), souffle_friday()[..6].list(), "noon of day 1", "1 pm of day 1"),
+    (
+      weekend(1),
+      souffle_friday() + [:sleep] + hours_at(:playhouse, 5),
+      "10 pm on Friday of weekend 1",
+      "8 am on Saturday of weekend 1",
+    ),
+  )
 
-test "a day with a move that can't be replayed is named" {
-  tab = open_after(single_day(1), souffle_friday()[..6])
-  _ = damage_the_first_hour(tab, "diary")
-  expect time_shown(tab) == "noon of day 1"
-  expect notices(tab).contains("Day 1 was damaged, and some of its moves couldn’t be replayed.")
-}
-
-test "a weekend whose Saturday can't be replayed is named, until the next move keeps a copy" {
-  tab = open_after(weekend(1), souffle_friday() + [:sleep] + hours_at(:playhouse, 5))
-  damaged = damage_the_first_hour(tab, "weekends")
+  // Odile can't leave her soufflé, so the rules refuse a walk in her first hour.
+  damaged = save_of(occasion, [moves[0], Move.go(:inn)] + moves[2..].list())
+  tab = open_save(occasion.mode, damaged, at: address_of(occasion))
   wait(1m)
-  expect time_shown(tab) == "10 pm on Friday of weekend 1"
-  expect notices(tab).contains("Weekend 1 was damaged, and some of its moves couldn’t be replayed.")
-  go_on_to(tab, "Saturday")
-  expect notices(tab).contains("Weekend 1")
+  notice = "{occasion.mode.title} 1 was damaged, and some of its moves couldn’t be replayed."
+  expect time_shown(tab) == damaged_time and notices(tab).contains(notice)
+  if occasion.mode == :day { stay(tab, 1) } else { go_on_to(tab, "Saturday") }
+  expect notices(tab).contains(notice)
   tab.reload()
-  expect time_shown(tab) == "8 am on Saturday of weekend 1" and notices(tab) == ""
-  expect stored(tab, "weekends.unread") == damaged
+  expect time_shown(tab) == next_time and notices(tab) == ""
+  expect stored(tab, "{key_of(occasion.mode)}.unread") == damaged
 }
 
 test "refused moves outlast a move elsewhere, and each opening has one notice until they're mended" {

@@ -9,63 +9,57 @@ import ./playing {
 import ./rules/clock { time_of }
 import ./rules/diary { Diary, Entry }
 import ./rules/helpers { hours_at, souffle_friday }
-import ./rules/occasion { DayNumber, Occasion, single_day, weekend }
+import ./rules/occasion { DayNumber, Mode, Occasion, single_day, weekend }
 
 with test_tabs
 
-test "the game goes on when the browser won't save it" {
-  tab = open_tab("/")
+test "the game goes on when the browser won't save it, even through a night" {
+  (occasion, name) = each((single_day(1), "of day 1"), (weekend(1), "on Saturday of weekend 1"))
+  is_weekend = occasion.mode == :weekend
+  tab = if is_weekend { open_after(occasion, souffle_friday()) } else { open_tab("/") }
   tab.set_storage_full(true)
+  if is_weekend { go_on_to(tab, "Saturday") }
   shake(tab, "Barnaby")
   stay(tab, 2)
-  expect tab.is_visible("You are Barnaby, the postman") and time_shown(tab) == "10 am of day 1"
+  expect tab.is_visible("You are Barnaby, the postman") and time_shown(tab) == "10 am {name}"
 }
 
-test "a weekend goes on when the browser won't save it" {
-  tab = open_after(weekend(1), souffle_friday())
-  tab.set_storage_full(true)
-  go_on_to(tab, "Saturday")
-  stay(tab, 2)
-  expect time_shown(tab) == "10 am on Saturday of weekend 1"
+const room_in_chromium = 5 * 1024 * 1024
+
+// Opens day 1 with `text` as this mode's save, and `spare` characters for keys and all else.
+fn open_nearly_full(mode: Mode, text: Str, spare: Int) -> BrowserTab {
+  tab = open_blank_tab()
+
+  // A screen's size takes the test to Chromium.
+  tab.resize(1280, 1400)
+  tab.store(:local, key_of(mode), text)
+  tab.store(:local, "filler", "x".repeat(room_in_chromium - text.size - spare))
+  tab.visit("/")
+  tab
 }
 
 test "with no room for a copy, a damaged save is left as it is, and the game goes on" {
   set_time_limit(120s)
-  tab = open_blank_tab()
-
-  // A screen's size takes the test to Chromium, which has room for 5 × 2^20 characters.
-  tab.resize(1280, 1400)
-  tab.store(:local, "diary", walk_to_the_moon)
-  tab.store(:local, "filler", "x".repeat(5 * 1024 * 1024 - walk_to_the_moon.size - 80))
-  tab.visit("/")
+  tab = open_nearly_full(:day, walk_to_the_moon, 80)
   stay(tab, 2)
   expect time_shown(tab) == "11 am of day 1" and tab.count(damage_notice()) == 1
-  expect tab.stored(:local, "diary") == walk_to_the_moon
+  expect stored(tab, "diary") == walk_to_the_moon
 }
 
 test "with no room for a copy, playing a day leaves damaged weekends as they are" {
   set_time_limit(120s)
-  tab = open_blank_tab()
   damaged = "junk".repeat(500)
-
-  // A screen's size takes the test to Chromium, which has room for 5 × 2^20 characters.
-  tab.resize(1280, 1400)
-  tab.store(:local, "weekends", damaged)
-  tab.store(:local, "filler", "x".repeat(5 * 1024 * 1024 - damaged.size - 500))
-  tab.visit("/")
+  tab = open_nearly_full(:weekend, damaged, 500)
   stay(tab, 1)
+  expect not says_unsaved(tab)
   expect time_at(tab, "") == "9 am of day 1" and stored(tab, "weekends") == damaged
 }
 
 test "with no room for a copy, refused moves are left as they are until there is" {
   set_time_limit(120s)
-  tab = open_blank_tab()
 
-  // There's room for the moves, in Chromium's 5 × 2^20 characters, but not for the text twice.
-  tab.resize(1280, 1400)
-  tab.store(:local, "diary", refused_walk)
-  tab.store(:local, "filler", "x".repeat(5 * 1024 * 1024 - refused_walk.size - 70))
-  tab.visit("/")
+  // There's room for the moves, but not for the text twice.
+  tab = open_nearly_full(:day, refused_walk, 70)
   stay(tab, 1)
   expect says_unsaved(tab) and stored(tab, "diary") == refused_walk
   tab.store(:local, "filler", none)
@@ -98,26 +92,28 @@ fn open_with_an_unsaved_hour(query: Str) -> BrowserTab {
   tab
 }
 
-test "a day that had no room is saved by the next move, beside what another tab has saved" {
-  tab = open_with_an_unsaved_hour("?day=1")
-  stay(open_tab("/?day=9"), 1)
+test "an hour that had no room is saved by the next move, beside what another tab has saved" {
+  (mode, next, times) = each(
+    (
+      Mode.day,
+      "day 2",
+      [(1, "10 pm of day 1"), (2, "11 am of day 2"), (9, "9 am of day 9")].list(),
+    ),
+    (
+      Mode.weekend,
+      "Saturday",
+      [(1, "11 am on Saturday of weekend 1"), (9, "9 am on Friday of weekend 9")].list(),
+    ),
+  )
+  tab = open_with_an_unsaved_hour("?{mode.name}=1")
+  stay(open_tab("/?{mode.name}=9"), 1)
   stay(tab, 1)
   expect not says_unsaved(tab)
   stay(tab, 10)
-  go_on_to(tab, "day 2")
-  stay(tab, 3)
-  expect [1, 2, 9].map(it => time_at(tab, "?day={it}"))
-    == ["10 pm of day 1", "11 am of day 2", "9 am of day 9"]
-}
-
-test "a weekend that had no room is saved by the next move, beside what another tab has saved" {
-  tab = open_with_an_unsaved_hour("?weekend=1")
-  stay(open_tab("/?weekend=9"), 1)
-  stay(tab, 11)
-  go_on_to(tab, "Saturday")
+  go_on_to(tab, next)
   expect not says_unsaved(tab)
-  expect [1, 9].map(it => time_at(tab, "?weekend={it}"))
-    == ["8 am on Saturday of weekend 1", "9 am on Friday of weekend 9"]
+  stay(tab, 3)
+  for (number, time) in times { expect time_at(tab, "?{mode.name}={number}") == time }
 }
 
 test "an unsaved hour gives way to the hours that another tab has saved in the same day" {
