@@ -16,6 +16,26 @@ test "the day opens with eight people in town, and one of them lucky" {
   expect tab.texts(css(".resident.lucky .name")) == ["Odile"]
 }
 
+test "the day that README.md walks through plays as it's told" {
+  tab = open_tab("/?day=1")
+  leave_souffle_for(tab, "Barnaby")
+  walk(tab, "Inn")
+  expect tab.has_text(css(".destination.bakery"), "Last chance for Odile’s soufflé")
+  walk(tab, "Bakery")
+  shake(tab, "Odile")
+  stay(tab, 1)
+  expect time_shown(tab) == "11 am of day 1"
+  expect tab.texts(css(".reckoning")) == ["Saved by the luck. Odile +4, Prudence +2"]
+  stay(tab, 11)
+  look_back(tab)
+  expect tab.texts(css(".verdict h2")) == ["It depends whom you ask"]
+  expect tab.texts(css(".summary")) == [
+    "4 of 8 went to bed happy, and the town’s joy is +6. "
+      + "It took 2 handshakes and 4 ventures, with 3 left to the die.",
+  ]
+  expect tab.texts(css(".epilogue small"))[..2] == ["lucky for 12 hours", "lucky for 2 hours"]
+}
+
 test "no tooltip is out of the keyboard's reach, unless the page says the same elsewhere" {
   // The map's tips repeat the buttons, a nerve's repeats How to play, and the chart's repeat the
   // epilogues or what's drawn.

@@ -41,3 +41,20 @@ test "a day can be lived again, sent to a friend, and followed by the next" {
   expect time_shown(tab) == "8 am of day 2"
   expect tab.is_visible("You are Barnaby, the postman")
 }
+
+test "the last day can be sent to a friend, keeps its chart if asked to, and leads on to day 1" {
+  tab = open_tab("/?day=999999")
+  stay(tab, 14)
+  look_back(tab)
+  tab.click("Challenge a friend")
+  copied = tab.copied() else ""
+  expect copied.starts_with("I sent 0 of 8 to bed happy in Pass the Luck Along. Your turn: ")
+  expect copied.ends_with("?day=999999")
+  tab.click("Live it again")
+  expect tab.is_visible("Start this day over?")
+  expect tab.is_visible("Its chart will be forgotten, but your best score is kept.")
+  tab.click("Keep the chart")
+  expect tab.is_visible(css(".chart"))
+  tab.click("On to day 1")
+  expect time_shown(tab) == "8 am of day 1"
+}

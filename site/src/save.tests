@@ -1,7 +1,8 @@
 // What's saved, and that it opens again. The other save_*.tests have what can go wrong.
 import test_tabs { css, open_blank_tab, open_tab }
 import ./playing {
-  choose, go_on_to, notices, old_save, open_save, shake, stay, stored, time_at, time_shown,
+  choose, go_on_to, leave_souffle_for, notices, old_save, open_save, shake, stay, stored, time_at,
+  time_shown, walk,
 }
 
 with test_tabs
@@ -14,6 +15,20 @@ test "a reload picks the day up where it was left" {
   before = tab.texts(css(".daytime"))
   tab.reload()
   expect tab.texts(css(".daytime")) == before and tab.is_visible("You are Kit, the usher")
+}
+
+test "days and weekends are saved apart, in just this form" {
+  tab = open_tab("/?weekend=1")
+  leave_souffle_for(tab, "Barnaby")
+  walk(tab, "Inn")
+  first_hour = `{"latest":1,"entries":[[1,{"moves":`
+    + `[{"start":"souffle"},{"shake":"barnaby"},{"go":"inn"}],"weekend":1}]]}`
+  expect stored(tab, "weekends") == first_hour and stored(tab, "latest_mode") == `"weekend"`
+  expect tab.stored(:local, "diary") is none
+  tab.click("Play single days")
+  walk(tab, "Green")
+  expect stored(tab, "diary") == `{"latest":1,"entries":[[1,{"moves":[{"go":"green"}]}]]}`
+  expect stored(tab, "weekends") == first_hour and stored(tab, "latest_mode") == `"day"`
 }
 
 test "a save from the first version plays on, with the same dice" {

@@ -79,6 +79,23 @@ test "losing one diary leaves the other, and a move in either ends the reports" 
   expect stored(tab, "{key}.unread") == "not a diary"
 }
 
+test "when both saves are damaged, each has a notice, and one move copies and mends both" {
+  days = `{"latest":2,"entries":[[2,{"moves":[{"go":"moon"}]}],[3,{"moves":[{"go":"inn"}]}]]}`
+  tab = open_save(:day, days)
+  tab.store(:local, "weekends", "junk", is_heard: false)
+  expect time_at(tab, "?day=3") == "9 am of day 3"
+  expect tab.texts(damage_notice()) == [
+    "Your saved weekends couldn’t be read, but the rest of the game is safe. ×",
+    "Your save was damaged, but the days that could be read are safe. "
+      + "Day 2 couldn’t be read, so it starts afresh. ×",
+  ]
+  stay(tab, 1)
+  tab.reload()
+  expect time_shown(tab) == "10 am of day 3" and notices(tab) == ""
+  expect stored(tab, "diary.unread") == days and stored(tab, "weekends.unread") == "junk"
+  expect stored(tab, "weekends") == `{"latest":1,"entries":[]}`
+}
+
 type Arrival = before_loading | heard | while_asleep
 
 test "however one entry is damaged, the others outlast the next save, and the player is told" {
@@ -165,6 +182,23 @@ test "a move that can't be replayed is reported, until the next move keeps a cop
   tab.reload()
   expect time_shown(tab) == next_time and notices(tab) == ""
   expect stored(tab, "{key_of(occasion.mode)}.unread") == damaged
+}
+
+test "a weekend with a refused move and a damaged score has a notice for each" {
+  damaged = `{"latest":1,"entries":[[1,{"moves":[{"start":"souffle"},{"go":"inn"},{"go":"bakery"}],`
+    + `"bxst":{"happy":7,"joy":6},"weekend":1}]]}`
+  tab = open_save(:weekend, damaged, at: "/?weekend=1")
+  (of_moves, of_score) = ("some of its moves couldn’t be replayed", "its best score may be lost")
+  expect time_shown(tab) == "9 am on Friday of weekend 1" and tab.count(damage_notice()) == 2
+  expect notices(tab).contains(of_moves) and notices(tab).contains(of_score)
+  tab.click("OK")
+  expect not notices(tab).contains(of_moves) and notices(tab).contains(of_score)
+  stay(tab, 1)
+  tab.reload()
+  expect time_shown(tab) == "10 am on Friday of weekend 1" and notices(tab) == ""
+  expect stored(tab, "weekends.unread") == damaged
+  expect stored(tab, "weekends")
+    == save_of(weekend(1), [:start(:souffle), :go(:bakery), :go(:bakery)])
 }
 
 test "refused moves outlast a move elsewhere, and each opening has one notice until they're mended" {

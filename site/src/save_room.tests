@@ -24,6 +24,21 @@ test "the game goes on when the browser won't save it, even through a night" {
   expect tab.is_visible("You are Barnaby, the postman") and time_shown(tab) == "10 am {name}"
 }
 
+test "a dismissed notice of no room stays away, and a later move in a day saves the weekend" {
+  tab = open_tab("/?weekend=4")
+  tab.set_storage_full(true)
+  stay(tab, 2)
+  expect says_unsaved(tab)
+  tab.click("Dismiss")
+  stay(tab, 1)
+  expect not says_unsaved(tab)
+  tab.set_storage_full(false)
+  tab.click("Play single days")
+  stay(tab, 1)
+  expect time_at(tab, "") == "9 am of day 4"
+  expect time_at(tab, "?weekend=4") == "11 am on Friday of weekend 4"
+}
+
 const room_in_chromium = 5 * 1024 * 1024
 
 // Opens day 1 with `text` as this mode's save, and `spare` characters for keys and all else.

@@ -89,6 +89,27 @@ test "an epilogue gives the joy that its person woke with, so that its numbers a
   expect joys_shown(tab) == "+10 0 0 +1 0 0 0 +3"
 }
 
+test "Saturday's epilogues tell Friday's holders from those who never had the luck" {
+  tab = open_after(weekend(1), inn_friday())
+  tab.click("Leave the luck with Prudence")
+  go_on_to(tab, "Saturday")
+  stay(tab, 14)
+  expect joys_shown(tab) == "−1 −1 +2 −1 +1 0 −3 0"
+    and tab.is_visible("Leave the luck with Marisol")
+  look_back(tab)
+  (not_today, not_ever) = ("no hour of luck today", "never had an hour of luck")
+  expect tab.texts(css(".epilogue small")) == [
+    not_today,
+    not_today,
+    not_ever,
+    "lucky for 14 hours",
+    not_ever,
+    not_ever,
+    not_ever,
+    not_ever,
+  ]
+}
+
 const offer: Text = "Leave the luck with Prudence"
 const look_back_button: Text = "See how the lives crossed"
 
