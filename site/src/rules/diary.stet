@@ -9,14 +9,17 @@ import ./replays {
 }
 import ./tally { Score }
 
-// `best` is the best of the earlier tries that were played to the end. A weekend's entry repeats
-// its number, so that damage to a number can't pass it off as another's.
+// One saved day or weekend. `best` is the best of the earlier tries that were played to the end.
 pub data Entry { moves: List<Move> = [], best: Score? = none, weekend: DayNumber? = none }
 pub Entry is Json
 
-fn blank_entry(occasion: Occasion) -> Entry {
-  Entry { weekend: if occasion.mode == :weekend { occasion.number } else { none } }
+// A weekend's entry repeats its number, so that damage to a number can't pass it off as another's.
+pub fn Entry.numbered_for(take self, occasion: Occasion) -> Entry {
+  if occasion.mode == :weekend { @weekend = occasion.number }
+  self
 }
+
+fn blank_entry(occasion: Occasion) -> Entry { Entry {}.numbered_for(occasion) }
 
 pub data Diary { latest: DayNumber = 1, entries: Map<Int, Entry> = Map() }
 pub Diary is Json

@@ -1,17 +1,15 @@
 // Reading a save that may be damaged. It looks like {"latest":1,"entries":[[1,{…}],[2,{…}]]}, and
-// one lost quote would stop a JSON reader, so each day is found by its own brackets and read alone.
-// The weekends' save has the same shape, so here a "day" may be a weekend.
+// one lost quote would stop a JSON reader, so each entry is found by its brackets and read alone.
 import json { Json }
-import ./chronicle { Chronicle }
 import ./diary { Diary, Entry }
 import ./occasion { DayNumber, Mode, Occasion }
 import ./tally { Score }
 
-// `has_unnumbered_day` marks the loss of a day that can't be named, since its number was damaged.
+// `has_unnumbered_entry` marks the loss of one that can't be named, since its number was damaged.
 pub data Damage {
-  lost_days: List<DayNumber>,
-  partly_read_days: List<DayNumber> = [],
-  has_unnumbered_day: Bool,
+  lost: List<DayNumber>,
+  partly_read: List<DayNumber> = [],
+  has_unnumbered_entry: Bool,
   is_total: Bool,
 }
 
@@ -19,8 +17,7 @@ pub data Reading { diary: Diary, damage: Damage? }
 
 pub fn read_save(mode: Mode, text: Str) -> Reading {
   if read_sound_save(mode, text) is some(diary) { return Reading { diary, damage: none } }
-  (diary, damage) = salvage(mode, text)
-  Reading { diary, damage }
+  salvage(mode, text)
 }
 
 pub fn read_sound_save(mode: Mode, text: Str) -> Diary? {
@@ -37,77 +34,51 @@ fn read_exactly<T: Json + Owned>(text: Str) -> T? {
   json.decode_strict<T>(text) catch _ { return none }
 }
 
-fn salvage(mode: Mode, text: Str) -> (Diary, Damage) {
-  var diary = Diary {}, numbers = Set<DayNumber>(), open_brackets = List<Int>()
-  var is_whole = Map<DayNumber, Bool>()
+// An entry that has been read out of a damaged save.
+data Found { number: DayNumber, entry: Entry, is_whole: Bool }
+
+fn salvage(mode: Mode, text: Str) -> Reading {
+  outline = outline_of(text)
+  kept = one_for_each_number(mode, outline.spans.filter_map(span => read_entry(mode, text, span)))
+  var diary = Diary {}
   if latest_in(text) is some(number) { diary.latest = number }
-  for rest in text.split_text(`"weekend":`).list()[1..] {
-    if leading_number(rest, `}`) is some(number) { numbers.add(number) }
+  for number, found in kept {
+    diary.entries[number] = found.entry.numbered_for(Occasion { mode, number })
   }
 
+  Reading { diary, damage: damage_to(text, outline.numbers, kept) }
+}
+
+// An entry's text runs from its opening bracket to just after its closing one.
+data Span { start: Int, end: Int }
+
+// `numbers` has every entry that's named, even one whose brackets are broken.
+data Outline { spans: List<Span>, numbers: Set<DayNumber> }
+
+fn outline_of(text: Str) -> Outline {
+  var spans = List<Span>(), numbers = second_numbers_in(text), open_brackets = List<Int>()
   for at, byte in text.bytes {
     if byte == '[' {
       open_brackets.push(at)
-      if day_opened_at(text, at) is some(number) { numbers.add(number) }
+      if entry_opened_at(text, at) is some(number) { numbers.add(number) }
     } else if byte == ']' {
       start = open_brackets.pop() else continue
-      if day_opened_at(text, start) is none { continue }
-      own_text = text[start..at + 1]
-      exact = read_exactly<(DayNumber, Entry)>(own_text)
-      (number, entry) = exact else read_in_part(own_text) else continue
-      if is_misfiled(mode, number, entry) { continue }
-
-      // If one day's number has turned into another's, only what they hold can tell them apart.
-      occasion = Occasion { mode, number }
-      is_taken =
-        diary.entries.get(number) is some(first) and fit(occasion, first) >= fit(occasion, entry)
-      if is_taken { continue }
-      diary.entries[number] = if mode == :weekend {
-        Entry { ..entry, weekend: number }
-      } else {
-        entry
-      }
-
-      is_whole[number] = exact is not none and not begins_with_leftovers(text[at + 1..])
+      if entry_opened_at(text, start) is not none { spans.push(Span { start, end: at + 1 }) }
     }
   }
 
-  damage = Damage {
-    lost_days: numbers.keys().filter(it => not diary.entries.has(it)).sorted(),
-    partly_read_days: is_whole.keys().filter(it => not is_whole[it]).sorted(),
-    has_unnumbered_day: text.count(`"moves"`) > numbers.size,
-    is_total: diary.entries.is_empty(),
-  }
-
-  (diary, damage)
+  Outline { spans, numbers }
 }
 
-// An unknown or garbled field is no reason to give up on a day, so long as its moves are there.
-// They come first, so this tries the whole text, and then leaves off more and more of its end.
-fn read_in_part(text: Str) -> (DayNumber, Entry)? {
-  without_number = text.cut_text(`,"weekend"`).0 + `}]`
-  moves_alone = text.cut_text(`],"`).0 + `]}]`
-  for part in [text.text(), without_number, moves_alone] {
-    if not part.contains(`"moves"`) { continue }
-    if json.try_decode<(DayNumber, Entry)>(part) is some(day) { return day }
-  }
-
-  none
-}
-
-// Stray brackets can close a day too soon, and leave the rest of it lying before the next one.
-fn begins_with_leftovers(rest: Str) -> Bool {
-  between = rest.cut('[').0
-
-  // The next day may have lost its own bracket.
-  is_next_day = between.starts_with(",") and between.contains(`"moves"`)
-  between.has('"') and not is_next_day
+// A weekend's number is saved twice, so it can be named even if the first is damaged.
+fn second_numbers_in(text: Str) -> Set<DayNumber> {
+  Set.of(text.split_text(`"weekend":`).list()[1..].filter_map(rest => leading_number(rest, `}`)))
 }
 
 fn latest_in(text: Str) -> DayNumber? { leading_number(try text.cut_text(`"latest":`).1, ",") }
 
-// A bracket that follows a colon opens a field's value, such as a list of moves, and not a day.
-fn day_opened_at(text: Str, bracket: Int) -> DayNumber? {
+// A bracket that follows a colon opens a field's value, such as a list of moves, and not an entry.
+fn entry_opened_at(text: Str, bracket: Int) -> DayNumber? {
   if text[..bracket].trim_end().ends_with(":") { return none }
   leading_number(text[bracket + 1..], ",")
 }
@@ -121,20 +92,74 @@ fn leading_number(text: Str, ending: Str) -> DayNumber? {
   DayNumber.of(try text[..end].trim().to_int())
 }
 
-// Rates how likely it is that the entry is this day's. The page only saves moves that a day allows,
-// so one that's refused counts against it more than having none. A tie keeps the better score.
-fn fit(occasion: Occasion, entry: Entry) -> (Int, List<Score>) {
-  var chronicle = Chronicle(occasion)
-  for move in entry.moves {
-    if not chronicle.make(move) { return (-1, []) }
+fn read_entry(mode: Mode, text: Str, span: Span) -> Found? {
+  own_text = text[span.start..span.end]
+  exact = read_exactly<(DayNumber, Entry)>(own_text)
+  (number, entry) = exact else try read_in_part(own_text)
+  if is_misfiled(mode, number, entry) { return none }
+  is_whole = exact is not none and not begins_with_leftovers(text[span.end..])
+  Found { number, entry, is_whole }
+}
+
+// An unknown or garbled field is no reason to give up on an entry, so long as its moves are there.
+// They come first, so this tries the whole text, and then leaves off more and more of its end.
+fn read_in_part(text: Str) -> (DayNumber, Entry)? {
+  without_number = text.cut_text(`,"weekend"`).0 + `}]`
+  moves_alone = text.cut_text(`],"`).0 + `]}]`
+  for part in [text.text(), without_number, moves_alone] {
+    if not part.contains(`"moves"`) { continue }
+    if json.try_decode<(DayNumber, Entry)>(part) is some(numbered) { return numbered }
   }
 
+  none
+}
+
+// Stray brackets can close an entry too soon, and leave the rest of it lying before the next one.
+fn begins_with_leftovers(rest: Str) -> Bool {
+  between = rest.cut('[').0
+
+  // The next entry may have lost its own bracket.
+  is_next_entry = between.starts_with(",") and between.contains(`"moves"`)
+  between.has('"') and not is_next_entry
+}
+
+// If one entry's number has turned into another's, only what they hold can tell them apart.
+fn one_for_each_number(mode: Mode, take all: List<Found>) -> Map<DayNumber, Found> {
+  var kept = Map<DayNumber, Found>()
+  for found in take all {
+    number = found.number
+    is_beaten = kept.get(number) is some(earlier)
+      and not fits_better(Occasion { mode, number }, found.entry, earlier.entry)
+    if not is_beaten { kept[number] = found }
+  }
+
+  kept
+}
+
+// The page only saves moves that are allowed, so an entry with one that's refused never fits
+// better. Otherwise more moves fit better, and then a better score.
+fn fits_better(occasion: Occasion, entry: Entry, other: Entry) -> Bool {
+  if entry.has_refused_moves(occasion) { return false }
+  other.has_refused_moves(occasion) or progress_of(entry) > progress_of(other)
+}
+
+// The score is in a list so that having none compares as less than any.
+fn progress_of(entry: Entry) -> (Int, List<Score>) {
   (entry.moves.size, if entry.best is some(best) { [best] } else { [] })
+}
+
+fn damage_to(text: Str, named: Set<DayNumber>, kept: Map<DayNumber, Found>) -> Damage {
+  Damage {
+    lost: named.keys().filter(number => not kept.has(number)).sorted(),
+    partly_read: kept.keys().filter(number => not kept[number].is_whole).sorted(),
+    has_unnumbered_entry: text.count(`"moves"`) > named.size,
+    is_total: kept.is_empty(),
+  }
 }
 
 // `is_only_save` says that the other mode has nothing saved, so that this was the whole game.
 pub fn Damage.report(self, mode: Mode, is_only_save: Bool) -> Text {
-  var report: Text = if not @partly_read_days.is_empty() {
+  var report: Text = if not @partly_read.is_empty() {
     "Your save was damaged."
   } else if not @is_total {
     "Your save was damaged, but the {mode.name}s that could be read are safe."
@@ -144,17 +169,17 @@ pub fn Damage.report(self, mode: Mode, is_only_save: Bool) -> Text {
     "Your saved {mode.name}s couldn’t be read, but the rest of the game is safe."
   }
 
-  if names_of(mode, @partly_read_days) is some(names) {
-    scores = if @partly_read_days.size == 1 { "its best score" } else { "their best scores" }
+  if names_of(mode, @partly_read) is some(names) {
+    scores = if @partly_read.size == 1 { "its best score" } else { "their best scores" }
     report += " {names} could be read only in part, so {scores} may be lost."
   }
 
-  if names_of(mode, @lost_days) is some(names) {
-    they_start = if @lost_days.size == 1 { "it starts" } else { "they start" }
+  if names_of(mode, @lost) is some(names) {
+    they_start = if @lost.size == 1 { "it starts" } else { "they start" }
     report += " {names} couldn’t be read, so {they_start} afresh."
   }
 
-  if @has_unnumbered_day {
+  if @has_unnumbered_entry {
     report += " Any {mode.name} whose number was damaged starts afresh."
   }
 

@@ -7,7 +7,7 @@ test "however one day is damaged, the others are read as they were" (seed: u32) 
   reading = read_save(mode, damaged.text)
   for number, was in damaged.undamaged {
     expect reading.diary.entries.get(number) == was
-    expect not (reading.damage is some(damage) and damage.lost_days.has(DayNumber(number)))
+    expect not (reading.damage is some(damage) and damage.lost.has(DayNumber(number)))
   }
 }
 
@@ -35,7 +35,7 @@ test "a damaged day is named, and neither it nor its neighbor is taken for the o
   )
   expect reading.diary.latest == 2
   expect reading.diary.entries.keys() == [1] and reading.diary.entry(1) == good_entry
-  expect reading.damage == Damage { lost_days: [2], has_unnumbered_day: false, is_total: false }
+  expect reading.damage == Damage { lost: [2], has_unnumbered_entry: false, is_total: false }
 }
 
 test "a day whose score is garbled keeps its moves, and is named" {
@@ -77,6 +77,18 @@ test "of two entries that suit a day equally, the one with a best score is kept"
   expect read_save(:day, save_with([twin, good_day, twin])).diary.entry(1) == good_entry
 }
 
+test "an entry with a refused move loses to one with none, and of two such the first is kept" {
+  refused: Text = `[1,{"moves":[{"start":"souffle"},{"go":"inn"}]}]`
+  longer = refused.replace(`]}]`, `,{"go":"bakery"}]}]`)
+  (twins, moves_kept) = each(
+    ([refused, `[1,{"moves":[]}]`], 0),
+    ([`[1,{"moves":[]}]`, refused], 0),
+    ([refused, longer], 2),
+  )
+  expect read_save(:day, save_with(twins.list() + [`[2,7]`])).diary.entry(1).moves.size
+    == moves_kept
+}
+
 test "a save that's cut short keeps each day that came before the cut" {
   whole = save_with([good_day, `[2,{"moves":[{"go":"inn"}]}]`])
   for size in 0..whole.size {
@@ -98,7 +110,7 @@ test "a misspelled field is reported, and costs nothing else" {
   whole = save_with([good_day, `[2,{"moves":[{"go":"inn"}],"best":{"happy":1,"joy":1}}]`])
   field = each("entries", `best":{"happy":1,`)
   reading = read_save(:day, whole.replace(field, "x{field}"))
-  expect reading.diary.entries.keys() == [1, 2] and reading.damage?.lost_days == []
+  expect reading.diary.entries.keys() == [1, 2] and reading.damage?.lost == []
   expect reading.diary.entry(1) == good_entry and reading.diary.entry(2).moves == [:go(:inn)]
 }
 
@@ -185,12 +197,12 @@ test "a weekend that's read in part keeps all that can be read, and has its numb
     each((`"joy":30`, `"joy":3x`, false), (`"weekend":1`, `"weekend":x`, true))
   reading = read_save(:weekend, json.encode(diary).replace(sound, garbled))
   if not is_best_kept { diary.entries[1].best = none }
-  expect reading.diary == diary and reading.damage?.partly_read_days == [1]
+  expect reading.diary == diary and reading.damage?.partly_read == [1]
 }
 
 test "a weekend that was never played doesn't gain the moves of one whose number is damaged" {
   reading = read_save(:weekend, json.encode(two_weekends()).replace("[1,", "[7,"))
-  expect reading.diary.entries.keys() == [2] and reading.damage?.lost_days == [1, 7]
+  expect reading.diary.entries.keys() == [2] and reading.damage?.lost == [1, 7]
 }
 
 test "losing every single day isn't called losing the game, while there are weekends" {
