@@ -1,10 +1,9 @@
 // The game that's being played. Only the moves are kept, and the days are worked out from them.
 import widgets/dialog
-import widgets/toasts
 import ./address
+import ./damage_notices
 import ./rules/diary { Entry, Restart }
 import ./rules/moves { Move }
-import ./rules/occasion { Occasion }
 import ./rules/replays { replay, without_refused }
 import ./rules/town { Person, Place }
 import ./rules/ventures { Venture }
@@ -26,19 +25,7 @@ pub live chronicle = replay(address.occasion, @entry.moves)
 task look_for_refused_moves {
   restart on address.occasion, @saved_entry
 
-  if @saved_entry.has_refused_moves(address.occasion) { report_refused_moves(address.occasion) }
-}
-
-// This waits until the notice is dismissed, so that Back and Forward don't pile up copies of it.
-action report_refused_moves(occasion: Occasion) {
-  skip if running for occasion
-
-  _ = await toasts.show_with_button(
-    "{occasion.mode.title} {occasion.number} was damaged, and some of its moves couldn’t be replayed.",
-    "OK",
-    kind: :error,
-    duration: 0s,
-  )
+  if @saved_entry.has_refused_moves(address.occasion) { damage_notices.report_refused_moves(address.occasion) }
 }
 
 // A tab that has slept may have missed another's moves. So here and below, a choice counts only if

@@ -2,7 +2,7 @@
 // that happens to one can reach the other.
 import json
 import storage
-import widgets/toasts
+import ./damage_notices
 import ./rules/diary { Diary, Entry }
 import ./rules/occasion { Mode, Occasion }
 import ./rules/salvage { Damage, Reading, read_save, read_sound_save }
@@ -54,7 +54,7 @@ pub fn change<R: Owned>(mode: Mode, make_change: pure fn(edit Diary) -> R) -> R 
 
 fn report(mode: Mode, damage: Damage) {
   is_only_save = @days.contents.entries.is_empty() and @weekends.contents.entries.is_empty()
-  toasts.show(damage.report(mode, is_only_save), kind: :error, duration: 0s)
+  damage_notices.report_damage(damage, mode, is_only_save)
 }
 
 fn read_verbatim(text: Str) -> Text? { text }

@@ -156,38 +156,3 @@ fn damage_to(text: Str, named: Set<DayNumber>, kept: Map<DayNumber, Found>) -> D
     is_total: kept.is_empty(),
   }
 }
-
-// `is_only_save` says that the other mode has nothing saved, so that this was the whole game.
-pub fn Damage.report(self, mode: Mode, is_only_save: Bool) -> Text {
-  var report: Text = if not @partly_read.is_empty() {
-    "Your save was damaged."
-  } else if not @is_total {
-    "Your save was damaged, but the {mode.name}s that could be read are safe."
-  } else if is_only_save {
-    "Your save couldn’t be read, so the game starts afresh."
-  } else {
-    "Your saved {mode.name}s couldn’t be read, but the rest of the game is safe."
-  }
-
-  if names_of(mode, @partly_read) is some(names) {
-    scores = if @partly_read.size == 1 { "its best score" } else { "their best scores" }
-    report += " {names} could be read only in part, so {scores} may be lost."
-  }
-
-  if names_of(mode, @lost) is some(names) {
-    they_start = if @lost.size == 1 { "it starts" } else { "they start" }
-    report += " {names} couldn’t be read, so {they_start} afresh."
-  }
-
-  if @has_unnumbered_entry {
-    report += " Any {mode.name} whose number was damaged starts afresh."
-  }
-
-  report
-}
-
-fn names_of(mode: Mode, numbers: [DayNumber]) -> Text? {
-  last = try numbers.last()
-  others = numbers[..numbers.size - 1].map(it => "{it}").join(", ")
-  if others.is_empty() { "{mode.title} {last}" } else { "{mode.title}s {others} and {last}" }
-}

@@ -1,3 +1,4 @@
+import ../damage_notices { account_of }
 import ./helpers { damaged_save, random_moves }
 import ./occasion { weekend }
 
@@ -16,7 +17,9 @@ const good_entry = Entry { moves: [:start(:souffle)], best: Score { happy: 8, jo
 
 fn save_with(days: [Text]) -> Text { `{"latest":2,"entries":[` + days.join(",") + `]}` }
 
-fn report_on(text: Str) -> Text? { read_save(:day, text).damage?.report(:day, true) }
+fn report_on(text: Str, mode: Mode = :day, is_only_save: Bool = true) -> Text? {
+  account_of(try read_save(mode, text).damage, mode, is_only_save)
+}
 
 test "a damaged day is named, and neither it nor its neighbor is taken for the other" {
   bad_day: Text = each(
@@ -133,7 +136,7 @@ test "wherever an entry is damaged, it's read as it was, or named with what it m
     for end in [at, at + 1] {
       text = whole.replace(victim, "{victim[..at]}{scrap}{victim[end..]}")
       reading = read_save(mode, text)
-      report = reading.damage?.report(mode, true) else ""
+      report = reading.damage.map(it => account_of(it, mode, true)) else ""
       expect not report.contains("135") and not report.contains("906")
       match reading.diary.entries.get(482) {
         none => expect report.contains(" 482 couldn’t be read, so") and report.contains("afresh")
@@ -183,9 +186,10 @@ fn two_weekends() -> Diary {
 test "a weekend whose number is damaged is still named, and never takes another's place" {
   whole = json.encode(two_weekends())
   expect read_save(:weekend, whole) == Reading { diary: two_weekends(), damage: none }
-  reading = read_save(:weekend, whole.replace("[1,", each("[2,", "[x,", "[0,", "")))
+  text = whole.replace("[1,", each("[2,", "[x,", "[0,", ""))
+  reading = read_save(:weekend, text)
   expect reading.diary.entries.keys() == [2] and reading.diary.entry(2) == two_weekends().entry(2)
-  expect reading.damage?.report(:weekend, true)
+  expect report_on(text, mode: :weekend)
     == "Your save was damaged, but the weekends that could be read are safe. "
       + "Weekend 1 couldn’t be read, so it starts afresh."
 }
@@ -206,6 +210,6 @@ test "a weekend that was never played doesn't gain the moves of one whose number
 }
 
 test "losing every single day isn't called losing the game, while there are weekends" {
-  expect read_save(:day, "[]").damage?.report(:day, false)
+  expect report_on("[]", is_only_save: false)
     == "Your saved days couldn’t be read, but the rest of the game is safe."
 }
