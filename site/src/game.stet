@@ -2,8 +2,9 @@
 import widgets/dialog
 import ./address
 import ./damage_notices
-import ./rules/diary { Entry, Restart }
+import ./rules/diary { Choice, Entry, Restart }
 import ./rules/moves { Move }
+import ./rules/occasion { Occasion }
 import ./rules/replays { replay, without_refused }
 import ./rules/town { Person, Place }
 import ./rules/ventures { Venture }
@@ -12,31 +13,38 @@ import ./views/restart { ask_which_morning }
 
 const walking_time = 500ms
 
-live saved_entry = save.entry(address.occasion)
+// What's on the screen, with its entry just as it's saved, refused moves and all. It's only for
+// noticing those, and for telling whether the save has changed since the player looked.
+data Seen { occasion: Occasion, as_saved: Entry }
 
+live seen = Seen { occasion: address.occasion, as_saved: save.entry(address.occasion) }
+
+// The entry without its refused moves. Whatever is shown or offered goes by this one.
 pub live entry = Entry {
-  ..@saved_entry,
-  moves: without_refused(address.occasion, @saved_entry.moves),
+  ..@seen.as_saved,
+  moves: without_refused(@seen.occasion, @seen.as_saved.moves),
 }
 
 pub live chronicle = replay(address.occasion, @entry.moves)
 
 // It would be slow to replay the whole diary, so each entry is checked only when it's opened.
 task look_for_refused_moves {
-  restart on address.occasion, @saved_entry
+  restart on @seen
 
-  if @saved_entry.has_refused_moves(address.occasion) { damage_notices.report_refused_moves(address.occasion) }
+  if @seen.as_saved.has_refused_moves(@seen.occasion) {
+    damage_notices.report_refused_moves(@seen.occasion)
+  }
 }
 
-// A tab that has slept may have missed another's moves. So here and below, a choice counts only if
-// the save is still what the player saw. Otherwise it just brings the screen up to date.
-fn make(move: Move) -> Bool {
-  (occasion, seen) = (address.occasion, @saved_entry)
-  is_made =
-    save.change(occasion.mode, it => it.pick_up(occasion, seen) and it.record(occasion, move))
-  if is_made { save.note_a_move_in(occasion.mode) }
+// If the save has changed since the player looked, this only brings the screen up to date.
+fn submit(looked_at: Seen, choice: Choice) -> Bool {
+  occasion = looked_at.occasion
+  is_made = save.change(occasion.mode, it => it.choose(occasion, looked_at.as_saved, choice))
+  if is_made and choice is :move(_) { save.note_a_move_in(occasion.mode) }
   is_made
 }
+
+fn make(move: Move) -> Bool { submit(@seen, :move(move)) }
 
 pub fn start(venture: Venture) { _ = make(:start(venture)) }
 
@@ -53,22 +61,20 @@ pub fn leave_luck_with(person: Person) { _ = make(:leave_luck(person)) }
 
 pub fn sleep_until_morning() { _ = make(:sleep) }
 
-pub fn undo() {
-  (occasion, seen) = (address.occasion, @saved_entry)
-  save.change(occasion.mode, it => if it.pick_up(occasion, seen) { it.undo(occasion) })
-}
+pub fn undo() { _ = submit(@seen, :undo) }
 
 pub action start_over() {
   skip if running
 
-  (occasion, seen) = (address.occasion, @saved_entry)
-  answer: Restart? = match occasion.mode {
+  // Another tab may play on while the question is open.
+  asked_about = @seen
+  answer: Restart? = match asked_about.occasion.mode {
     :day => if await confirm_new_day() { :first_morning } else { none }
     :weekend => await ask_which_morning()
   }
 
   from = answer else return
-  save.change(occasion.mode, it => if it.pick_up(occasion, seen) { it.start_over(occasion, from) })
+  _ = submit(asked_about, :start_over(from))
 }
 
 fn confirm_new_day() -> Bool {

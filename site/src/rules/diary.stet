@@ -47,29 +47,51 @@ pub fn Entry.has_refused_moves(self, occasion: Occasion) -> Bool {
   without_refused(occasion, @moves) != @moves
 }
 
-// Readies an entry for a choice, by dropping any moves that the rules refuse. Returns false, and
-// changes nothing, if it's no longer the entry that the player has `seen`.
-pub fn Diary.pick_up(edit self, occasion: Occasion, seen: Entry) -> Bool {
-  spec number = occasion.number
-  spec was = old @entry(number)
-  claim result == (was == seen)
-  claim if result { is_sound(occasion, @entry(number).moves) } else { identical(self, old self) }
-  claim replay(occasion, @entry(number).moves) == replay(occasion, was.moves)
-  claim if is_sound(occasion, was.moves) { @entry(number) == was }
-  claim @entry(number).best == was.best and keeps_the_others(old self, self, number)
-
-  if @entry(occasion.number) != seen { return false }
-  moves = without_refused(occasion, seen.moves)
-  if moves != seen.moves { @entries[occasion.number] = Entry { ..seen, moves } }
-  true
-}
-
 // Holds if saving this diary would change an entry of `saved` that has moves which are refused.
 pub fn Diary.replaces_refused_moves(self, saved: Diary, mode: Mode) -> Bool {
   saved.entries.any((key, entry) => {
     number = DayNumber.of(key) else return false
     @entries.get(number) != entry and entry.has_refused_moves(Occasion { mode, number })
   })
+}
+
+pub type Choice = move(Move) | undo | start_over(Restart)
+
+// A tab that has slept may have missed another's moves, so a choice counts only if the entry is
+// still the one that the player has `seen`. Returns false if it isn't, or if a move is refused.
+pub fn Diary.choose(edit self, occasion: Occasion, seen: Entry, choice: Choice) -> Bool {
+  spec number = occasion.number
+  spec was = old @entry(number)
+  claim if was != seen { not result and identical(self, old self) }
+  claim if was == seen and choice is not :move(_) { result }
+  claim if was == seen and is_sound(occasion, was.moves) and choice is :move(move) {
+    result == replay(occasion, was.moves).allows(move)
+  }
+
+  claim keeps_the_others(old self, self, number)
+
+  if @entry(occasion.number) != seen { return false }
+  @drop_refused_moves(occasion)
+  match choice {
+    :move(move) => return @record(occasion, move)
+    :undo => @undo(occasion)
+    :start_over(from) => @start_over(occasion, from)
+  }
+
+  true
+}
+
+fn Diary.drop_refused_moves(edit self, occasion: Occasion) {
+  spec number = occasion.number
+  spec was = old @entry(number)
+  claim is_sound(occasion, @entry(number).moves)
+  claim replay(occasion, @entry(number).moves) == replay(occasion, was.moves)
+  claim if is_sound(occasion, was.moves) { @entry(number) == was }
+  claim @entry(number).best == was.best and keeps_the_others(old self, self, number)
+
+  entry = @entry(occasion.number)
+  moves = without_refused(occasion, entry.moves)
+  if moves != entry.moves { @entries[occasion.number] = Entry { ..entry, moves } }
 }
 
 // Returns false, and changes nothing, if the rules don't allow the move.
