@@ -38,10 +38,7 @@ task look_for_refused_moves {
 
 // If the save has changed since the player looked, this only brings the screen up to date.
 fn submit(looked_at: Seen, choice: Choice) -> Bool {
-  occasion = looked_at.occasion
-  is_made = save.change(occasion.mode, it => it.choose(occasion, looked_at.as_saved, choice))
-  if is_made and choice is :move(_) { save.note_a_move_in(occasion.mode) }
-  is_made
+  save.make_choice(looked_at.occasion, looked_at.as_saved, choice)
 }
 
 fn make(move: Move) -> Bool { submit(@seen, :move(move)) }
