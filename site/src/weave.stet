@@ -1,4 +1,4 @@
-// The layout of the closing chart. Time runs across it, each place is a band, and each person is a
+// The layout of a day's chart. Time runs across it, each place is a band, and each person is a
 // thread that moves from band to band.
 import ./rules/attempts { Attempt }
 import ./rules/clock { last_hour }
@@ -29,9 +29,15 @@ pub const chart_width = left_margin + last_hour * hour_width + right_margin
 pub data Band { key place: Place, top: Int, height: Int }
 
 // `lanes` has each person's lane within their band, for each hour.
-pub type Weave { pub readonly bands: List<Band>, scenes: List<Scene>, lanes: List<List<Int>> }
+pub type Weave {
+  pub readonly bands: List<Band>,
+  scenes: List<Scene>,
+  lanes: List<List<Int>>,
+  has_last_kindness: Bool,
+}
 
-pub fn Weave.new(scenes: [Scene]) -> Weave {
+pub fn Weave.new(day: Day) -> Weave {
+  scenes = day.scenes
   var lanes = List<List<Int>>()
   for hour, scene in scenes {
     kept = Person.all.map(person => {
@@ -42,7 +48,7 @@ pub fn Weave.new(scenes: [Scene]) -> Weave {
     lanes.push(seat_arrivals(scene.places, kept))
   }
 
-  Weave { bands: stack_bands(scenes), scenes: scenes.list(), lanes }
+  Weave { bands: stack_bands(scenes), scenes, lanes, has_last_kindness: day.has_last_kindness() }
 }
 
 // Those who stayed have kept their lanes, so that their threads run straight. Each of the others
@@ -80,9 +86,9 @@ pub fn x_at(hour: Int) -> Int { left_margin + hour * hour_width }
 // A handshake comes just after the clock strikes, and so after any venture that resolves then.
 pub fn handshake_x(hour: Int) -> Int { x_at(hour) + level_after }
 
-// A handshake at bedtime comes after the last hour's line, so the chart grows this much to hold it.
+// The last kindness comes after the last hour's line, so the chart grows this much to hold it.
 pub fn Weave.overhang(self) -> Int {
-  if @scenes.get(last_hour) is some(bedtime) and bedtime.has_handshake() { level_after } else { 0 }
+  if @has_last_kindness { level_after } else { 0 }
 }
 
 pub fn Weave.width(self) -> Int { chart_width + @overhang() }
@@ -94,12 +100,21 @@ pub fn Weave.y_of(self, person: Person, hour: Int) -> Int {
   band.top + band_padding + @lanes[hour][Int(person)] * lane_height + plate_height + mark_reach
 }
 
-// Returns the SVG path of a person's thread, from one hour to a later one, or else to its end.
-pub fn Weave.thread(self, person: Person, from: Int, to: Int?) -> Text {
-  last = to else @scenes.size - 1
+// Returns the SVG path of a person's thread, from one hour to a later one.
+pub fn Weave.thread(self, person: Person, from: Int, to: Int) -> Text {
+  "{@curves(person, from, to)} H{x_at(to)}"
+}
+
+// Returns the same from one hour to the thread's end, which takes in any overhang.
+pub fn Weave.thread_to_end(self, person: Person, from: Int) -> Text {
+  last = @scenes.size - 1
+  "{@curves(person, from, last)} H{x_at(last) + @overhang()}"
+}
+
+fn Weave.curves(self, person: Person, from: Int, to: Int) -> Text {
   var path = "M{x_at(from)} {@y_of(person, from)}"
-  for hour in from..last { path.add(" H{handshake_x(hour)} {@curve(person, hour)}") }
-  path + " H{x_at(last) + if to is none { @overhang() } else { 0 }}"
+  for hour in from..to { path.add(" H{handshake_x(hour)} {@curve(person, hour)}") }
+  path
 }
 
 // Returns the SVG path of the luck, which steps from thread to thread at each handshake.
@@ -109,7 +124,7 @@ pub fn Weave.luck(self) -> Text {
     path.add(" H{handshake_x(hour)} V{@y_of(scene.holder, hour)} {@curve(scene.holder, hour)}")
   }
 
-  if @overhang() == 0 { return path + " H{x_at(@scenes.size - 1)}" }
+  if not @has_last_kindness { return path + " H{x_at(@scenes.size - 1)}" }
   path + " H{handshake_x(last_hour)} V{@y_of(@scenes[last_hour].holder, last_hour)}"
 }
 

@@ -2,7 +2,7 @@ import ./rules/helpers { quiet_day, random_day, random_weekend }
 
 test "each thread runs in the band of its place, in a lane of its own" (seed: u16) {
   day = random_day(seed)
-  weave = Weave(day.scenes)
+  weave = Weave(day)
   for hour, scene in day.scenes {
     expect Set.of(Person.all.map(person => weave.y_of(person, hour))).size == 8
     for person in Person.all {
@@ -15,7 +15,7 @@ test "each thread runs in the band of its place, in a lane of its own" (seed: u1
 
 test "a thread is level for the whole of a venture" (seed: u16) {
   day = random_day(seed)
-  weave = Weave(day.scenes)
+  weave = Weave(day)
   for attempt in day.attempts {
     for hour in attempt.started..attempt.due() {
       expect weave.y_of(attempt.owner(), hour) == weave.y_of(attempt.owner(), hour + 1)
@@ -26,7 +26,7 @@ test "a thread is level for the whole of a venture" (seed: u16) {
 test "the luck steps over to Barnaby's thread, and follows it to the playhouse" {
   var day = quiet_day(1)
   expect day.shake(:barnaby) and day.go(:playhouse)
-  weave = Weave(day.scenes)
+  weave = Weave(day)
   expect weave.thread(:odile, 0, 1) == "M132 65 H149 C174 65 174 65 200 65 H208"
   expect weave.thread(:barnaby, 0, 1) == "M132 105 H149 C174 105 174 279 200 279 H208"
   expect weave.luck() == "M132 65 H149 V105 C174 105 174 279 200 279 H208"
@@ -34,7 +34,7 @@ test "the luck steps over to Barnaby's thread, and follows it to the playhouse" 
 
 test "a name lies along its venture, clear of other names and of every row of marks" (seed: u16) {
   for day in random_weekend(seed) {
-    weave = Weave(day.scenes)
+    weave = Weave(day)
     plates = day.attempts.map(attempt => weave.plate_for(day, attempt))
     for index, plate in plates {
       (attempt, right) = (day.attempts[index], plate.left + plate.width)

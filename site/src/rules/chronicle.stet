@@ -91,6 +91,9 @@ pub fn Chronicle.is_over(self) -> Bool {
   @today().is_over() and @days.size == @occasion.mode.days
 }
 
+// Holds at a bedtime that has a morning to come.
+fn Chronicle.is_between_days(self) -> Bool { @today().is_over() and not @is_over() }
+
 // Returns the one person that the luck may now be left with, if there is one.
 pub fn Chronicle.offer(self) -> Person? {
   // It's made at bedtime on Friday and Saturday, until the luck has changed hands.
@@ -100,7 +103,7 @@ pub fn Chronicle.offer(self) -> Person? {
     and @today().holder() == @today().scenes[last_hour - 1].holder
   claim result == if is_open { glummest_here(@today()) } else { none }
 
-  if not @today().is_over() or @is_over() or @today().now().has_handshake() { return none }
+  if not @is_between_days() or @today().has_last_kindness() { return none }
   glummest_here(@today())
 }
 
@@ -134,16 +137,19 @@ pub fn Chronicle.make(edit self, move: Move) -> Bool {
   }
 
   today = @days.size - 1
-  if move is :leave_luck(person) {
-    if @offer() != person { return false }
-    @days[today].leave_luck_with(person)
-    return true
+  match move {
+    :start(_) | :shake(_) | :go(_) => return play(edit @days[today], move)
+    :leave_luck(person) => {
+      if @offer() != person { return false }
+      @days[today].leave_luck_with(person)
+    }
+    :sleep => {
+      if not @is_between_days() { return false }
+      morning = morning_after(@today(), Weekday.all[today])
+      @days.push(Day(almanac_for(days_after(@occasion.number, today + 1)), morning))
+    }
   }
 
-  if move != :sleep { return play(edit @days[today], move) }
-  if not @today().is_over() or @is_over() { return false }
-  morning = morning_after(@today(), Weekday.all[today])
-  @days.push(Day(almanac_for(days_after(@occasion.number, today + 1)), morning))
   true
 }
 

@@ -317,7 +317,15 @@ pub fn Day.shake(edit self, other: Person) -> Bool {
   true
 }
 
-// The day's last handshake, after 10 pm has struck. A weekend says when it's offered, and to whom.
+// Holds if the luck was left with someone at bedtime.
+pub fn Day.has_last_kindness(self) -> Bool {
+  claim result == (@is_over() and @holder() != @scenes[last_hour - 1].holder)
+
+  @is_over() and @now().has_handshake()
+}
+
+// The last kindness, which is a handshake after 10 pm has struck. A weekend says when it's offered,
+// and to whom.
 pub fn Day.leave_luck_with(edit self, other: Person) {
   proved require @is_over() and not @now().has_handshake() and @place_of(other) == @here()
 

@@ -14,7 +14,7 @@ const room_for_zoom_buttons = 50
 
 pub view Chart(day: Day) {
   var followed: Person? = none
-  live layout = Weave(day.scenes)
+  live layout = Weave(day)
 
   <section class="chart" aria-label="The chart of the day">
     <div class="followers" role="group" aria-label="Follow one life">
@@ -129,10 +129,14 @@ view Life(day: Day, layout: Weave, person: Person) {
 
   // A stroke of no length would still show, as a dot.
   if @touched != 0 {
-    <path class="thread untouched" stroke={person.color} d={layout.thread(person, 0, @touched)}/>
+    faint = match @touched {
+      some(hour) => layout.thread(person, 0, hour)
+      none => layout.thread_to_end(person, 0)
+    }
+    <path class="thread untouched" stroke={person.color} d={faint}/>
   }
   if @touched is some(hour) {
-    <path class="thread touched" stroke={person.color} d={layout.thread(person, hour, none)}/>
+    <path class="thread touched" stroke={person.color} d={layout.thread_to_end(person, hour)}/>
   }
   <g transform="translate({x_at(0) - 14} {layout.y_of(person, 0)})">
     <g transform="translate(0 2) scale(0.6)"><Head person={person} joy={@memory.joy}/></g>

@@ -53,7 +53,7 @@ pub view Bedtime(day: Day, offer: Person?, on.look_back) {
       >
         "Leave the luck with {person.title}"
       </button>
-    } else if day.now().has_handshake() {
+    } else if day.has_last_kindness() {
       // This line stands where the offer was, so a double click doesn't land on Undo.
       <p class="kindness">
         "It was {day.now().lucky_on_the_hour.title}’s last kindness of the day."
@@ -78,7 +78,7 @@ pub view Evening(chronicle: Chronicle, on.return_to_bedtime) {
       <b>"{headline(@day)} "</b>{summary([@day])}
     </Verdict>
     // Until the morning, the luck can be left or taken back, and both are on the bedtime screen.
-    if chronicle.offer() is not none or @day.now().has_handshake() {
+    if chronicle.offer() is not none or @day.has_last_kindness() {
       <button class="small back" on.click={on.return_to_bedtime()}>"Back to bedtime"</button>
     }
     <DayReview day={@day}/>
