@@ -3,23 +3,10 @@ import ./rules/attempts { Attempt }
 import ./rules/clock { last_hour, time_of }
 import ./rules/day { Day }
 import ./rules/plans { ambition_of }
-import ./rules/tally { joy_from }
 import ./rules/town { Person, Place }
 import ./rules/ventures { Venture, ventures_of }
 import ./stories { name_of, story_of }
-
-pub fn odds_of(venture: Venture) -> Text { "{venture.risk.chances} in 6" }
-
-pub fn signed(number: Int) -> Text {
-  // It shows saved scores, which may have been edited to be any number.
-  claim never panics
-
-  if number > 0 { "+{number}" } else { "{number}".replace("-", "−") }
-}
-
-pub fn effect_on(attempt: Attempt, person: Person) -> Text {
-  if attempt.shelters(person) { "sheltered" } else { signed(joy_from(attempt, person)) }
-}
+import ./wording { odds_of }
 
 // Says how one of the holder's ventures stands.
 pub fn venture_status(day: Day, venture: Venture) -> Text {

@@ -1,6 +1,5 @@
 // The chart of intertwined lives.
 import extra/zoomable { Zoomable }
-import ../advice { signed }
 import ../rules/attempts { Attempt, Fate }
 import ../rules/clock { last_hour, time_of }
 import ../rules/day { Day, Scene }
@@ -8,6 +7,7 @@ import ../rules/tally { joy_from, joy_of }
 import ../rules/town { Person }
 import ../stories { ending_of, story_of }
 import ../weave { Plate, Weave, handshake_x, plate_height, x_at }
+import ../wording { signed }
 import ./figures { Clover, Head, Portrait }
 
 const room_for_zoom_buttons = 50

@@ -1,6 +1,6 @@
 // The holder's three choices for this hour: a venture, a handshake, and where to be next.
 import icons { Icon }
-import ../advice { signed }
+import ../advice
 import ../game
 import ../rules/clock { time_of }
 import ../rules/day { Day, borrowed_nerve }
@@ -8,6 +8,7 @@ import ../rules/tally { joy_of }
 import ../rules/town { Person, Place }
 import ../rules/ventures { Venture, ventures_of }
 import ../stories { icon_of, name_of, story_of }
+import ../wording { signed }
 import ./figures { Portrait }
 
 pub view Choices(day: Day) {

@@ -2,7 +2,6 @@
 import browser
 import widgets/toasts
 import ../address { link_to }
-import ../advice { effect_on, signed }
 import ../game
 import ../rules/attempts { Attempt }
 import ../rules/chronicle { Chronicle }
@@ -10,8 +9,9 @@ import ../rules/clock { time_of }
 import ../rules/day { Day }
 import ../rules/occasion { Occasion, days_after }
 import ../rules/tally { Score, joy_of, score_of }
-import ../rules/town { Person, population }
+import ../rules/town { Person }
 import ../stories { ending_of }
+import ../wording { effect_on, headline, signed, summary }
 import ./chart { Chart }
 import ./figures { Portrait }
 import ./roster { Joy }
@@ -133,21 +133,6 @@ action copy_challenge(occasion: Occasion, score: Score) {
   } else {
     toasts.show("This browser wouldn’t copy it. The link is {link}", kind: :warning, duration: 0s)
   }
-}
-
-pub fn headline(day: Day) -> Text {
-  score = score_of(day)
-  "{score.happy} of {population} went to bed happy, and the town’s joy is {signed(score.joy)}."
-}
-
-pub fn summary(days: [Day]) -> Text {
-  attempts = days.flat_map(day => day.attempts)
-  handshakes = days
-    .sum(day => day.scenes.count(scene => scene.has_handshake()))
-    .with_noun("handshake", "handshakes")
-  ventures = attempts.size.with_noun("venture", "ventures")
-  abandoned = attempts.count(attempt => attempt.fate != :guaranteed)
-  "It took {handshakes} and {ventures}, with {abandoned} left to the die."
 }
 
 view Epilogue(day: Day, person: Person) {

@@ -1,12 +1,12 @@
 // The weekend looked back on: a verdict, the whole of it, and each day's own chart.
 import widgets/tabs
-import ../advice { signed }
 import ../rules/chronicle { Chronicle }
 import ../rules/clock { Weekday, time_of }
 import ../rules/day { Day }
 import ../rules/tally { joy_of, score_of }
 import ../rules/town { Person }
-import ./evening { DayReview, LifeCard, Verdict, headline, summary }
+import ../wording { headline, signed, summary }
+import ./evening { DayReview, LifeCard, Verdict }
 import ./weekend_chart { WeekendChart }
 
 type Extent = whole | day(Weekday)

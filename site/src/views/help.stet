@@ -1,10 +1,10 @@
 // The rules, for the player.
 import widgets/dialog
-import ../advice { signed }
 import ../rules/clock { last_hour, time_of }
 import ../rules/day { borrowed_nerve }
 import ../rules/occasion { Mode }
 import ../rules/ventures { Risk }
+import ../wording { signed }
 
 pub view Help() {
   var is_open = false

@@ -1,5 +1,4 @@
 // What has just happened in town.
-import ../advice { effect_on }
 import ../rules/attempts { Attempt }
 import ../rules/clock { Weekday, last_hour, time_of }
 import ../rules/day { Day }
@@ -7,6 +6,7 @@ import ../rules/plans { plan_of }
 import ../rules/town { Person }
 import ../rules/ventures { Roll }
 import ../stories { ending_of, name_of, story_of }
+import ../wording { effect_on }
 import ./figures { Clover }
 
 pub view News(day: Day, weekday: Weekday?) {

@@ -1,7 +1,7 @@
 // A card for each person, with their joy, their nerve, where they are and what they're up to.
 import icons { Icon }
 import widgets/menus
-import ../advice { history_of, odds_of, signed }
+import ../advice { history_of }
 import ../rules/clock { time_of }
 import ../rules/day { Day }
 import ../rules/plans { plan_of }
@@ -9,6 +9,7 @@ import ../rules/tally { joy_of }
 import ../rules/town { Person }
 import ../rules/ventures { Venture, ventures_of }
 import ../stories { icon_of, story_of }
+import ../wording { odds_of, signed }
 import ./figures { Portrait }
 
 pub view Roster(day: Day) {

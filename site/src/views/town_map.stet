@@ -1,7 +1,6 @@
 // The town, with everyone where they are now. Clicking a sign or a person is a shortcut for one of
 // the buttons beside the map.
 import icons { Icon }
-import ../advice { odds_of, signed }
 import ../game
 import ../rules/attempts { Attempt }
 import ../rules/clock { time_of }
@@ -9,6 +8,7 @@ import ../rules/day { Day, Scene }
 import ../rules/tally { joy_from, joy_of }
 import ../rules/town { Person, Place }
 import ../stories { icon_of }
+import ../wording { odds_of, signed }
 import ./figures { Clover, Figure }
 import ./scenery { Scenery }
 

@@ -1,5 +1,4 @@
 // The chart of a whole weekend: everyone's joy, and who held the luck when.
-import ../advice { signed }
 import ../fortunes {
   Scale, axis_height, bottom, middle_of, night_width, row_height, stints, top_of, x_at,
 }
@@ -8,6 +7,7 @@ import ../rules/day { Day }
 import ../rules/tally { joy_of, score_of }
 import ../rules/town { Person }
 import ../weave { chart_width }
+import ../wording { signed }
 import ./chart { Entry, Frame }
 import ./figures { Head }
 
