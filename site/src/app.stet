@@ -11,8 +11,9 @@ import ./rules/diary { Diary }
 import ./rules/occasion { Mode, single_day, weekend }
 import ./rules/tally { score_of }
 import ./rules/town { population }
+import ./views/bedtime { Bedtime }
 import ./views/choices { Choices }
-import ./views/evening { Bedtime, Evening }
+import ./views/evening { Evening }
 import ./views/figures { Clover }
 import ./views/finale { Finale }
 import ./views/help { Help }

@@ -6,14 +6,16 @@ import ../rules/day { Day }
 import ../rules/tally { joy_of, score_of }
 import ../rules/town { Person }
 import ../wording { headline, signed, summary }
-import ./evening { DayReview, LifeCard, Verdict }
+import ./day_review { DayReview }
+import ./life_card { LifeCard }
+import ./verdict { Verdict }
 import ./weekend_chart { WeekendChart }
 
 type Extent = whole | day(Weekday)
 
 const extents: List<Extent> = [:whole, :day(:friday), :day(:saturday), :day(:sunday)]
 
-table verdict(happy: Int) -> Str {
+table verdict_on(happy: Int) -> Str {
   24      => "The town has voted to abolish Monday"
   20..=23 => "A weekend to tell the grandchildren about"
   14..=19 => "A fine weekend, for most"
@@ -22,7 +24,7 @@ table verdict(happy: Int) -> Str {
   else    => "Monday can’t come soon enough"
 }
 
-test verdict {
+test verdict_on {
   24 => "The town has voted to abolish Monday"
   23 => "A weekend to tell the grandchildren about"
   14 => "A fine weekend, for most"
@@ -36,7 +38,7 @@ pub view Finale(chronicle: Chronicle) {
   live counts = chronicle.days.map(day => score_of(day).happy)
 
   <div class="evening">
-    <Verdict chronicle={chronicle} title={verdict(@score.happy)}>
+    <Verdict chronicle={chronicle} title={verdict_on(@score.happy)}>
       <b>
         "{@score.happy} of {chronicle.occasion.mode.bedtimes()} bedtimes were happy ({@counts[0]}, {@counts[1]} and {@counts[2]}), "
         "and the town’s joy on Sunday night is {signed(@score.joy)}. "
