@@ -44,7 +44,7 @@ task show_the_new_hour {
 view Page() {
   <main class="page light">
     <Masthead chronicle={game.chronicle}/>
-    if address.occasion.mode == :weekend { <Bedtimes chronicle={game.chronicle}/> }
+    if address.occasion.mode == :weekend { <WeekendScores chronicle={game.chronicle}/> }
     <Stage chronicle={game.chronicle} key={address.occasion}/>
     <dialog.ConfirmDialog/>
     <RestartDialog/>
@@ -86,8 +86,8 @@ view Masthead(chronicle: Chronicle) {
   </header>
 }
 
-view Bedtimes(chronicle: Chronicle) {
-  <ul class="bedtimes" aria-label="The weekend so far">
+view WeekendScores(chronicle: Chronicle) {
+  <ul class="weekend-scores" aria-label="The weekend so far">
     for weekday in Weekday.all {
       <li aria-current={if chronicle.weekday() == weekday { "step" }}>
         <b>{weekday.title}</b>

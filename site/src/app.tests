@@ -104,12 +104,12 @@ test "Friday's chart leads to a Saturday that remembers it" {
   tab = open_tab("/?weekend=1")
   choose(tab, "Bake an enormous soufflé")
   stay(tab, 13)
-  expect tab.texts(css(".bedtimes li"))
+  expect tab.texts(css(".weekend-scores li"))
     == ["Friday today", "Saturday to come", "Sunday to come", "0 of 24 in all"]
   stay(tab, 1)
   go_on_to(tab, "Saturday")
   expect time_shown(tab) == "8 am on Saturday of weekend 1" and tab.is_disabled("Undo")
-  expect tab.texts(css(".bedtimes li"))
+  expect tab.texts(css(".weekend-scores li"))
     == ["Friday 2 happy", "Saturday today", "Sunday to come", "2 of 24 in all"]
   expect tab.is_visible("You are Odile, the baker")
   expect tab.is_visible("At the Playhouse · nerve 1, plus 1 from the luck")
@@ -123,7 +123,7 @@ test "on Sunday, both of the boat's cards say that it was done on Saturday" {
   choose(tab, "Launch a gingerbread boat")
   stay(tab, 13)
   go_on_to(tab, "Sunday")
-  expect tab.texts(css(".bedtimes li"))
+  expect tab.texts(css(".weekend-scores li"))
     == ["Friday 2 happy", "Saturday 3 happy", "Sunday today", "5 of 24 in all"]
   expect joys_shown(tab) == "+5 0 0 0 0 0 0 +1"
   expect tab.texts(css(".odile .nerve")) == ["nerve 2"]

@@ -1,5 +1,4 @@
-// The chart of intertwined lives.
-import extra/zoomable { Zoomable }
+// A day's chart of intertwined lives.
 import ../rules/attempts { Attempt, Fate }
 import ../rules/clock { last_hour, time_of }
 import ../rules/day { Day, Scene }
@@ -8,9 +7,8 @@ import ../rules/town { Person }
 import ../stories { ending_of, story_of }
 import ../weave { Plate, Weave, handshake_x, plate_height, x_at }
 import ../wording { signed }
+import ./chart_parts { Frame, LegendRow }
 import ./figures { Clover, Head, Portrait }
-
-const room_for_zoom_buttons = 50
 
 pub view Chart(day: Day) {
   var followed: Person? = none
@@ -40,22 +38,6 @@ pub view Chart(day: Day) {
     </Frame>
     <Legend/>
   </section>
-}
-
-// Holds a drawing, and scrolls sideways sooner than shrink the words.
-pub view Frame(width: Int, height: Int, label: Str, children: view()) {
-  <div class="scroller" role="group" aria-label="The chart’s frame" tabindex="0">
-    <Zoomable label="Chart" most={5.0}>
-      <svg
-        class="weave"
-        viewBox="0 0 {width} {height + room_for_zoom_buttons}"
-        role="img"
-        aria-label={label}
-      >
-        children()
-      </svg>
-    </Zoomable>
-  </div>
 }
 
 view Grid(layout: Weave) {
@@ -266,22 +248,18 @@ view Clasp(from: Int, to: Int) {
 
 view Legend() {
   <ul class="legend">
-    <Entry label="the luck"><path class="luck" d="M-7 0h14"/></Entry>
-    <Entry label="handshake"><Clasp from={-8} to={6}/></Entry>
-    <Entry label="your idea">
+    <LegendRow label="the luck"><path class="luck" d="M-7 0h14"/></LegendRow>
+    <LegendRow label="handshake"><Clasp from={-8} to={6}/></LegendRow>
+    <LegendRow label="your idea">
       <rect class="sample filled" x="-14" y="-7" width="28" height="14" rx="7"/>
-    </Entry>
-    <Entry label="their own idea">
+    </LegendRow>
+    <LegendRow label="their own idea">
       <rect class="sample" x="-14" y="-7" width="28" height="14" rx="7"/>
-    </Entry>
-    <Entry label="guaranteed"><Seal fate={:guaranteed}/></Entry>
-    <Entry label="won on the die"><Seal fate={:won_on_the_die}/></Entry>
-    <Entry label="flopped"><Seal fate={:flopped}/></Entry>
-    <Entry label="a friend’s share"><path class="sample dotted" d="M0-11v22"/></Entry>
-    <Entry label="sheltered by the luck"><Umbrella/></Entry>
+    </LegendRow>
+    <LegendRow label="guaranteed"><Seal fate={:guaranteed}/></LegendRow>
+    <LegendRow label="won on the die"><Seal fate={:won_on_the_die}/></LegendRow>
+    <LegendRow label="flopped"><Seal fate={:flopped}/></LegendRow>
+    <LegendRow label="a friend’s share"><path class="sample dotted" d="M0-11v22"/></LegendRow>
+    <LegendRow label="sheltered by the luck"><Umbrella/></LegendRow>
   </ul>
-}
-
-pub view Entry(label: Str, children: view()) {
-  <li><svg viewBox="-16 -12 32 24" aria-hidden="true">children()</svg>{label}</li>
 }

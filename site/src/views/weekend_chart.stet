@@ -8,7 +8,7 @@ import ../rules/tally { joy_of, score_of }
 import ../rules/town { Person }
 import ../weave { chart_width }
 import ../wording { signed }
-import ./chart { Entry, Frame }
+import ./chart_parts { Frame, LegendRow }
 import ./figures { Head }
 
 const labeled_hours = [0, 4, 9, last_hour]
@@ -27,14 +27,14 @@ pub view WeekendChart(days: [Day]) {
       for person in Person.all { <Fortune days={days} scale={@scale} person={person}/> }
     </Frame>
     <ul class="legend">
-      <Entry label="joy, with its number at waking and at bedtime">
+      <LegendRow label="joy, with its number at waking and at bedtime">
         <path class="joy-line" stroke="currentColor" d="M-14 6h14v-12h14"/>
-      </Entry>
-      <Entry label="no joy"><path class="zero" d="M-14 0h28"/></Entry>
-      <Entry label="holding the luck">
+      </LegendRow>
+      <LegendRow label="no joy"><path class="zero" d="M-14 0h28"/></LegendRow>
+      <LegendRow label="holding the luck">
         <rect class="stint" x="-14" y="-9" width="28" height="18" rx="4"/>
-      </Entry>
-      <Entry label="handshake"><path class="pass" d="M0-11v22"/></Entry>
+      </LegendRow>
+      <LegendRow label="handshake"><path class="pass" d="M0-11v22"/></LegendRow>
     </ul>
   </section>
 }
