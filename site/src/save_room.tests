@@ -39,6 +39,17 @@ test "a dismissed notice of no room stays away, and a later move in a day saves 
   expect time_at(tab, "?weekend=4") == "11 am on Friday of weekend 4"
 }
 
+test "a dismissed notice of no room returns when the other mode's save first fails" {
+  tab = open_tab("/?weekend=4")
+  tab.set_storage_full(true)
+  stay(tab, 1)
+  tab.click("Dismiss")
+  tab.click("Play single days")
+  expect not says_unsaved(tab)
+  stay(tab, 1)
+  expect says_unsaved(tab)
+}
+
 const room_in_chromium = 5 * 1024 * 1024
 
 // Opens day 1 with `text` as this mode's save, and `spare` characters for keys and all else.
