@@ -64,8 +64,11 @@ pub fn Diary.choose(edit self, occasion: Occasion, seen: Entry, choice: Choice) 
   spec was = old @entry(number)
   claim if was != seen { not result and identical(self, old self) }
   claim if was == seen and choice is not :move(_) { result }
-  claim if was == seen and is_sound(occasion, was.moves) and choice is :move(move) {
-    result == replay(occasion, was.moves).allows(move)
+
+  // A choice that counts leaves no refused moves, and only the rules can turn its own move down.
+  claim if was == seen and replay(occasion, was.moves) returns played {
+    is_sound(occasion, @entry(number).moves)
+      and if choice is :move(move) { result == played.allows(move) }
   }
 
   claim keeps_the_others(old self, self, number)
